@@ -1,0 +1,161 @@
+// One site's part in deciding one slot.
+//
+// This is Paxos with two shortcuts, which both come from the rule that only the owner can put a
+// command in a slot. The owner proposes in round 0 without preparing, and it can decide on a blank
+// without asking anyone. A revocation is an ordinary later round, which proposes a blank unless it
+// finds a vote.
+import ./protocol { Ballot, Command, Decision, Entry, Note, Proposal, SiteCount, SiteId, Step }
+import ./tally { Tally }
+
+type Phase =
+  | preparing(Proposal?)  // Holds the latest vote that a promise has reported.
+  | proposing(Entry)
+
+// A ballot that this site leads, with the sites that have answered its current phase.
+data Attempt { ballot: Ballot, phase: Phase, tally: Tally }
+
+pub data Announcement { author: SiteId, decision: Decision }
+
+pub type Slot {
+  pub readonly site: SiteId,
+  pub readonly owner: SiteId,
+  pub readonly site_count: SiteCount,
+  pub readonly suggestion: Command? = none,  // Only the owner has one.
+  pub readonly announcement: Announcement? = none,
+  promised: Ballot,
+  last_vote: Proposal? = none,
+  attempt: Attempt? = none,
+}
+
+pub fn Slot.new(site: SiteId, owner: SiteId, site_count: SiteCount) -> Slot {
+  Slot { site, owner, site_count, promised: Ballot { round: 0, leader: owner } }
+}
+
+pub fn Slot.decision(self) -> Decision? { @announcement?.decision }
+
+// What the slot holds, or none if this site doesn't know yet.
+pub fn Slot.entry(self) -> Entry? { (try @announcement).decision.entry() }
+
+// True if this site owns the slot, and may still pass it.
+pub fn Slot.is_unused(self) -> Bool {
+  @site == @owner and @suggestion is none and @announcement is none
+}
+
+// Proposes the owner's command. Returns none if the slot is used, or is being revoked.
+pub fn Slot.suggest(edit self, command: Command) -> Note? {
+  if not @is_unused() or @promised.round > 0 { return none }
+  ballot = Ballot { round: 0, leader: @site }
+  @suggestion = command
+  @attempt = Attempt { ballot, phase: :proposing(:command(command)), tally: Tally(@site_count) }
+  @say(:propose(Proposal { ballot, entry: :command(command) }))
+}
+
+// Gives up an unused slot. No vote is needed, since a revocation could only find a blank too.
+pub fn Slot.pass(edit self) -> Note? {
+  if not @is_unused() { return none }
+  @announcement = Announcement { author: @site, decision: :passed }
+  @say(:announce(:passed))
+}
+
+// Starts a ballot that's later than any this site has seen, unless the slot is decided.
+pub fn Slot.revoke(edit self) -> Note? {
+  if @announcement is not none { return none }
+  ballot = Ballot { round: @promised.round + 1, leader: @site }
+  @promised = ballot
+  @attempt = Attempt { ballot, phase: :preparing(none), tally: Tally(@site_count) }
+  @say(:prepare(ballot))
+}
+
+// Repeats the request that this site is waiting on, unless a later ballot has overtaken it.
+pub fn Slot.repeat(edit self) -> Note? {
+  attempt = try @attempt
+  if attempt.ballot.is_before(@promised) { return none }
+  match attempt.phase {
+    :preparing(_) => @say(:prepare(attempt.ballot))
+    :proposing(entry) => @say(:propose(Proposal { ballot: attempt.ballot, entry }))
+  }
+}
+
+// Asks whether another site knows the decision, unless this one does.
+pub fn Slot.ask(edit self) -> Note? {
+  if @announcement is not none { return none }
+  @say(:ask)
+}
+
+// Handles a note from any site, including this one, and returns what to send because of it.
+pub fn Slot.receive(edit self, note: Note) -> Note? {
+  if @announcement is some(known) {
+    if not note.step.is_request() { return none }
+    return Note { author: known.author, step: :announce(known.decision) }
+  }
+
+  match note.step {
+    :prepare(ballot) => @on_prepare(ballot)
+    :promise(ballot, last_vote) => @on_promise(note.author, ballot, last_vote)
+    :propose(proposal) => @on_propose(proposal)
+    :vote(proposal) => @on_vote(note.author, proposal)
+    :refuse(ballot) => {
+      if @promised.is_before(ballot) { @promised = ballot }
+      none
+    }
+    :ask => none
+    :announce(decision) => {
+      @announcement = Announcement { author: note.author, decision }
+      @attempt = none
+      none
+    }
+  }
+}
+
+fn Slot.on_prepare(edit self, ballot: Ballot) -> Note? {
+  if ballot.is_before(@promised) { return @say(:refuse(@promised)) }
+
+  // A late copy can arrive after this site has voted in the same ballot.
+  if @last_vote is some(vote) and not vote.ballot.is_before(ballot) { return none }
+  @promised = ballot
+  @say(:promise(ballot, @last_vote))
+}
+
+fn Slot.on_propose(edit self, proposal: Proposal) -> Note? {
+  if proposal.ballot.is_before(@promised) { return @say(:refuse(@promised)) }
+  @promised = proposal.ballot
+  @last_vote = proposal
+  @say(:vote(proposal))
+}
+
+fn Slot.on_promise(edit self, author: SiteId, ballot: Ballot, last_vote: Proposal?) -> Note? {
+  edit attempt = @attempt else return none
+  :preparing(so_far) = attempt.phase else return none
+  if ballot != attempt.ballot { return none }
+
+  latest = later_vote(so_far, last_vote)
+  attempt.phase = :preparing(latest)
+  attempt.tally.add(author)
+  if not attempt.tally.is_majority() { return none }
+
+  // The latest vote may already have been chosen, so it has to be kept.
+  entry = latest?.entry else Entry.blank
+  @attempt = Attempt { ballot, phase: :proposing(entry), tally: Tally(@site_count) }
+  @say(:propose(Proposal { ballot, entry }))
+}
+
+fn Slot.on_vote(edit self, author: SiteId, proposal: Proposal) -> Note? {
+  edit attempt = @attempt else return none
+  if proposal.ballot != attempt.ballot or attempt.phase != :proposing(proposal.entry) {
+    return none
+  }
+
+  attempt.tally.add(author)
+  if not attempt.tally.is_majority() { return none }
+
+  @announcement = Announcement { author: @site, decision: :chosen(proposal) }
+  @attempt = none
+  @say(:announce(:chosen(proposal)))
+}
+
+fn Slot.say(self, step: Step) -> Note { Note { author: @site, step } }
+
+fn later_vote(first: Proposal?, second: Proposal?) -> Proposal? {
+  known = first else return second
+  if second is some(other) and known.ballot.is_before(other.ballot) { second } else { first }
+}
