@@ -16,6 +16,9 @@ data Attempt { ballot: Ballot, phase: Phase, tally: Tally }
 
 pub data Announcement { author: SiteId, decision: Decision }
 
+// What a site can do without being asked.
+pub type Action = suggest(Command) | pass | revoke | repeat | ask
+
 pub type Slot {
   pub readonly site: SiteId,
   pub readonly owner: SiteId,
@@ -37,12 +40,23 @@ pub fn Slot.decision(self) -> Decision? { @announcement?.decision }
 pub fn Slot.entry(self) -> Entry? { (try @announcement).decision.entry() }
 
 // True if this site owns the slot, and may still pass it.
-pub fn Slot.is_unused(self) -> Bool {
+fn Slot.is_unused(self) -> Bool {
   @site == @owner and @suggestion is none and @announcement is none
 }
 
+// Returns what to tell every site, or none if the slot doesn't allow this action.
+pub fn Slot.act(edit self, action: Action) -> Note? {
+  match action {
+    :suggest(command) => @suggest(command)
+    :pass => @pass()
+    :revoke => @revoke()
+    :repeat => @repeat()
+    :ask => @ask()
+  }
+}
+
 // Proposes the owner's command. Returns none if the slot is used, or is being revoked.
-pub fn Slot.suggest(edit self, command: Command) -> Note? {
+fn Slot.suggest(edit self, command: Command) -> Note? {
   if not @is_unused() or @promised.round > 0 { return none }
   ballot = Ballot { round: 0, leader: @site }
   @suggestion = command
@@ -51,14 +65,14 @@ pub fn Slot.suggest(edit self, command: Command) -> Note? {
 }
 
 // Gives up an unused slot. No vote is needed, since a revocation could only find a blank too.
-pub fn Slot.pass(edit self) -> Note? {
+fn Slot.pass(edit self) -> Note? {
   if not @is_unused() { return none }
   @announcement = Announcement { author: @site, decision: :passed }
   @say(:announce(:passed))
 }
 
 // Starts a ballot that's later than any this site has seen, unless the slot is decided.
-pub fn Slot.revoke(edit self) -> Note? {
+fn Slot.revoke(edit self) -> Note? {
   if @announcement is not none { return none }
   ballot = Ballot { round: @promised.round + 1, leader: @site }
   @promised = ballot
@@ -67,7 +81,7 @@ pub fn Slot.revoke(edit self) -> Note? {
 }
 
 // Repeats the request that this site is waiting on, unless a later ballot has overtaken it.
-pub fn Slot.repeat(edit self) -> Note? {
+fn Slot.repeat(edit self) -> Note? {
   attempt = try @attempt
   if attempt.ballot.is_before(@promised) { return none }
   match attempt.phase {
@@ -77,7 +91,7 @@ pub fn Slot.repeat(edit self) -> Note? {
 }
 
 // Asks whether another site knows the decision, unless this one does.
-pub fn Slot.ask(edit self) -> Note? {
+fn Slot.ask(edit self) -> Note? {
   if @announcement is not none { return none }
   @say(:ask)
 }
