@@ -1,0 +1,16 @@
+const perfect = Conditions { delay: 40ms, jitter: 0s, loss: 0, duplicates: 0 }
+
+test "a packet's delay grows with the distance" {
+  var network = Network(perfect, random.new(1))
+  expect network.send(0, 1, 1s) == [1040ms] and network.send(2, 0, 1s) == [1080ms]
+}
+
+test "packets are lost, repeated and jittered as often as asked" {
+  var network =
+    Network(Conditions { ..perfect, jitter: 5ms, loss: 25, duplicates: 50 }, random.new(1))
+  trips = List.filled_by(1000, _ => network.send(0, 1, 0s))
+  expect 200 < network.lost < 300 and trips.count(copies => copies.is_empty()) == network.lost
+  expect 325 < trips.count(copies => copies.size == 2) < 425
+  expect trips.all(copies => copies.all(at => 40ms <= at <= 45ms))
+  expect trips.any(copies => copies.size == 2 and copies[1] < copies[0])
+}

@@ -1,0 +1,144 @@
+// Runs a cluster on the simulated network, in simulated time. A scenario always has the same run.
+import random
+import ./network { Conditions, Network, Span }
+import ./protocol { Command, SiteId }
+import ./site { Packet, Policy, Site }
+
+// Commands per second. The clock counts microseconds.
+pub type Rate = F64 where 0.0 <= it <= 1_000_000.0, "has to be from 0 to 1,000,000"
+
+pub data Scenario {
+  rates: List<Rate>,  // One for each site.
+  duration: Span,     // How long clients submit commands.
+  drain: Span,        // How much longer the sites then get to finish.
+  conditions: Conditions,
+  seed: Int,
+} where not rates.is_empty()
+
+// A command's story, as the client that submitted it saw it.
+pub data Request { submitted: Duration, latency: Duration? = none }
+
+// A site, with its clients.
+pub type Region {
+  pub readonly site: Site,
+  pub readonly requests: List<Request> = [],  // Command n is at index n - 1.
+  traffic: random.Rng,
+  next_arrival: F64 = 0.0,  // In seconds, so that rounding doesn't add up.
+  reported: Size = 0,       // How many executed commands its clients have been told of.
+}
+
+type Event = arrival(SiteId) | tick(SiteId) | delivery(Packet)
+
+// Events that are due at the same time happen in the order that they were scheduled.
+data Appointment { at: Duration, order: Size, event: Event }
+
+pub type Simulation {
+  pub readonly scenario: Scenario,
+  pub readonly regions: List<Region>,
+  pub readonly network: Network,
+  pub readonly now: Duration = 0s,
+  policy: Policy,
+  agenda: Heap<Appointment> = Heap(),
+  scheduled: Size = 0,
+}
+
+// Runs until the traffic has ended and every site has caught up, or until the time runs out.
+pub fn run(scenario: Scenario) -> Simulation {
+  var simulation = Simulation(scenario)
+  deadline = scenario.duration + scenario.drain
+  while simulation.now < scenario.duration or not simulation.is_settled() {
+    next = simulation.agenda.pop(is_sooner) else panic("every site always has a tick to come")
+    simulation.now = min(next.at, deadline)
+    if next.at >= deadline { break }
+    simulation.handle(next.event)
+  }
+
+  simulation
+}
+
+fn Simulation.new(scenario: Scenario) -> Simulation {
+  site_count = scenario.rates.size
+  policy = Policy(scenario.conditions.slowest_round_trip(site_count))
+
+  // Each region has its own random numbers, so that faults don't change what clients submit.
+  regions = List.filled_by(site_count, id => Region {
+    site: Site(id, site_count, policy),
+    traffic: random.stream(scenario.seed, id + 1),
+  })
+
+  network = Network(scenario.conditions, random.stream(scenario.seed, 0))
+  var simulation = Simulation { scenario, regions, network, policy }
+  for id in 0..site_count {
+    simulation.schedule(policy.heartbeat / site_count * id, :tick(id))
+    simulation.schedule_arrival(id)
+  }
+
+  simulation
+}
+
+// True if every site has executed every slot that any site is waiting for.
+pub fn Simulation.is_settled(self) -> Bool {
+  frontier = @regions.map(region => region.site.frontier).max() else panic("there's a site")
+  @regions.all(region => region.site.replica.next_slot() >= frontier)
+}
+
+fn Simulation.handle(edit self, event: Event) {
+  match event {
+    :arrival(id) => {
+      @schedule_arrival(id)
+      @send(@regions[id].submit(@now))
+      @regions[id].answer_clients(@now)
+    }
+    :tick(id) => {
+      @schedule(@now + @policy.heartbeat, :tick(id))
+      @send(@regions[id].site.tick(@now))
+      @regions[id].answer_clients(@now)
+    }
+    :delivery(packet) => {
+      @send(@regions[packet.to].site.receive(packet))
+      @regions[packet.to].answer_clients(@now)
+    }
+  }
+}
+
+fn Simulation.send(edit self, packets: List<Packet>) {
+  for packet in packets {
+    for at in @network.send(packet.from, packet.to, @now) { @schedule(at, :delivery(packet)) }
+  }
+}
+
+fn Simulation.schedule(edit self, at: Duration, take event: Event) {
+  @agenda.push(Appointment { at, order: @scheduled, event }, is_sooner)
+  @scheduled += 1
+}
+
+// Clients arrive independently of each other, so there are bursts and lulls.
+fn Simulation.schedule_arrival(edit self, id: SiteId) {
+  rate = @scenario.rates[id]
+  if rate == 0.0 { return }
+
+  edit region = @regions[id]
+  region.next_arrival -= (1.0 - region.traffic.float()).ln() / rate
+  if Duration.from_float_seconds(region.next_arrival) is some(at) and at < @scenario.duration {
+    @schedule(at, :arrival(id))
+  }
+}
+
+fn is_sooner(a: Appointment, b: Appointment) -> Bool { (a.at, a.order) < (b.at, b.order) }
+
+fn Region.submit(edit self, now: Duration) -> List<Packet> {
+  @requests.push(Request { submitted: now })
+  @site.submit(Command { origin: @site.id(), number: @requests.size })
+}
+
+// A client has its answer when its own site executes its command.
+fn Region.answer_clients(edit self, now: Duration) {
+  executed = @site.replica.executor.executed
+  for command in executed[@reported..] {
+    if command.origin != @site.id() { continue }
+    edit request = @requests[command.number - 1]
+    request.latency = now - request.submitted
+  }
+
+  @reported = executed.size
+}
