@@ -2,7 +2,7 @@
 import random
 import ./network { Conditions, Network, Span }
 import ./protocol { Command, SiteId }
-import ./site { Packet, Policy, Site }
+import ./site { Packet, Policy, RangeSize, Site }
 
 // Commands per second. The clock counts microseconds.
 pub type Rate = F64 where 0.0 <= it <= 1_000_000.0, "has to be from 0 to 1,000,000"
@@ -12,6 +12,7 @@ pub data Scenario {
   duration: Span,     // How long clients submit commands.
   drain: Span,        // How much longer the sites then get to finish.
   conditions: Conditions,
+  range: RangeSize,
   seed: Int,
 } where not rates.is_empty()
 
@@ -58,7 +59,7 @@ pub fn run(scenario: Scenario) -> Simulation {
 
 fn Simulation.new(scenario: Scenario) -> Simulation {
   site_count = scenario.rates.size
-  policy = Policy(scenario.conditions.slowest_round_trip(site_count))
+  policy = Policy(scenario.conditions.slowest_round_trip(site_count), scenario.range)
 
   // Each region has its own random numbers, so that faults don't change what clients submit.
   regions = List.filled_by(site_count, id => Region {
@@ -95,7 +96,7 @@ fn Simulation.handle(edit self, event: Event) {
       @regions[id].answer_clients(@now)
     }
     :delivery(packet) => {
-      @send(@regions[packet.to].site.receive(packet))
+      @send(@regions[packet.to].site.receive(packet, @now))
       @regions[packet.to].answer_clients(@now)
     }
   }
@@ -128,7 +129,7 @@ fn is_sooner(a: Appointment, b: Appointment) -> Bool { (a.at, a.order) < (b.at, 
 
 fn Region.submit(edit self, now: Duration) -> List<Packet> {
   @requests.push(Request { submitted: now })
-  @site.submit(Command { origin: @site.id(), number: @requests.size })
+  @site.submit(Command { origin: @site.id(), number: @requests.size }, now)
 }
 
 // A client has its answer when its own site executes its command.

@@ -5,6 +5,7 @@ const calm = Scenario {
   duration: 2s,
   drain: 60s,
   conditions: Conditions { delay: 40ms, jitter: 0s, loss: 0, duplicates: 0 },
+  range: 8,
   seed: 1,
 }
 

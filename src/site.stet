@@ -1,30 +1,41 @@
-// The rules that each site follows: when to suggest, pass and try again.
+// The rules that each site follows: when to suggest, pass, revoke and try again.
 //
 // A site does no input or output. Its driver calls `submit`, `receive` and `tick`, and sends the
 // packets that they return. Packets may be lost, repeated or reordered.
+import random
 import ./outbox { Message }
 import ./protocol { Command, SiteCount, SiteId }
 import ./replica { Replica }
 import ./rotation { Turn, Turns, slot_number, turns_before }
+import ./watch { Watch }
+
+pub type RangeSize = Size where it >= 1
 
 pub data Policy {
   heartbeat: Duration,  // How often the driver calls `tick`.
   retry: Duration,      // How long a slot may stay undecided before it's chased.
+  patience: Duration,   // How long a peer may be silent before its turns are revoked.
+  range: RangeSize,     // How many of its turns beyond the frontier are then revoked.
 }
 
 // Timeouts that suit a network whose slowest round trip takes this long.
-pub fn Policy.new(round_trip: Duration) -> Policy {
+pub fn Policy.new(round_trip: Duration, range: RangeSize) -> Policy {
   heartbeat = max(round_trip / 4, 10ms)
-  Policy { heartbeat, retry: heartbeat * 5 }
+  Policy { heartbeat, retry: heartbeat * 5, patience: heartbeat * 8, range }
 }
 
 // A packet with no messages is a heartbeat.
 pub data Packet {
   from: SiteId,
   to: SiteId,
-  frontier: Size,  // The sender's.
+  frontier: Size,        // The sender's.
+  hears_majority: Bool,  // Whether the sender does.
+  spent_turns: Turn,     // The receiver's turns before this are used, or are being revoked.
   messages: List<Message>,
 }
+
+// What a site has done about an outage.
+pub type Incident = revoking(Turns) | displaced(command: Command, lost_slot: Size, new_slot: Size)
 
 pub type Site {
   pub readonly replica: Replica,
@@ -32,14 +43,26 @@ pub type Site {
   // One past the last slot that's known to have had a command suggested. Every slot before this has
   // to be decided. Blanks don't move it, or an idle cluster would keep passing and revoking.
   pub readonly frontier: Size = 0,
+  pub readonly incidents: List<(Duration, Incident)> = [],
   policy: Policy,
-  used_turns: Turn = 0,      // It has suggested in, or given up, all of its turns before this.
-  overdue_before: Size = 0,  // The frontier at the last retry.
+  watch: Watch,
+  coin: random.Rng,
+  used_turns: Turn = 0,  // It has suggested in, or given up, all of its turns before this.
+  // Any command displaced from a turn before this has been proposed again.
+  checked_turns: Turn = 0,
+  revoked_turns: List<Turn>,  // For each owner, where this site's last revocation ended.
+  overdue_before: Size = 0,   // The frontier at the last retry.
   next_retry: Duration = 0s,
 }
 
 pub fn Site.new(id: SiteId, site_count: SiteCount, policy: Policy) -> Site {
-  Site { replica: Replica(id, site_count), policy }
+  Site {
+    replica: Replica(id, site_count),
+    policy,
+    watch: Watch(id, site_count, policy.patience),
+    coin: random.new(id),
+    revoked_turns: List.filled(site_count, Turn(0)),
+  }
 }
 
 pub fn Site.id(self) -> SiteId { @replica.site }
@@ -47,36 +70,46 @@ pub fn Site.id(self) -> SiteId { @replica.site }
 fn Site.site_count(self) -> SiteCount { @replica.site_count }
 
 // Puts a client's command in this site's next turn.
-pub fn Site.submit(edit self, command: Command) -> List<Packet> {
-  @suggest(command)
-  @flush().filter(has_news)
+pub fn Site.submit(edit self, command: Command, now: Duration) -> List<Packet> {
+  @watch.advance(now)
+  _ = @suggest(command)
+  @respond(now).filter(has_news)
 }
 
-pub fn Site.receive(edit self, packet: Packet) -> List<Packet> {
+pub fn Site.receive(edit self, packet: Packet, now: Duration) -> List<Packet> {
   require packet.to == @id()
 
+  @watch.advance(now)
+  @watch.hear(packet.from, packet.hears_majority)
   for message in packet.messages { @replica.receive(message) }
+
+  // It gives up the turns that others have moved past, and any that it's too late to use.
   @frontier = max(@frontier, packet.frontier)
-  @pass_until(turns_before(@frontier, @id(), @site_count()))
-  @flush().filter(has_news)
+  @pass_until(max(turns_before(@frontier, @id(), @site_count()), packet.spent_turns))
+  @respond(now).filter(has_news)
 }
 
 // Chases overdue slots, and returns a packet for every peer, even if there's nothing to say.
 pub fn Site.tick(edit self, now: Duration) -> List<Packet> {
-  if now >= @next_retry {
+  @watch.advance(now)
+  if now >= @next_retry and @watch.hears_majority() {
     @chase_overdue_slots()
     @overdue_before = @frontier
     @next_retry = now + @policy.retry
   }
 
-  @flush()
+  @respond(now)
 }
 
-fn Site.suggest(edit self, command: Command) {
+// Returns the slot that it used. No peer has touched that turn, as far as this site knows, since
+// a packet about one of this site's turns counts it as spent.
+fn Site.suggest(edit self, command: Command) -> Size {
   turn = @used_turns
   @used_turns += 1
   @replica.act(Turns { owner: @id(), start: turn, end: @used_turns }, :suggest(command))
-  @frontier = slot_number(@id(), turn, @site_count()) + 1
+  slot = slot_number(@id(), turn, @site_count())
+  @frontier = slot + 1
+  slot
 }
 
 fn Site.pass_until(edit self, end: Turn) {
@@ -85,24 +118,66 @@ fn Site.pass_until(edit self, end: Turn) {
   @used_turns = end
 }
 
-// Makes up for lost packets.
+// Makes up for lost packets, and finishes revocations that were left half done.
 fn Site.chase_overdue_slots(edit self) {
+  // Two sites that both feel responsible for a slot could overtake each other's ballots forever.
+  may_overtake = @coin.chance(0.5)
   for owner in 0..@site_count() {
     turns = Turns {
       owner,
-      start: turns_before(@replica.next_slot(), owner, @site_count()),
+      start: @executed_turns(owner),
       end: turns_before(@overdue_before, owner, @site_count()),
     }
 
     @replica.act(turns, :repeat)
     @replica.act(turns, :ask)
+    if may_overtake and (owner == @id() or @watch.should_revoke(owner)) {
+      @replica.act(turns, :revoke)
+    }
   }
 }
 
-// Handles the letters that this site has written to itself, and packs up the rest for each peer.
-fn Site.flush(edit self) -> List<Packet> {
+// Revokes a silent site's turns ahead of the frontier, so that later commands needn't wait for
+// them. The next range starts when half of that lead is used up.
+fn Site.revoke_ahead(edit self, owner: SiteId, now: Duration) {
+  needed = turns_before(@frontier, owner, @site_count())
+  start = max(@revoked_turns[owner], @executed_turns(owner))
+  if start > needed + @policy.range / 2 { return }
+
+  turns = Turns { owner, start, end: needed + @policy.range }
+  @replica.act(turns, :revoke)
+  @revoked_turns[owner] = turns.end
+  @incidents.push((now, :revoking(turns)))
+}
+
+// A command moves only once its slot is decided as a blank. Before that, a revocation could still
+// keep it, and it would end up in two slots.
+fn Site.propose_displaced_again(edit self, now: Duration) {
+  while @checked_turns < @executed_turns(@id()) {
+    turn = @checked_turns
+    @checked_turns += 1
+    command = @replica.suggestion(turn) else continue
+    lost_slot = slot_number(@id(), turn, @site_count())
+    if @replica.executor.entries[lost_slot] == :blank {
+      new_slot = @suggest(command)
+      @incidents.push((now, :displaced(command, lost_slot, new_slot)))
+    }
+  }
+}
+
+fn Site.executed_turns(self, owner: SiteId) -> Turn {
+  turns_before(@replica.next_slot(), owner, @site_count())
+}
+
+// Does all that follows from an event, and returns a packet for each peer.
+fn Site.respond(edit self, now: Duration) -> List<Packet> {
   var mail = List.filled(@site_count(), List<Message>())
   loop {
+    @propose_displaced_again(now)
+    for owner in 0..@site_count() {
+      if @watch.should_revoke(owner) { @revoke_ahead(owner, now) }
+    }
+
     letters = @replica.take_letters()
     if letters.is_empty() { break }
 
@@ -116,12 +191,21 @@ fn Site.flush(edit self) -> List<Packet> {
 
   var packets = List<Packet>()
   for to, messages in take mail {
-    if to != @id() {
-      packets.push(Packet { from: @id(), to, frontier: @frontier, messages })
-    }
+    if to != @id() { packets.push(@packet_for(to, messages)) }
   }
 
   packets
+}
+
+fn Site.packet_for(self, to: SiteId, take messages: List<Message>) -> Packet {
+  Packet {
+    from: @id(),
+    to,
+    frontier: @frontier,
+    hears_majority: @watch.hears_majority(),
+    spent_turns: @replica.turns_known(to),
+    messages,
+  }
 }
 
 fn has_news(packet: Packet) -> Bool { not packet.messages.is_empty() }

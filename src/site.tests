@@ -4,7 +4,7 @@ import ./protocol { Entry }
 type Bench { sites: List<Site>, now: Duration = 0s, unplugged: List<SiteId> = [] }
 
 fn Bench.new() -> Bench {
-  Bench { sites: List.filled_by(3, id => Site(id, 3, Policy(40ms))) }
+  Bench { sites: List.filled_by(3, id => Site(id, 3, Policy(40ms, 4))) }
 }
 
 fn Bench.deliver(edit self, take packets: List<Packet>) {
@@ -12,12 +12,12 @@ fn Bench.deliver(edit self, take packets: List<Packet>) {
   while not queue.is_empty() {
     packet = queue.remove(0)
     if @unplugged.has(packet.from) or @unplugged.has(packet.to) { continue }
-    queue.append(@sites[packet.to].receive(packet))
+    queue.append(@sites[packet.to].receive(packet, @now))
   }
 }
 
 fn Bench.submit(edit self, site: SiteId, command: Command) {
-  packets = @sites[site].submit(command)
+  packets = @sites[site].submit(command, @now)
   @deliver(packets)
 }
 
@@ -69,4 +69,60 @@ test "lost packets are made up for" {
   bench.unplugged = []
   bench.wait(200ms)
   for site in 0..3 { expect bench.executed(site) == [tea] }
+}
+
+fn Bench.incidents(self, site: SiteId) -> List<Incident> {
+  @sites[site].incidents.map(((_, incident)) => incident)
+}
+
+test "a silent site's turns are revoked in ranges, ahead of the traffic" {
+  var bench = Bench()
+  bench.unplugged = [0]
+  bench.submit(2, tea)
+  bench.wait(80ms)
+  expect bench.executed(2).is_empty()
+  bench.wait(10ms)
+  expect bench.executed(2) == [tea]
+
+  // From then on, commands execute with no wait.
+  for number in 2..=5 { bench.submit(2, Command { origin: 2, number }) }
+  expect bench.executed(1).size == 5 and bench.incidents(2).is_empty()
+  expect bench.incidents(1)
+    == [(0, 5), (5, 7), (7, 9)].map(((start, end)) => Incident.revoking(Turns {
+      owner: 0,
+      start,
+      end,
+    }))
+}
+
+test "a displaced command is proposed again, beyond the revoked range" {
+  var bench = Bench()
+  bench.unplugged = [2]
+  bench.submit(2, tea)
+  bench.wait(1s)
+  bench.unplugged = []
+  bench.wait(1s)
+  expect bench.incidents(2) == [Incident.displaced(tea, 2, 14)]
+  for site in 0..3 { expect bench.executed(site) == [tea] }
+}
+
+test "a command that one peer voted for survives its owner's silence" {
+  var bench = Bench()
+  packets = bench.sites[2].submit(tea, 0s)
+  _ = bench.sites[1].receive(packets[1], 0s)
+  bench.unplugged = [2]
+  bench.wait(1s)
+  expect bench.executed(0) == [tea] and bench.executed(1) == [tea]
+
+  bench.unplugged = []
+  bench.wait(1s)
+  expect bench.executed(2) == [tea] and bench.incidents(2).is_empty()
+}
+
+test "without a majority, nothing is revoked or executed" {
+  var bench = Bench()
+  bench.unplugged = [1, 2]
+  bench.submit(0, jam)
+  bench.wait(1s)
+  expect bench.executed(0).is_empty() and bench.incidents(0).is_empty()
 }

@@ -44,6 +44,8 @@ fn Slot.is_unused(self) -> Bool {
   @site == @owner and @suggestion is none and @announcement is none
 }
 
+fn Slot.is_leading(self) -> Bool { @attempt?.ballot == @promised }
+
 // Returns what to tell every site, or none if the slot doesn't allow this action.
 pub fn Slot.act(edit self, action: Action) -> Note? {
   match action {
@@ -71,9 +73,10 @@ fn Slot.pass(edit self) -> Note? {
   @say(:announce(:passed))
 }
 
-// Starts a ballot that's later than any this site has seen, unless the slot is decided.
+// Starts a ballot that's later than any this site has seen, unless the slot is decided, or this
+// site already leads the latest one.
 fn Slot.revoke(edit self) -> Note? {
-  if @announcement is not none { return none }
+  if @announcement is not none or @is_leading() { return none }
   ballot = Ballot { round: @promised.round + 1, leader: @site }
   @promised = ballot
   @attempt = Attempt { ballot, phase: :preparing(none), tally: Tally(@site_count) }
@@ -82,8 +85,8 @@ fn Slot.revoke(edit self) -> Note? {
 
 // Repeats the request that this site is waiting on, unless a later ballot has overtaken it.
 fn Slot.repeat(edit self) -> Note? {
+  if not @is_leading() { return none }
   attempt = try @attempt
-  if attempt.ballot.is_before(@promised) { return none }
   match attempt.phase {
     :preparing(_) => @say(:prepare(attempt.ballot))
     :proposing(entry) => @say(:propose(Proposal { ballot: attempt.ballot, entry }))

@@ -87,7 +87,7 @@ test "a revocation displaces a command that only its owner voted for" {
 test "a request is repeated until the slot is decided" {
   var sites = three_sites()
   prepare = sites[1].revoke()
-  expect sites[1].repeat() == prepare
+  expect sites[1].repeat() == prepare and sites[1].revoke() is none
   proposal = exchange(edit sites, prepare, [1, 2])
   expect sites[1].repeat() == proposal
   _ = exchange(edit sites, proposal, [1, 2])
