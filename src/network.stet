@@ -1,5 +1,6 @@
 // A network that delays, reorders, loses and repeats packets.
 import random
+import ./faults { Fault, is_blocked }
 import ./protocol { SiteCount, SiteId }
 
 pub type Percent = Int where 0 <= it <= 100, "has to be from 0 to 100"
@@ -11,6 +12,7 @@ pub data Conditions {
   jitter: Span,  // The most that's added to a packet's delay.
   loss: Percent,
   duplicates: Percent,
+  faults: List<Fault> = [],
 }
 
 pub fn Conditions.slowest_round_trip(self, site_count: SiteCount) -> Duration {
@@ -28,17 +30,19 @@ pub fn Network.new(conditions: Conditions, take rng: random.Rng) -> Network {
   Network { conditions, rng }
 }
 
-// Returns when each copy of a packet arrives. A lost packet has none.
+// Returns when each copy of a packet arrives. A lost packet has none. Its link has to work both
+// when it leaves and when it arrives.
 pub fn Network.send(edit self, from: SiteId, to: SiteId, now: Duration) -> List<Duration> {
   @sent += 1
-  if @happens(@conditions.loss) {
-    @lost += 1
-    return []
+  var arrivals = List<Duration>()
+  if not is_blocked(@conditions.faults, from, to, now) and not @happens(@conditions.loss) {
+    earliest = now + @conditions.delay * (to - from).abs()
+    arrivals.push(earliest + @jitter())
+    if @happens(@conditions.duplicates) { arrivals.push(earliest + @jitter()) }
+    arrivals.retain(at => not is_blocked(@conditions.faults, from, to, at))
   }
 
-  earliest = now + @conditions.delay * (to - from).abs()
-  var arrivals: List<Duration> = [earliest + @jitter()]
-  if @happens(@conditions.duplicates) { arrivals.push(earliest + @jitter()) }
+  if arrivals.is_empty() { @lost += 1 }
   arrivals
 }
 

@@ -1,3 +1,5 @@
+import ./faults { Period }
+
 const perfect = Conditions { delay: 40ms, jitter: 0s, loss: 0, duplicates: 0 }
 
 test "a packet's delay grows with the distance" {
@@ -13,4 +15,11 @@ test "packets are lost, repeated and jittered as often as asked" {
   expect 325 < trips.count(copies => copies.size == 2) < 425
   expect trips.all(copies => copies.all(at => 40ms <= at <= 45ms))
   expect trips.any(copies => copies.size == 2 and copies[1] < copies[0])
+}
+
+test "a fault loses the packets that leave or arrive during it" {
+  fault = Fault { failure: :isolated([1]), period: Period { start: 1s, end: 2s } }
+  var network = Network(Conditions { ..perfect, faults: [fault] }, random.new(1))
+  expect [959ms, 960ms, 1999ms, 2s].map(now => network.send(0, 1, now).size) == [1, 0, 0, 1]
+  expect network.lost == 2
 }

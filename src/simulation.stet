@@ -1,5 +1,6 @@
 // Runs a cluster on the simulated network, in simulated time. A scenario always has the same run.
 import random
+import ./faults { is_down }
 import ./network { Conditions, Network, Span }
 import ./protocol { Command, SiteId }
 import ./site { Packet, Policy, RangeSize, Site }
@@ -84,22 +85,29 @@ pub fn Simulation.is_settled(self) -> Bool {
 }
 
 fn Simulation.handle(edit self, event: Event) {
-  match event {
+  id = match event {
     :arrival(id) => {
       @schedule_arrival(id)
-      @send(@regions[id].submit(@now))
-      @regions[id].answer_clients(@now)
+      id
     }
     :tick(id) => {
       @schedule(@now + @policy.heartbeat, :tick(id))
-      @send(@regions[id].site.tick(@now))
-      @regions[id].answer_clients(@now)
+      id
     }
-    :delivery(packet) => {
-      @send(@regions[packet.to].site.receive(packet, @now))
-      @regions[packet.to].answer_clients(@now)
-    }
+    :delivery(packet) => packet.to
   }
+
+  if is_down(@scenario.conditions.faults, id, @now) { return }
+
+  edit region = @regions[id]
+  packets = match event {
+    :arrival(_) => region.submit(@now)
+    :tick(_) => region.site.tick(@now)
+    :delivery(packet) => region.site.receive(packet, @now)
+  }
+
+  region.answer_clients(@now)
+  @send(packets)
 }
 
 fn Simulation.send(edit self, packets: List<Packet>) {

@@ -1,3 +1,4 @@
+import ./faults { Failure, Fault, Period }
 import ./protocol { Entry }
 
 const calm = Scenario {
@@ -64,4 +65,74 @@ test "every command executes once on a bad network" (
     conditions,
     seed,
   }))
+}
+
+fn with_faults(rates: List<Rate>, faults: List<Fault>, seed: Int) -> Scenario {
+  conditions = Conditions { delay: 20ms, jitter: 30ms, loss: 10, duplicates: 10, faults }
+  Scenario { ..calm, rates, conditions, seed, drain: 20s }
+}
+
+fn for_good(failure: Failure) -> Fault {
+  Fault { failure, period: Period { start: 500ms, end: none } }
+}
+
+fn Region.is_served(self) -> Bool { @requests.all(request => request.latency is not none) }
+
+// Random numbers from a seed give busier schedules than generated lists do, which are mostly tiny.
+fn random_faults(site_count: Int, seed: Int) -> List<Fault> {
+  var rng = random.new(seed)
+  List.filled_by(1 + rng.below(6), _ => {
+    var sites = List.filled_by(site_count, id => SiteId(id))
+    rng.shuffle(edit sites)
+    near = copy sites[..1 + rng.below(site_count / 2)]
+    failure: Failure = match rng.below(3) {
+      0 => :down(near)
+      1 => :isolated(near)
+      else => :cut(near, [sites[site_count - 1]])
+    }
+
+    start = rng.below(2000) * 1ms
+    Fault { failure, period: Period { start, end: start + rng.below(2000) * 1ms } }
+  })
+}
+
+type Several = Int where 2 <= it <= 5
+type SmallRange = Int where 1 <= it <= 10
+
+test "every command executes once, whatever outages come and go" (
+  sites: Several,
+  range: SmallRange,
+  seed: Int,
+) {
+  rates = List.filled_by(sites, id => Rate(20.0 / F64(id * id + 1)))
+  expect_one_complete_log(run(Scenario {
+    ..with_faults(rates, random_faults(sites, seed), seed),
+    range,
+  }))
+}
+
+test "the rest carry on when a minority goes for good" (seed: Int, is_still_running: Bool) {
+  gone: List<SiteId> = [seed.floor_mod(5), (seed / 5).floor_mod(5)]
+  fault = for_good(if is_still_running { :isolated(gone) } else { :down(gone) })
+  simulation = run(Scenario { ..with_faults(List.filled(5, Rate(5.0)), [fault], seed), drain: 10s })
+  for id, region in simulation.regions { expect gone.has(id) or region.is_served() }
+}
+
+test "two sites that can't reach each other are both served through the third" (seed: Int) {
+  near = seed.floor_mod(3)
+  fault = for_good(:cut([near], [(near + 1) % 3]))
+  expect_one_complete_log(run(with_faults([10.0, 10.0, 10.0], [fault], seed)))
+}
+
+test "the revoking isn't left to a site that can't reach a majority" (seed: Int) {
+  faults = [for_good(:cut([0], [2, 3])), for_good(:down([4]))]
+  simulation = run(Scenario { ..with_faults(List.filled(5, Rate(5.0)), faults, seed), drain: 10s })
+  expect simulation.regions[1..4].all(region => region.is_served())
+}
+
+test "no command from after the loss of a majority executes" (seed: Int) {
+  simulation = run(with_faults([10.0, 10.0, 10.0, 10.0], [for_good(:isolated([0, 1]))], seed))
+  for region in simulation.regions {
+    expect region.requests.all(request => request.submitted < 500ms or request.latency is none)
+  }
 }
