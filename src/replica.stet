@@ -30,6 +30,10 @@ pub fn Replica.decision(self, owner: SiteId, turn: Turn) -> Decision? {
   (try @lanes[owner].get(turn)).decision()
 }
 
+pub fn Replica.decision_at(self, slot: Size) -> Decision? {
+  @decision(owner_of(slot, @site_count), turn_of(slot, @site_count))
+}
+
 // The command that this site put in one of its own turns.
 pub fn Replica.suggestion(self, turn: Turn) -> Command? { @lanes[@site].get(turn)?.suggestion }
 
@@ -67,9 +71,5 @@ fn Replica.reach(edit self, owner: SiteId, turn: Turn) {
 
 // Executes slots in order, and stops at the first that's undecided.
 fn Replica.execute(edit self) {
-  loop {
-    slot = @next_slot()
-    decision = @decision(owner_of(slot, @site_count), turn_of(slot, @site_count)) else return
-    @executor.apply(decision.entry())
-  }
+  while @decision_at(@next_slot()) is some(decision) { @executor.apply(decision.entry()) }
 }

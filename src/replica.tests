@@ -1,26 +1,4 @@
-const tea = Command { origin: 0, number: 1 }
-const toast = Command { origin: 2, number: 1 }
-
-fn three_replicas() -> List<Replica> { List.filled_by(3, site => Replica(site, 3)) }
-
-fn one_turn(owner: SiteId, turn: Turn) -> Turns { Turns { owner, start: turn, end: turn + 1 } }
-
-// Delivers letters among some sites until they stop, and returns all that they said.
-fn talk(edit replicas: List<Replica>, group: [SiteId]) -> List<Message> {
-  var said = List<Message>()
-  loop {
-    var letters = List<Letter>()
-    for site in group { letters.append(replicas[site].take_letters()) }
-    if letters.is_empty() { return said }
-
-    for letter in letters {
-      said.push(letter.message)
-      for site in group.filter(site => letter.audience.includes(site)) {
-        replicas[site].receive(letter.message)
-      }
-    }
-  }
-}
+import ./helpers { one_turn, talk, tea, three_replicas, toast }
 
 test "a decided command waits for the slots before it" {
   var replicas = three_replicas()

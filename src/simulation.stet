@@ -3,6 +3,7 @@ import random
 import ./faults { is_down }
 import ./network { Conditions, Network, Span }
 import ./protocol { Command, SiteId }
+import ./replica { Replica }
 import ./site { Packet, Policy, RangeSize, Site }
 
 // Commands per second. The clock counts microseconds.
@@ -83,6 +84,8 @@ pub fn Simulation.is_settled(self) -> Bool {
   frontier = @regions.map(region => region.site.frontier).max() else panic("there's a site")
   @regions.all(region => region.site.replica.next_slot() >= frontier)
 }
+
+pub fn Simulation.replicas(self) -> List<Replica> { @regions.map(region => region.site.replica) }
 
 fn Simulation.handle(edit self, event: Event) {
   id = match event {

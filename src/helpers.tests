@@ -1,0 +1,29 @@
+// Helpers for tests that drive replicas by hand.
+import ./outbox { Letter, Message }
+import ./protocol { Command, SiteId }
+import ./replica { Replica }
+import ./rotation { Turn, Turns }
+
+pub const tea = Command { origin: 0, number: 1 }
+pub const toast = Command { origin: 2, number: 1 }
+
+pub fn three_replicas() -> List<Replica> { List.filled_by(3, site => Replica(site, 3)) }
+
+pub fn one_turn(owner: SiteId, turn: Turn) -> Turns { Turns { owner, start: turn, end: turn + 1 } }
+
+// Delivers letters among some sites until they stop, and returns all that they said.
+pub fn talk(edit replicas: List<Replica>, group: [SiteId]) -> List<Message> {
+  var said = List<Message>()
+  loop {
+    var letters = List<Letter>()
+    for site in group { letters.append(replicas[site].take_letters()) }
+    if letters.is_empty() { return said }
+
+    for letter in letters {
+      said.push(letter.message)
+      for site in group.filter(site => letter.audience.includes(site)) {
+        replicas[site].receive(letter.message)
+      }
+    }
+  }
+}

@@ -1,0 +1,96 @@
+// Looks at all of the sites at once, as none of them can: what became of each slot, and whether
+// the rules held.
+import ./protocol { Command, Decision, Entry }
+import ./replica { Replica }
+import ./rotation { Turn, owner_of, turn_of }
+
+pub type Fate =
+  | committed(Command)
+  | passed
+  | revoked             // A majority filled it with a blank.
+  | preserved(Command)  // A revocation found the owner's command, and kept it.
+  | displaced(Command)  // A revocation put a blank where the owner had suggested this.
+  | undecided
+
+// The fate of each slot, up to the last that any site has decided or put a command in.
+pub fn fates(replicas: [Replica]) -> List<Fate> {
+  var all = List.filled_by(slots_known(replicas), slot => fate(replicas, slot))
+  while all.last() == :undecided and suggestion(replicas, all.size - 1) is none { _ = all.pop() }
+  all
+}
+
+// Sites agree on a slot's entry, but may have learned it in different ways, as when an owner
+// passes a turn that's being revoked. The revocation is then what's shown.
+fn fate(replicas: [Replica], slot: Size) -> Fate {
+  known = decisions(replicas, slot)
+  first = known.first() else return :undecided
+  is_revoked = known.any(decision => decision is :chosen(proposal) and proposal.ballot.round > 0)
+  match first.entry() {
+    :command(command) => if is_revoked { :preserved(command) } else { :committed(command) }
+    :blank if suggestion(replicas, slot) is some(command) => :displaced(command)
+    :blank => if is_revoked { :revoked } else { :passed }
+  }
+}
+
+pub table Rule | text: Str {
+  ownership    | "a slot holds only its owner's command or a blank"
+  agreement    | "every site agrees on each slot"
+  order        | "nothing executes past an undecided slot"
+  once         | "no command executes twice"
+}
+
+// Checks the sites' final state from outside, and returns the rules that it breaks.
+pub fn broken_rules(replicas: [Replica]) -> List<Rule> {
+  Rule.all.filter(rule => not holds(rule, replicas))
+}
+
+fn holds(rule: Rule, replicas: [Replica]) -> Bool {
+  match rule {
+    :ownership => every slot in 0..slots_known(replicas) {
+      entries(replicas, slot).all(entry => match entry {
+        :blank => true
+        :command(command) => command == suggestion(replicas, slot)
+      })
+    }
+    :agreement => every slot in 0..slots_known(replicas) {
+      Set.of(entries(replicas, slot)).size <= 1
+    }
+    :order => replicas.all(replica => replica.executor.executed == decided_commands(replica))
+    :once => replicas.all(
+      replica => Set.of(replica.executor.executed).size == replica.executor.executed.size
+    )
+  }
+}
+
+// The different commands that come before a replica's first undecided slot.
+fn decided_commands(replica: Replica) -> List<Command> {
+  var commands = Set<Command>(), slot: Size = 0
+  while replica.decision_at(slot) is some(decision) {
+    if decision.entry() is :command(command) { commands.add(command) }
+    slot += 1
+  }
+
+  commands.keys()
+}
+
+fn entries(replicas: [Replica], slot: Size) -> List<Entry> {
+  decisions(replicas, slot).map(decision => decision.entry())
+}
+
+fn decisions(replicas: [Replica], slot: Size) -> List<Decision> {
+  replicas.filter_map(replica => replica.decision_at(slot))
+}
+
+fn suggestion(replicas: [Replica], slot: Size) -> Command? {
+  replicas[owner_of(slot, replicas.size)].suggestion(turn_of(slot, replicas.size))
+}
+
+// No site has heard of a slot from here on.
+fn slots_known(replicas: [Replica]) -> Size {
+  var turns: Turn = 0
+  for replica in replicas {
+    for owner in 0..replicas.size { turns = max(turns, replica.turns_known(owner)) }
+  }
+
+  turns * replicas.size
+}
