@@ -13,7 +13,7 @@ pub type Fate =
   | undecided
 
 // The fate of each slot, up to the last that any site has decided or put a command in.
-pub fn fates(replicas: [Replica]) -> List<Fate> {
+pub fn fates(replicas: [read Replica]) -> List<Fate> {
   var all = List.filled_by(slots_known(replicas), slot => fate(replicas, slot))
   while all.last() == :undecided and suggestion(replicas, all.size - 1) is none { _ = all.pop() }
   all
@@ -21,7 +21,7 @@ pub fn fates(replicas: [Replica]) -> List<Fate> {
 
 // Sites agree on a slot's entry, but may have learned it in different ways, as when an owner
 // passes a turn that's being revoked. The revocation is then what's shown.
-fn fate(replicas: [Replica], slot: Size) -> Fate {
+fn fate(replicas: [read Replica], slot: Size) -> Fate {
   known = decisions(replicas, slot)
   first = known.first() else return :undecided
   is_revoked = known.any(decision => decision is :chosen(proposal) and proposal.ballot.round > 0)
@@ -40,11 +40,11 @@ pub table Rule | text: Str {
 }
 
 // Checks the sites' final state from outside, and returns the rules that it breaks.
-pub fn broken_rules(replicas: [Replica]) -> List<Rule> {
+pub fn broken_rules(replicas: [read Replica]) -> List<Rule> {
   Rule.all.filter(rule => not holds(rule, replicas))
 }
 
-fn holds(rule: Rule, replicas: [Replica]) -> Bool {
+fn holds(rule: Rule, replicas: [read Replica]) -> Bool {
   match rule {
     :ownership => every slot in 0..slots_known(replicas) {
       entries(replicas, slot).all(entry => match entry {
@@ -73,20 +73,20 @@ fn decided_commands(replica: Replica) -> List<Command> {
   commands.keys()
 }
 
-fn entries(replicas: [Replica], slot: Size) -> List<Entry> {
+fn entries(replicas: [read Replica], slot: Size) -> List<Entry> {
   decisions(replicas, slot).map(decision => decision.entry())
 }
 
-fn decisions(replicas: [Replica], slot: Size) -> List<Decision> {
+fn decisions(replicas: [read Replica], slot: Size) -> List<Decision> {
   replicas.filter_map(replica => replica.decision_at(slot))
 }
 
-fn suggestion(replicas: [Replica], slot: Size) -> Command? {
+fn suggestion(replicas: [read Replica], slot: Size) -> Command? {
   replicas[owner_of(slot, replicas.size)].suggestion(turn_of(slot, replicas.size))
 }
 
 // No site has heard of a slot from here on.
-fn slots_known(replicas: [Replica]) -> Size {
+fn slots_known(replicas: [read Replica]) -> Size {
   var turns: Turn = 0
   for replica in replicas {
     for owner in 0..replicas.size { turns = max(turns, replica.turns_known(owner)) }

@@ -1,6 +1,8 @@
 import ./helpers { one_turn, talk, tea, three_replicas, toast }
 import ./rotation { Turns }
 
+fn view(replicas: [Replica]) -> List<read Replica> { replicas.map(replica => replica) }
+
 test "each way that a slot can end is told apart" {
   jam = Command { origin: 0, number: 2 }
   var replicas = three_replicas()
@@ -25,7 +27,7 @@ test "each way that a slot can end is told apart" {
     :revoked,
   ]
 
-  expect fates(replicas) == expected and broken_rules(replicas) == []
+  expect fates(view(replicas)) == expected and broken_rules(view(replicas)) == []
 }
 
 test "a site that forgets what it suggested is caught" {
@@ -33,8 +35,8 @@ test "a site that forgets what it suggested is caught" {
   replicas[0].act(one_turn(0, 0), :suggest(tea))
   _ = talk(edit replicas, [0, 1])
   replicas[0] = Replica(0, 3)
-  expect broken_rules(replicas) == [Rule.ownership]
+  expect broken_rules(view(replicas)) == [Rule.ownership]
 
   replicas[0].act(one_turn(0, 0), :pass)
-  expect broken_rules(replicas) == [Rule.ownership, :agreement]
+  expect broken_rules(view(replicas)) == [Rule.ownership, :agreement]
 }

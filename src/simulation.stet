@@ -85,7 +85,9 @@ pub fn Simulation.is_settled(self) -> Bool {
   @regions.all(region => region.site.replica.next_slot() >= frontier)
 }
 
-pub fn Simulation.replicas(self) -> List<Replica> { @regions.map(region => region.site.replica) }
+pub fn Simulation.replicas(self) -> List<read Replica> {
+  @regions.map(region => region.site.replica)
+}
 
 fn Simulation.handle(edit self, event: Event) {
   id = match event {

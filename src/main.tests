@@ -1,0 +1,99 @@
+import server/scenarios { CommandResult, run_command }
+
+fn with_tool(scene: fn()) { scenarios.run(main, autostart: false, scene) }
+
+test "a run with an outage is drawn and explained" with scenarios {
+  with_tool(() => {
+    expect run_command("--rates 6,4,1 --duration 2s --cut B@600ms..1.5s") == CommandResult {
+      stdout: """
+        slot 0    3    6    9    12   15   18   21   24   27   30   33   36   39   42   45   48   51   54
+        A    A1   ·    A2   A3   A4   A5   A6   A7   A8   A9   A10  ·    ·    ·    ·    ·    ·    ·    ·
+        B    B1   B2   (B3)░(B4)░(B5)░(B6)░░░░░░░░░░░░░░░░░░░░░░░░░░░░░░░░░░░░·    ·    ·    ·    B7   B8
+        C    C1   ·    C2   ·    ·    ·    ·    ·    ·    ·    ·    ·    ·    ·    ·    ·    ·    ·    ·
+
+        slot 57   60   63   66   69
+        A    ·    ·    ·    ·    ·
+        B    B3   B4   B5   B6   B9
+        C    C3   ·    ·    ·
+
+        Read down each column, and then across.
+        A1 committed   · passed   ░░░ revoked   A1*░ kept by a revocation   (A1) displaced   ? undecided
+
+          0.600s  cut off: B
+          0.964s  A moves to revoke B's slots from 7 to 37
+          1.469s  A moves to revoke B's slots from 40 to 49
+          1.500s  reconnected: B
+          1.678s  B3 lost slot 7, and is proposed again in slot 58
+          1.909s  B4 lost slot 10, and is proposed again in slot 61
+          1.909s  B5 lost slot 13, and is proposed again in slot 64
+          1.909s  B6 lost slot 16, and is proposed again in slot 67
+
+        site  submitted  waiting  passed  revoked  median wait  longest  executed
+        A            10        0      14        0        173ms    601ms        22
+        B             9        0       4       11        305ms   1302ms        22
+        C             3        0      20        0         87ms    691ms        22
+
+        Every site had caught up at 2.119s. The network lost 113 of 442 packets.
+        held: a slot holds only its owner's command or a blank
+        held: every site agrees on each slot
+        held: nothing executes past an undecided slot
+        held: no command executes twice
+
+        """,
+    }
+  })
+}
+
+test "a run that loses its majority says what's still waiting" with scenarios {
+  with_tool(() => {
+    outcome = run_command("--duration 1s --down BC@300ms.. --drain 1s --summary")
+    expect outcome.exit_code == 0
+    expect outcome.stdout.lines().first_items(6) == [
+      "site  submitted  waiting  passed  revoked  median wait  longest  executed",
+      "A            10        9       0        0         89ms     89ms         2",
+      "B             2        1       0        0         86ms     86ms         2",
+      "C             1        1       1        0            -        -         2",
+      "",
+      "Some sites were still behind at 2.000s. The network lost 106 of 155 packets.",
+    ]
+  })
+}
+
+test "the timeline has each fault's start and end, as far as the run got" with scenarios {
+  with_tool(() => {
+    outcome = run_command("--rates 0,0,0 --cut A:BC@2s..2.1s --down C@1s..1.1s --down A@1h..")
+    expect outcome.stdout.lines()[2..7] == [
+      "  1.000s  down: C",
+      "  1.100s  up again: C",
+      "  2.000s  link cut: A to B, C",
+      "  2.100s  link restored: A to B, C",
+      "",
+    ]
+  })
+}
+
+table Wrong     | arguments: Str       | complaint: Str {
+  no_number     | "--rates 1,,2"       | "--rates takes numbers"
+  negative_rate | "--rates 1,-2"       | "--rates takes numbers"
+  not_a_number  | "--rates nan"        | "--rates takes numbers"
+  many_sites    | "--rates 0,0,0,0,0,0,0,0,0,0,0,0,0,0,0,0,0,0,0,0,0,0,0,0,0,0,0" | "at most 26"
+  no_period     | "--down B"           | "needs a period"
+  no_dots       | "--down B@1s"        | "needs a period"
+  no_unit       | "--cut B@1..2"       | "needs a period"
+  backward      | "--down B@2s..1s"    | "has to end after it starts"
+  no_site       | "--down @1s..2s"     | "capital letters"
+  link_down     | "--down A:B@1s..2s"  | "capital letters"
+  fourth_site   | "--cut A:D@1s..2s"   | "has no number for"
+  both_sides    | "--cut AB:BC@1s..2s" | "both sides"
+  too_lossy     | "--loss 101"         | "from 0 to 100"
+  no_range      | "--range 0"          | "from 1 to 1,000,000"
+}
+
+test "a mistake in the command line is named, and nothing runs" with scenarios {
+  wrong = each(Wrong.all)
+  with_tool(() => {
+    outcome = run_command(wrong.arguments)
+    expect outcome.exit_code == 2 and outcome.stdout == ""
+    expect outcome.stderr.contains(wrong.complaint)
+  })
+}
