@@ -30,16 +30,23 @@ pub fn Watch.hear(edit self, peer: SiteId, hears_majority: Bool) {
   if hears_majority { @peers[peer].last_able = @now }
 }
 
-pub fn Watch.hears_majority(self) -> Bool {
-  @peers.count(peer => @is_recent(peer.last_heard)) > @peers.size / 2
+pub fn Watch.hears_majority(self) -> Bool { @heard_majority_within(@patience) }
+
+fn Watch.heard_majority_within(self, time: Duration) -> Bool {
+  @peers.count(peer => @now - peer.last_heard <= time) > @peers.size / 2
 }
 
-// The lowest site that isn't silent does the revoking, so that revokers seldom compete. A site
-// that has just come back waits first, since it hasn't had time to hear from everyone.
+// The lowest site that isn't silent does the revoking, so that revokers seldom compete.
 pub fn Watch.should_revoke(self, owner: SiteId) -> Bool {
   @is_silent(@peers[owner])
     and @peers[..@site].all(peer => @is_silent(peer))
-    and not @is_recent(@last_alone)
+    and @is_well_connected()
+}
+
+// A site that's being cut off loses its peers one at a time, and regains them one at a time. It
+// mustn't blame the first to go or the last to return.
+fn Watch.is_well_connected(self) -> Bool {
+  @heard_majority_within(@patience / 2) and not @is_recent(@last_alone)
 }
 
 // A peer that can't hear a majority can't get its slots decided, so it's as good as silent.

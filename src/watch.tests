@@ -33,3 +33,13 @@ test "a site that was cut off revokes nobody until it has been back for a while"
   watch.listen(200ms, [1])
   expect watch.should_revoke(2)
 }
+
+test "a site that's being cut off doesn't blame the first peer that it loses" {
+  var watch = Watch(1, 3, 1s)
+  watch.listen(2s, [0, 2])
+  watch.listen(200ms, [2])
+  for _ in 0..20 {
+    watch.listen(100ms, [])
+    expect not watch.should_revoke(0)
+  }
+}
