@@ -2,7 +2,7 @@
 // site.stet, so no mistake about time or about who is silent can make two replicas disagree.
 import ./executor { Executor }
 import ./outbox { Audience, Letter, Message, Outbox }
-import ./protocol { Command, Decision, SiteCount, SiteId }
+import ./protocol { Command, Decision, Entry, Note, SiteCount, SiteId }
 import ./rotation { Turn, Turns, owner_of, turn_of }
 import ./slot { Action, Slot }
 
@@ -13,6 +13,67 @@ pub type Replica {
   lanes: List<List<Slot>>,  // By owner and then by turn, as far as this site has heard of them.
   outbox: Outbox = Outbox {},
 }
+  claim @site < @site_count and @lanes.size == @site_count
+  claim every owner, lane in @lanes {
+    every slot in lane {
+      slot.site == @site and slot.owner == owner and slot.site_count == @site_count
+    }
+  }
+
+  // Nothing executes past an undecided slot, and what executes is what was decided.
+  claim every slot, entry in @executor.entries { entry_in(@lanes, slot) == entry }
+
+  // It sends only what it has said or heard.
+  claim every owner: SiteId, turn: Turn, note: Note {
+    if @outbox.carries(owner, turn, note) { @knows(owner, turn, note) }
+  }
+
+// This site's copy of a slot, or none if it hasn't heard of that slot.
+pub spec fn Replica.slot(self, owner: SiteId, turn: Turn) -> Slot? {
+  (try @lanes.get(owner)).get(turn)
+}
+
+spec fn entry_in(lanes: [List<Slot>], slot: Int) -> Entry? {
+  if lanes.is_empty() { return none }
+  (try (try lanes.get(slot % lanes.size)).get(slot / lanes.size)).entry()
+}
+
+pub spec fn Replica.knows(self, owner: SiteId, turn: Turn, note: Note) -> Bool {
+  @slot(owner, turn) is some(slot) and slot.knows(note)
+}
+
+pub spec fn Replica.has_heard(self, owner: SiteId, turn: Turn, note: Note) -> Bool {
+  @slot(owner, turn) is some(slot) and slot.journal.heard.has(note)
+}
+
+// No slot has gone back on anything, and all that's newly heard was in `received`.
+pub spec fn Replica.follows(self, before: Replica, received: Message?) -> Bool {
+  @site == before.site
+    and @site_count == before.site_count
+    and (every owner: SiteId, turn: Turn {
+      if before.slot(owner, turn) is some(was) {
+        @slot(owner, turn) is some(now) and now.follows(was)
+      }
+    })
+    and every owner: SiteId, turn: Turn, note: Note {
+      if @has_heard(owner, turn, note) {
+        before.has_heard(owner, turn, note)
+          or (received is some(message) and message.carries(owner, turn, note))
+      }
+    }
+}
+
+// Any suggestion that's new is of this command.
+spec fn Replica.suggests_only(self, before: Replica, command: Command?) -> Bool {
+  every owner: SiteId, turn: Turn {
+    if @slot(owner, turn)?.suggestion is some(held) {
+      held == command or held == before.slot(owner, turn)?.suggestion
+    }
+  }
+}
+
+// It has executed all that it can.
+spec fn Replica.is_up_to_date(self) -> Bool { entry_in(@lanes, @executor.entries.size) is none }
 
 pub fn Replica.new(site: SiteId, site_count: SiteCount) -> Replica {
   require site < site_count
@@ -39,7 +100,13 @@ pub fn Replica.suggestion(self, turn: Turn) -> Command? { @lanes[@site].get(turn
 
 // Takes an action in each of these turns that allows it.
 pub fn Replica.act(edit self, turns: Turns, action: Action) {
+  claim @follows(old self, none) and @is_up_to_date()
+  claim @suggests_only(old self, if action is :suggest(command) { command } else { none })
+
   for turn in turns.start..turns.end {
+    invariant @follows(old self, none)
+    invariant @suggests_only(old self, if action is :suggest(command) { command } else { none })
+
     @reach(turns.owner, turn)
     if @lanes[turns.owner][turn].act(action) is some(note) {
       @outbox.add(:everyone, turns.owner, turn, note)
@@ -50,9 +117,13 @@ pub fn Replica.act(edit self, turns: Turns, action: Action) {
 }
 
 pub fn Replica.receive(edit self, message: Message) {
+  claim @follows(old self, message) and @is_up_to_date() and @suggests_only(old self, none)
+
   Message { turns, note } = message
   audience: Audience = if note.step.is_request() { :one(note.author) } else { :everyone }
   for turn in turns.start..turns.end {
+    invariant @follows(old self, message) and @suggests_only(old self, none)
+
     @reach(turns.owner, turn)
     if @lanes[turns.owner][turn].receive(note) is some(answer) {
       @outbox.add(audience, turns.owner, turn, answer)
@@ -63,13 +134,26 @@ pub fn Replica.receive(edit self, message: Message) {
 }
 
 // Returns what there is to send. Letters that include this site have to come back to `receive`.
-pub fn Replica.take_letters(edit self) -> List<Letter> { replace(edit @outbox.letters, []) }
+pub fn Replica.take_letters(edit self) -> List<Letter> {
+  claim @follows(old self, none) and @suggests_only(old self, none)
+  claim every letter in result {
+    every owner: SiteId, turn: Turn, note: Note {
+      if letter.message.carries(owner, turn, note) { @knows(owner, turn, note) }
+    }
+  }
+
+  replace(edit @outbox.letters, [])
+}
 
 fn Replica.reach(edit self, owner: SiteId, turn: Turn) {
+  claim @follows(old self, none) and @suggests_only(old self, none)
+
   @lanes[owner].grow_to(turn + 1, Slot(@site, owner, @site_count))
 }
 
 // Executes slots in order, and stops at the first that's undecided.
 fn Replica.execute(edit self) {
+  claim @follows(old self, none) and @is_up_to_date() and @suggests_only(old self, none)
+
   while @decision_at(@next_slot()) is some(decision) { @executor.apply(decision.entry()) }
 }

@@ -124,6 +124,17 @@ pub type Slot {
     @knows(Note { author: known.author, step: :announce(known.decision) })
   }
 
+// Nothing that was said or heard is forgotten, and a suggestion or a decision is final.
+pub spec fn Slot.follows(self, before: Slot) -> Bool {
+  @site == before.site
+    and @owner == before.owner
+    and @site_count == before.site_count
+    and (every step in before.journal.said { @journal.said.has(step) })
+    and (every note in before.journal.heard { @journal.heard.has(note) })
+    and (before.suggestion is none or @suggestion == before.suggestion)
+    and (before.announcement is none or @announcement == before.announcement)
+}
+
 // The site has either said this or heard it.
 pub spec fn Slot.knows(self, note: Note) -> Bool {
   @journal.heard.has(note) or (note.author == @site and @journal.said.has(note.step))
@@ -149,6 +160,10 @@ fn Slot.is_leading(self) -> Bool { @attempt?.ballot == @promised }
 
 // Returns what to tell every site, or none if the slot doesn't allow this action.
 pub fn Slot.act(edit self, action: Action) -> Note? {
+  claim @follows(old self) and @journal.heard == old @journal.heard
+  claim @suggestion == old @suggestion or (action is :suggest(command) and @suggestion == command)
+  claim if result is some(sent) { @knows(sent) }
+
   match action {
     :suggest(command) => @suggest(command)
     :pass => @pass()
@@ -203,6 +218,10 @@ fn Slot.ask(edit self) -> Note? {
 
 // Handles a note from any site, including this one, and returns what to send because of it.
 pub fn Slot.receive(edit self, note: Note) -> Note? {
+  claim @follows(old self) and @journal.heard == old @journal.heard + [note]
+  claim @suggestion == old @suggestion
+  claim if result is some(sent) { @knows(sent) }
+
   @journal.hear(note)
   if @announcement is some(known) {
     if not note.step.is_request() { return none }
