@@ -107,6 +107,8 @@ fn Site.suggest(edit self, command: Command) -> Size {
   turn = @used_turns
   @used_turns += 1
   @replica.act(Turns { owner: @id(), start: turn, end: @used_turns }, :suggest(command))
+  if @replica.suggestion(turn) != command { panic("a turn that isn't spent takes a suggestion") }
+
   slot = slot_number(@id(), turn, @site_count())
   @frontier = slot + 1
   slot
