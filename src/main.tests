@@ -20,20 +20,20 @@ test "a run with an outage is drawn and explained" with scenarios {
         A1 committed   · passed   ░░░ revoked   A1*░ kept by a revocation   (A1) displaced   ? undecided
 
           0.600s  cut off: B
-          0.964s  A moves to revoke B's slots from 7 to 37
+          1.016s  A moves to revoke B's slots from 7 to 37
           1.469s  A moves to revoke B's slots from 40 to 49
           1.500s  reconnected: B
-          1.678s  B3 lost slot 7, and is proposed again in slot 58
-          1.909s  B4 lost slot 10, and is proposed again in slot 61
-          1.909s  B5 lost slot 13, and is proposed again in slot 64
-          1.909s  B6 lost slot 16, and is proposed again in slot 67
+          1.674s  B3 lost slot 7, and is proposed again in slot 58
+          1.908s  B4 lost slot 10, and is proposed again in slot 61
+          1.908s  B5 lost slot 13, and is proposed again in slot 64
+          1.908s  B6 lost slot 16, and is proposed again in slot 67
 
         site  submitted  waiting  passed  revoked  median wait  longest  executed
-        A            10        0      14        0        173ms    601ms        22
-        B             9        0       4       11        305ms   1302ms        22
-        C             3        0      20        0         87ms    691ms        22
+        A            10        0      14        0        199ms    642ms        22
+        B             9        0       4       11        304ms   1301ms        22
+        C             3        0      20        0         93ms    737ms        22
 
-        Every site had caught up at 2.119s. The network lost 113 of 442 packets.
+        Every site had caught up at 2.122s. The network lost 113 of 443 packets.
         held: a slot holds only its owner's command or a blank
         held: every site agrees on each slot
         held: nothing executes past an undecided slot

@@ -82,7 +82,7 @@ fn Simulation.new(scenario: Scenario) -> Simulation {
 // True if every site has executed every slot that any site is waiting for.
 pub fn Simulation.is_settled(self) -> Bool {
   frontier = @regions.map(region => region.site.frontier).max() else panic("there's a site")
-  @regions.all(region => region.site.replica.next_slot() >= frontier)
+  @regions.all(region => region.site.is_finished_before(frontier))
 }
 
 pub fn Simulation.replicas(self) -> List<read Replica> {

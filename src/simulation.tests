@@ -73,9 +73,11 @@ fn with_faults(rates: List<Rate>, faults: List<Fault>, seed: Int) -> Scenario {
   Scenario { ..calm, rates, conditions, seed, drain: 20s }
 }
 
-fn for_good(failure: Failure) -> Fault {
-  Fault { failure, period: Period { start: 500ms, end: none } }
+fn during(failure: Failure, start: Duration, end: Duration?) -> Fault {
+  Fault { failure, period: Period { start, end } }
 }
+
+fn for_good(failure: Failure) -> Fault { during(failure, 500ms, none) }
 
 fn Region.is_served(self) -> Bool { @requests.all(request => request.latency is not none) }
 
@@ -93,7 +95,7 @@ fn random_faults(site_count: Int, seed: Int) -> List<Fault> {
     }
 
     start = rng.below(2000) * 1ms
-    Fault { failure, period: Period { start, end: start + rng.below(2000) * 1ms } }
+    during(failure, start, start + rng.below(2000) * 1ms)
   })
 }
 
@@ -137,4 +139,41 @@ test "no command from after the loss of a majority executes" (seed: Int) {
   for region in simulation.regions {
     expect region.requests.all(request => request.submitted < 500ms or request.latency is none)
   }
+}
+
+// Site 1 used to revoke site 0's turns just ahead of each new proposal, forever.
+test "a site that a majority still hears isn't starved by one that doesn't" {
+  faults = [
+    during(:down([0, 1]), 324ms, 1820ms),
+    during(:isolated([0, 1]), 1888ms, 2185ms),
+    during(:isolated([2]), 800ms, 1687ms),
+    during(:isolated([1, 2]), 1762ms, 2764ms),
+    during(:down([1]), 1941ms, 2738ms),
+    during(:cut([0], [1]), 2331ms, none),
+  ]
+
+  conditions = Conditions { ..calm.conditions, duplicates: 30, faults }
+  expect_one_complete_log(run(Scenario {
+    ..calm,
+    rates: [30.0, 0.0, 30.0],
+    duration: 4s,
+    conditions,
+    seed: 7862,
+  }))
+}
+
+test "a cut link alone gets nobody revoked" (seed: Int) {
+  near = seed.floor_mod(3)
+  conditions = Conditions { ..calm.conditions, faults: [for_good(:cut([near], [(near + 1) % 3]))] }
+  simulation = run(Scenario { ..calm, conditions, seed })
+  expect simulation.regions.all(region => region.site.incidents.is_empty())
+}
+
+test "two majorities hear of each other's slots through a site that has no majority" (seed: Int) {
+  faults = [for_good(:cut([0, 1, 2], [4, 5, 6])), for_good(:cut([3], [1, 2, 5, 6]))]
+  simulation = run(Scenario { ..with_faults(List.filled(7, Rate(3.0)), faults, seed), drain: 5s })
+  expect [0, 4].all(id => simulation.regions[id].is_served())
+
+  // Site 3 can't commit, and mustn't keep using up slots by trying.
+  expect simulation.regions[3].site.incidents.is_empty()
 }

@@ -7,7 +7,7 @@ import ./outbox { Message }
 import ./protocol { Command, SiteCount, SiteId }
 import ./replica { Replica }
 import ./rotation { Turn, Turns, slot_number, turns_before }
-import ./watch { Watch }
+import ./watch { Sightings, Watch }
 
 pub type RangeSize = Size where it >= 1
 
@@ -28,9 +28,9 @@ pub fn Policy.new(round_trip: Duration, range: RangeSize) -> Policy {
 pub data Packet {
   from: SiteId,
   to: SiteId,
-  frontier: Size,        // The sender's.
-  hears_majority: Bool,  // Whether the sender does.
-  spent_turns: Turn,     // The receiver's turns before this are used, or are being revoked.
+  frontier: Size,  // The sender's.
+  sightings: Sightings,
+  spent_turns: Turn,  // The receiver's turns before this are used, or are being revoked.
   messages: List<Message>,
 }
 
@@ -67,6 +67,12 @@ pub fn Site.new(id: SiteId, site_count: SiteCount, policy: Policy) -> Site {
 
 pub fn Site.id(self) -> SiteId { @replica.site }
 
+// True if it has executed every slot before this one, and has no displaced command left to propose.
+pub fn Site.is_finished_before(self, slot: Size) -> Bool {
+  @replica.next_slot() >= slot
+    and every turn in @checked_turns..@executed_turns(@id()) { @displaced_command(turn) is none }
+}
+
 fn Site.site_count(self) -> SiteCount { @replica.site_count }
 
 // Puts a client's command in this site's next turn.
@@ -80,7 +86,7 @@ pub fn Site.receive(edit self, packet: Packet, now: Duration) -> List<Packet> {
   require packet.to == @id()
 
   @watch.advance(now)
-  @watch.hear(packet.from, packet.hears_majority)
+  @watch.hear(packet.from, packet.sightings)
   for message in packet.messages { @replica.receive(message) }
 
   // It gives up the turns that others have moved past, and any that it's too late to use.
@@ -92,7 +98,7 @@ pub fn Site.receive(edit self, packet: Packet, now: Duration) -> List<Packet> {
 // Chases overdue slots, and returns a packet for every peer, even if there's nothing to say.
 pub fn Site.tick(edit self, now: Duration) -> List<Packet> {
   @watch.advance(now)
-  if now >= @next_retry and @watch.hears_majority() {
+  if now >= @next_retry and @watch.is_in_touch() {
     @chase_overdue_slots()
     @overdue_before = @frontier
     @next_retry = now + @policy.retry
@@ -123,7 +129,7 @@ fn Site.pass_until(edit self, end: Turn) {
 // Makes up for lost packets, and finishes revocations that were left half done.
 fn Site.chase_overdue_slots(edit self) {
   // Two sites that both feel responsible for a slot could overtake each other's ballots forever.
-  may_overtake = @coin.chance(0.5)
+  may_overtake = @watch.hears_majority() and @coin.chance(0.5)
   for owner in 0..@site_count() {
     turns = Turns {
       owner,
@@ -153,18 +159,23 @@ fn Site.revoke_ahead(edit self, owner: SiteId, now: Duration) {
 }
 
 // A command moves only once its slot is decided as a blank. Before that, a revocation could still
-// keep it, and it would end up in two slots.
+// keep it, and it would end up in two slots. It also waits for a majority, or it would only be
+// displaced again.
 fn Site.propose_displaced_again(edit self, now: Duration) {
+  if not @watch.hears_majority() { return }
+
   while @checked_turns < @executed_turns(@id()) {
     turn = @checked_turns
     @checked_turns += 1
-    command = @replica.suggestion(turn) else continue
+    command = @displaced_command(turn) else continue
+    new_slot = @suggest(command)
     lost_slot = slot_number(@id(), turn, @site_count())
-    if @replica.executor.entries[lost_slot] == :blank {
-      new_slot = @suggest(command)
-      @incidents.push((now, :displaced(command, lost_slot, new_slot)))
-    }
+    @incidents.push((now, :displaced(command, lost_slot, new_slot)))
   }
+}
+
+fn Site.displaced_command(self, turn: Turn) -> Command? {
+  if @replica.decision(@id(), turn)?.entry() == :blank { @replica.suggestion(turn) } else { none }
 }
 
 fn Site.executed_turns(self, owner: SiteId) -> Turn {
@@ -204,7 +215,7 @@ fn Site.packet_for(self, to: SiteId, take messages: List<Message>) -> Packet {
     from: @id(),
     to,
     frontier: @frontier,
-    hears_majority: @watch.hears_majority(),
+    sightings: @watch.sightings(),
     spent_turns: @replica.turns_known(to),
     messages,
   }

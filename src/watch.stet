@@ -1,11 +1,19 @@
 // One site's guess at which of its peers have gone silent, and whether it should revoke their
 // turns. A wrong guess costs time, but never agreement.
+//
+// A site is "able" while it hears a majority. One that isn't can't get its slots decided, so it's
+// as good as silent. Sites also vouch for each other, so that one broken link gets nobody revoked.
+// One hop is enough for that, since any two able sites have a peer in common.
 import ./protocol { SiteCount, SiteId }
 
 data Peer {
   last_heard: Duration = 0s,
-  last_able: Duration = 0s,  // When it last said that it could hear a majority.
+  last_able: Duration = 0s,     // By its own word.
+  last_vouched: Duration = 0s,  // When it was last able, by anyone's word.
 }
+
+// For each site, how long ago it was last able by its own word. Clocks needn't agree.
+pub type Sightings = List<Duration>
 
 pub type Watch {
   site: SiteId,
@@ -21,20 +29,28 @@ pub fn Watch.new(site: SiteId, site_count: SiteCount, patience: Duration) -> Wat
 
 pub fn Watch.advance(edit self, now: Duration) {
   @now = now
-  @peers[@site] = Peer { last_heard: now, last_able: now }
-  if not @hears_majority() { @last_alone = now }
+  @peers[@site].last_heard = now
+  if @hears_majority() {
+    @peers[@site] = Peer { last_heard: now, last_able: now, last_vouched: now }
+  } else {
+    @last_alone = now
+  }
 }
 
-pub fn Watch.hear(edit self, peer: SiteId, hears_majority: Bool) {
-  @peers[peer].last_heard = @now
-  if hears_majority { @peers[peer].last_able = @now }
+pub fn Watch.sightings(self) -> Sightings { @peers.map(peer => @now - peer.last_able) }
+
+pub fn Watch.hear(edit self, from: SiteId, sightings: Sightings) {
+  @peers[from].last_heard = @now
+  @peers[from].last_able = max(@peers[from].last_able, @now - sightings[from])
+  for site, age in sightings {
+    @peers[site].last_vouched = max(@peers[site].last_vouched, @now - age)
+  }
 }
 
 pub fn Watch.hears_majority(self) -> Bool { @heard_majority_within(@patience) }
 
-fn Watch.heard_majority_within(self, time: Duration) -> Bool {
-  @peers.count(peer => @now - peer.last_heard <= time) > @peers.size / 2
-}
+// True if this site is able, or hears one that is. Otherwise it has nobody to learn from.
+pub fn Watch.is_in_touch(self) -> Bool { @peers.any(peer => @is_recent(peer.last_able)) }
 
 // The lowest site that isn't silent does the revoking, so that revokers seldom compete.
 pub fn Watch.should_revoke(self, owner: SiteId) -> Bool {
@@ -49,7 +65,10 @@ fn Watch.is_well_connected(self) -> Bool {
   @heard_majority_within(@patience / 2) and not @is_recent(@last_alone)
 }
 
-// A peer that can't hear a majority can't get its slots decided, so it's as good as silent.
-fn Watch.is_silent(self, peer: Peer) -> Bool { not @is_recent(peer.last_able) }
+fn Watch.heard_majority_within(self, time: Duration) -> Bool {
+  @peers.count(peer => @now - peer.last_heard <= time) > @peers.size / 2
+}
+
+fn Watch.is_silent(self, peer: Peer) -> Bool { not @is_recent(peer.last_vouched) }
 
 fn Watch.is_recent(self, time: Duration) -> Bool { @now - time <= @patience }

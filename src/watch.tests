@@ -1,9 +1,12 @@
-// Lets time pass in steps of 100ms, in which each of these peers is heard from.
+// Lets time pass in steps of 100ms, in which each of these peers is heard from, and vouches for
+// nobody else.
 fn Watch.listen(edit self, time: Duration, peers: [SiteId], are_able: Bool = true) {
   end = @now + time
   while @now < end {
     @advance(@now + 100ms)
-    for peer in peers { @hear(peer, are_able) }
+    for peer in peers {
+      @hear(peer, List.filled_by(3, site => if site == peer and are_able { 0s } else { @now }))
+    }
   }
 }
 
@@ -42,4 +45,15 @@ test "a site that's being cut off doesn't blame the first peer that it loses" {
     watch.listen(100ms, [])
     expect not watch.should_revoke(0)
   }
+}
+
+test "a peer isn't revoked while another vouches for it, but hearsay isn't passed on" {
+  var watch = Watch(0, 3, 1s)
+  for step in 1..=30 {
+    watch.advance(step * 100ms)
+    watch.hear(1, [0s, 0s, 50ms])
+    expect not watch.should_revoke(2)
+  }
+
+  expect watch.sightings() == [0s, 0s, 3s]
 }
