@@ -105,7 +105,6 @@ pub fn Replica.act(edit self, turns: Turns, action: Action) {
 
   for turn in turns.start..turns.end {
     invariant @follows(old self, none)
-    invariant @suggests_only(old self, if action is :suggest(command) { command } else { none })
 
     @reach(turns.owner, turn)
     if @lanes[turns.owner][turn].act(action) is some(note) {

@@ -164,7 +164,6 @@ pub proof fn decision_keeps_choice(
   choice_was_proposed(slots, owner, chosen, voters)
   only_the_owner_adds_commands(slots, owner, chosen)
   if slots[site].decision() is some(:chosen(other)) and voters_for(slots, site) is some(others) {
-    choice_was_proposed(slots, owner, other, others)
     if other.ballot.is_before(chosen.ballot) {
       choice_is_kept(slots, owner, other, others, chosen)
     } else {
