@@ -14,3 +14,21 @@
 5. No command executes twice.
 6. My command isn't lost: if a revocation displaces it, my site proposes it again.
 7. An idle or silent site doesn't hold up the others, as long as a majority can talk.
+
+## Other rules that a user would notice
+- A site is silent when no peer has known it to hear a majority for eight heartbeats. A heartbeat is
+  a quarter of the slowest round trip, and at least 10ms. One broken link isn't silence.
+- The lowest-lettered site that isn't silent does the revoking. It revokes `--range` turns beyond
+  the latest command, and extends that when half are used up. `--range` is at most 1,000,000, since
+  every revoked turn is stored.
+- A site that comes back passes any turn that a peer has begun to revoke. If its pass arrives first,
+  the turn is drawn as passed, although the timeline has the move to revoke it.
+- A displaced command is proposed again once its site has executed the blank and hears a majority.
+  So a site's commands may execute in another order than they were submitted in.
+- A site that's down takes no commands, and those that would have arrived aren't counted. One that's
+  cut off keeps taking them.
+- Clients arrive at random, at each site's average rate. Faults don't change when.
+- There are 1 to 26 sites, since each is named by a letter.
+- A run ends when the traffic is over and every site has caught up, or else `--drain` after the
+  traffic. Sites that are still behind are reported, but break no rule, so the exit code is 0.
+- The drawing has what any site has decided, so a site that's behind may not know all of it.
