@@ -1,4 +1,5 @@
 // Helpers for tests that drive replicas by hand.
+import ./history { Account }
 import ./outbox { Letter, Message }
 import ./protocol { Command, SiteId }
 import ./replica { Replica }
@@ -26,4 +27,9 @@ pub fn talk(edit replicas: List<Replica>, group: [SiteId]) -> List<Message> {
       }
     }
   }
+}
+
+// A true account of each replica.
+pub fn accounts_of(replicas: [Replica]) -> List<Account> {
+  replicas.map(replica => Account { replica, executed: replica.executor.executed })
 }

@@ -39,12 +39,17 @@ pub table Rule | text: Str {
   once         | "no command executes twice"
 }
 
+// What one site had done when the run ended. Nothing here has to make sense, so that a test can
+// show each check what it's meant to catch.
+pub data Account { replica: read Replica, executed: [Command] }
+
 // Checks the sites' final state from outside, and returns the rules that it breaks.
-pub fn broken_rules(replicas: [read Replica]) -> List<Rule> {
-  Rule.all.filter(rule => not holds(rule, replicas))
+pub fn broken_rules(accounts: [Account]) -> List<Rule> {
+  Rule.all.filter(rule => not holds(rule, accounts))
 }
 
-fn holds(rule: Rule, replicas: [read Replica]) -> Bool {
+fn holds(rule: Rule, accounts: [Account]) -> Bool {
+  replicas: List<read Replica> = accounts.map(account => account.replica)
   match rule {
     :ownership => every slot in 0..slots_known(replicas) {
       entries(replicas, slot).all(entry => match entry {
@@ -55,10 +60,8 @@ fn holds(rule: Rule, replicas: [read Replica]) -> Bool {
     :agreement => every slot in 0..slots_known(replicas) {
       Set.of(entries(replicas, slot)).size <= 1
     }
-    :order => replicas.all(replica => replica.executor.executed == decided_commands(replica))
-    :once => replicas.all(
-      replica => Set.of(replica.executor.executed).size == replica.executor.executed.size
-    )
+    :order => accounts.all(account => account.executed == decided_commands(account.replica))
+    :once => accounts.all(account => Set.of(account.executed).size == account.executed.size)
   }
 }
 

@@ -1,10 +1,11 @@
-import ./helpers { one_turn, talk, tea, three_replicas, toast }
+import ./helpers { accounts_of, one_turn, talk, tea, three_replicas, toast }
 import ./rotation { Turns }
+
+const jam = Command { origin: 0, number: 2 }
 
 fn view(replicas: [Replica]) -> List<read Replica> { replicas.map(replica => replica) }
 
 test "each way that a slot can end is told apart" {
-  jam = Command { origin: 0, number: 2 }
   var replicas = three_replicas()
   replicas[1].act(one_turn(1, 0), :pass)
   replicas[2].act(one_turn(2, 0), :suggest(toast))
@@ -27,7 +28,7 @@ test "each way that a slot can end is told apart" {
     :revoked,
   ]
 
-  expect fates(view(replicas)) == expected and broken_rules(view(replicas)) == []
+  expect fates(view(replicas)) == expected and broken_rules(accounts_of(replicas)) == []
 }
 
 test "a site that forgets what it suggested is caught" {
@@ -35,8 +36,46 @@ test "a site that forgets what it suggested is caught" {
   replicas[0].act(one_turn(0, 0), :suggest(tea))
   _ = talk(edit replicas, [0, 1])
   replicas[0] = Replica(0, 3)
-  expect broken_rules(view(replicas)) == [Rule.ownership]
+  expect broken_rules(accounts_of(replicas)) == [Rule.ownership]
 
   replicas[0].act(one_turn(0, 0), :pass)
-  expect broken_rules(view(replicas)) == [Rule.ownership, :agreement]
+  expect broken_rules(accounts_of(replicas)) == [Rule.ownership, :agreement]
+}
+
+// Every site knows that the log is tea, a blank, toast, jam, an undecided slot, and more toast.
+fn log_with_a_gap() -> List<Replica> {
+  var replicas = three_replicas()
+  replicas[0].act(one_turn(0, 0), :suggest(tea))
+  replicas[1].act(one_turn(1, 0), :pass)
+  replicas[2].act(one_turn(2, 0), :suggest(toast))
+  replicas[0].act(one_turn(0, 1), :suggest(jam))
+  replicas[2].act(one_turn(2, 1), :suggest(more_toast))
+  _ = talk(edit replicas, [0, 1, 2])
+  replicas
+}
+
+const more_toast = Command { origin: 2, number: 2 }
+
+// The rules that are broken if one site says that it executed these commands.
+fn broken_by(site: Int, executed: [Command]) -> List<Rule> {
+  replicas = log_with_a_gap()
+  var accounts = accounts_of(replicas)
+  accounts[site].executed = executed
+  broken_rules(accounts)
+}
+
+test "a site that executes past an undecided slot, or out of order, is caught" {
+  site = each(0..3)
+  expect broken_by(site, [tea, toast, jam]) == []
+  expect broken_by(site, [tea, toast, jam, more_toast]) == [Rule.order]
+  expect broken_by(site, [toast, tea, jam]) == [Rule.order]
+}
+
+test "a site that skips a command, or stops short, is caught" {
+  expect broken_by(1, [tea, jam]) == [Rule.order]
+  expect broken_by(1, [tea, toast]) == [Rule.order]
+}
+
+test "a site that executes a command twice is caught" {
+  expect broken_by(each(0..3), [tea, toast, jam, tea]) == [Rule.order, :once]
 }

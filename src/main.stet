@@ -14,7 +14,7 @@ fn main() -> u8 {
   finished = simulation.run(scenario)
   replicas = finished.replicas()
   fates = history.fates(replicas)
-  broken = history.broken_rules(replicas)
+  broken = history.broken_rules(finished.accounts())
 
   var sections = List<Text>()
   if not chosen.summary {

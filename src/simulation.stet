@@ -1,6 +1,7 @@
 // Runs a cluster on the simulated network, in simulated time. A scenario always has the same run.
 import random
 import ./faults { is_down }
+import ./history { Account }
 import ./network { Conditions, Network, Span }
 import ./protocol { Command, SiteId }
 import ./replica { Replica }
@@ -87,6 +88,13 @@ pub fn Simulation.is_settled(self) -> Bool {
 
 pub fn Simulation.replicas(self) -> List<read Replica> {
   @regions.map(region => region.site.replica)
+}
+
+pub fn Simulation.accounts(self) -> List<Account> {
+  @regions.map(region => Account {
+    replica: region.site.replica,
+    executed: region.site.replica.executor.executed,
+  })
 }
 
 fn Simulation.handle(edit self, event: Event) {

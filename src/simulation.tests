@@ -13,7 +13,7 @@ const calm = Scenario {
 
 // Each command that was submitted is in exactly one of its own site's slots, at every site.
 fn expect_one_complete_log(simulation: Simulation) {
-  expect simulation.is_settled() and broken_rules(simulation.replicas()) == []
+  expect simulation.is_settled() and broken_rules(simulation.accounts()) == []
 
   first = simulation.regions[0].site.replica.executor
   commands = first.entries.filter(entry => entry != :blank)
@@ -118,7 +118,7 @@ test "the rest carry on when a minority goes for good" (seed: Int, is_still_runn
   gone: List<SiteId> = [seed.floor_mod(5), (seed / 5).floor_mod(5)]
   fault = for_good(if is_still_running { :isolated(gone) } else { :down(gone) })
   simulation = run(Scenario { ..with_faults(List.filled(5, Rate(5.0)), [fault], seed), drain: 10s })
-  expect broken_rules(simulation.replicas()) == []
+  expect broken_rules(simulation.accounts()) == []
   for id, region in simulation.regions { expect gone.has(id) or region.is_served() }
 }
 

@@ -1,6 +1,7 @@
 // The proofs would also hold for replicas that never decided anything. This shows that a cluster
 // reaches every kind of decision when its sites all compete, with no policy to hold them back.
 import random
+import /src/helpers { accounts_of }
 import /src/history { Fate, broken_rules, fates }
 
 fn chaotic_run(site_count: SiteCount, seed: Int) -> List<Fate> {
@@ -23,7 +24,7 @@ fn chaotic_run(site_count: SiteCount, seed: Int) -> List<Fate> {
   }
 
   replicas: List<read Replica> = cluster.replicas.map(replica => replica)
-  expect broken_rules(replicas) == []
+  expect broken_rules(accounts_of(cluster.replicas)) == []
   fates(replicas)
 }
 
