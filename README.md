@@ -35,6 +35,7 @@ held: a slot holds only its owner's command or a blank
 held: every site agrees on each slot
 held: nothing executes past an undecided slot
 held: no command executes twice
+held: no command is lost
 ```
 
 Some more to try:
@@ -88,5 +89,5 @@ that no site loses its state.
 - That `site` and the simulation hand a replica only messages that were really sent.
 - The drawing, the report and the command line.
 
-**Checked at run time:** each run ends by checking the four rules that it prints against every
+**Checked at run time:** each run ends by checking the five rules that it prints against every
 site's final state.

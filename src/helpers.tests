@@ -29,7 +29,23 @@ pub fn talk(edit replicas: List<Replica>, group: [SiteId]) -> List<Message> {
   }
 }
 
-// A true account of each replica.
+// The highest number that a replica has suggested, or 0.
+pub fn last_number(replica: Replica) -> Size {
+  var last: Size = 0
+  for turn in 0..replica.turns_known(replica.site) {
+    if replica.suggestion(turn) is some(command) { last = max(last, command.number) }
+  }
+
+  last
+}
+
+// A true account of each replica, whose clients submitted just what it has suggested. A bare
+// replica never proposes a command again, so none is said to hear a majority.
 pub fn accounts_of(replicas: [Replica]) -> List<Account> {
-  replicas.map(replica => Account { replica, executed: replica.executor.executed })
+  replicas.map(replica => Account {
+    replica,
+    executed: replica.executor.executed,
+    submitted: last_number(replica),
+    hears_majority: false,
+  })
 }

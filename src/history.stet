@@ -2,7 +2,7 @@
 // the rules held.
 import ./protocol { Command, Decision, Entry }
 import ./replica { Replica }
-import ./rotation { Turn, owner_of, turn_of }
+import ./rotation { Turn, owner_of, slot_number, turn_of }
 
 pub type Fate =
   | committed(Command)
@@ -37,11 +37,21 @@ pub table Rule | text: Str {
   agreement    | "every site agrees on each slot"
   order        | "nothing executes past an undecided slot"
   once         | "no command executes twice"
+  retention    | "no command is lost"
 }
 
 // What one site had done when the run ended. Nothing here has to make sense, so that a test can
 // show each check what it's meant to catch.
-pub data Account { replica: read Replica, executed: [Command] }
+pub data Account {
+  replica: read Replica,
+  executed: [Command],
+  submitted: Size,  // Its clients' commands are numbered from 1 to this.
+  hears_majority: Bool,
+}
+
+fn Account.was_submitted(self, command: Command) -> Bool {
+  command.origin == @replica.site and 1 <= command.number <= @submitted
+}
 
 // Checks the sites' final state from outside, and returns the rules that it breaks.
 pub fn broken_rules(accounts: [Account]) -> List<Rule> {
@@ -55,6 +65,7 @@ fn holds(rule: Rule, accounts: [Account]) -> Bool {
       entries(replicas, slot).all(entry => match entry {
         :blank => true
         :command(command) => command == suggestion(replicas, slot)
+          and accounts[owner_of(slot, accounts.size)].was_submitted(command)
       })
     }
     :agreement => every slot in 0..slots_known(replicas) {
@@ -62,7 +73,23 @@ fn holds(rule: Rule, accounts: [Account]) -> Bool {
     }
     :order => accounts.all(account => account.executed == decided_commands(account.replica))
     :once => accounts.all(account => Set.of(account.executed).size == account.executed.size)
+    :retention => accounts.all(keeps_every_command)
   }
+}
+
+// Each command that was submitted at this site is in one of its slots. If the site has executed a
+// blank there, that slot only counts while it has no majority to propose the command to again.
+fn keeps_every_command(account: Account) -> Bool {
+  replica = account.replica
+  var is_kept = List.filled(account.submitted, false)
+  for turn in 0..replica.turns_known(replica.site) {
+    command = replica.suggestion(turn) else continue
+    slot = slot_number(replica.site, turn, replica.site_count)
+    is_gone = account.hears_majority and replica.executor.entries.get(slot) == Entry.blank
+    if account.was_submitted(command) and not is_gone { is_kept[command.number - 1] = true }
+  }
+
+  not is_kept.has(false)
 }
 
 // The different commands that come before a replica's first undecided slot.

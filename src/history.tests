@@ -79,3 +79,48 @@ test "a site that skips a command, or stops short, is caught" {
 test "a site that executes a command twice is caught" {
   expect broken_by(each(0..3), [tea, toast, jam, tea]) == [Rule.order, :once]
 }
+
+test "a command that no client submitted at its slot's owner is caught" {
+  stranger = each(toast, jam, Command { origin: 0, number: 0 })
+  var replicas = three_replicas()
+  replicas[0].act(one_turn(0, 0), :suggest(tea))
+  replicas[2].act(one_turn(2, 0), :suggest(toast))
+  replicas[0].act(one_turn(0, 1), :suggest(stranger))
+  _ = talk(edit replicas, [0, 1, 2])
+
+  var accounts = accounts_of(replicas)
+  accounts[0].submitted = 1
+  expect broken_rules(accounts) == [Rule.ownership]
+}
+
+test "a command that never reached a slot is caught" {
+  replicas = log_with_a_gap()
+  var accounts = accounts_of(replicas)
+  site = each(0..3)
+  accounts[site].submitted += 1
+  accounts[site].hears_majority = each(true, false)
+  expect broken_rules(accounts) == [Rule.retention]
+}
+
+fn broken_with_a_majority(replicas: [Replica]) -> List<Rule> {
+  broken_rules(accounts_of(replicas).map(account => Account { ..account, hears_majority: true }))
+}
+
+test "a displaced command is lost if its site could have proposed it again, and hasn't" {
+  var replicas = three_replicas()
+  replicas[2].act(one_turn(2, 0), :suggest(toast))
+  _ = replicas[2].take_letters()
+  replicas[0].act(one_turn(2, 0), :revoke)
+  _ = talk(edit replicas, [0, 1, 2])
+
+  // Its site hasn't executed the blank yet.
+  expect replicas[2].decision(2, 0)?.entry() == :blank and broken_with_a_majority(replicas) == []
+
+  for site in 0..2 { replicas[site].act(one_turn(site, 0), :pass) }
+  _ = talk(edit replicas, [0, 1, 2])
+  expect broken_with_a_majority(replicas) == [Rule.retention]
+  expect broken_rules(accounts_of(replicas)) == []
+
+  replicas[2].act(one_turn(2, 1), :suggest(toast))
+  expect broken_with_a_majority(replicas) == []
+}

@@ -38,6 +38,7 @@ test "a run with an outage is drawn and explained" with scenarios {
         held: every site agrees on each slot
         held: nothing executes past an undecided slot
         held: no command executes twice
+        held: no command is lost
 
         """,
     }

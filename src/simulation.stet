@@ -94,6 +94,8 @@ pub fn Simulation.accounts(self) -> List<Account> {
   @regions.map(region => Account {
     replica: region.site.replica,
     executed: region.site.replica.executor.executed,
+    submitted: region.requests.size,
+    hears_majority: region.site.hears_majority(),
   })
 }
 

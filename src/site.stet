@@ -67,6 +67,9 @@ pub fn Site.new(id: SiteId, site_count: SiteCount, policy: Policy) -> Site {
 
 pub fn Site.id(self) -> SiteId { @replica.site }
 
+// As of the last event that it handled.
+pub fn Site.hears_majority(self) -> Bool { @watch.hears_majority() }
+
 // True if it has executed every slot before this one, and has no displaced command left to propose.
 pub fn Site.is_finished_before(self, slot: Size) -> Bool {
   @replica.next_slot() >= slot

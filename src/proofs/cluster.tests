@@ -1,15 +1,15 @@
 // The proofs would also hold for replicas that never decided anything. This shows that a cluster
 // reaches every kind of decision when its sites all compete, with no policy to hold them back.
 import random
-import /src/helpers { accounts_of }
+import /src/helpers { accounts_of, last_number }
 import /src/history { Fate, broken_rules, fates }
 
 fn chaotic_run(site_count: SiteCount, seed: Int) -> List<Fate> {
   var cluster = Cluster(site_count), rng = random.new(seed)
-  for number in 0..400 {
+  for _ in 0..400 {
     site = rng.below(site_count)
     if cluster.sent.is_empty() or rng.chance(0.1) {
-      command = Command { origin: site, number }
+      command = Command { origin: site, number: last_number(cluster.replicas[site]) + 1 }
       actions: List<Action> = [:suggest(command), :suggest(command), :pass, :revoke, :repeat, :ask]
       start = rng.below(2)
       turns = Turns { owner: rng.below(site_count), start, end: start + 1 + rng.below(2) }
