@@ -29,6 +29,7 @@ pub type Region {
   traffic: random.Rng,
   next_arrival: F64 = 0.0,  // In seconds, so that rounding doesn't add up.
   reported: Size = 0,       // How many executed commands its clients have been told of.
+  waiting: Size = 0,        // How many requests have no answer yet.
 }
 
 type Event = arrival(SiteId) | tick(SiteId) | delivery(Packet)
@@ -80,10 +81,11 @@ fn Simulation.new(scenario: Scenario) -> Simulation {
   simulation
 }
 
-// True if every site has executed every slot that any site is waiting for.
+// True if every client has its answer, and every site has executed every slot that any site is
+// waiting for. It asks the clients, since a site that lost a command wouldn't know.
 pub fn Simulation.is_settled(self) -> Bool {
   frontier = @regions.map(region => region.site.frontier).max() else panic("there's a site")
-  @regions.all(region => region.site.is_finished_before(frontier))
+  @regions.all(region => region.waiting == 0 and region.site.replica.next_slot() >= frontier)
 }
 
 pub fn Simulation.replicas(self) -> List<read Replica> {
@@ -152,6 +154,7 @@ fn is_sooner(a: Appointment, b: Appointment) -> Bool { (a.at, a.order) < (b.at, 
 
 fn Region.submit(edit self, now: Duration) -> List<Packet> {
   @requests.push(Request { submitted: now })
+  @waiting += 1
   @site.submit(Command { origin: @site.id(), number: @requests.size }, now)
 }
 
@@ -162,6 +165,7 @@ fn Region.answer_clients(edit self, now: Duration) {
     if command.origin != @site.id() { continue }
     edit request = @requests[command.number - 1]
     request.latency = now - request.submitted
+    @waiting -= 1
   }
 
   @reported = executed.size

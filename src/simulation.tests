@@ -114,6 +114,29 @@ test "every command executes once, whatever outages come and go" (
   }))
 }
 
+test "a run that's stopped in a storm breaks no rule, and has caught up only if all is executed" (
+  sites: Several,
+  seed: Int,
+) {
+  stormy = with_faults(List.filled(sites, Rate(4.0)), random_faults(sites, seed), seed)
+  simulation = run(Scenario { ..stormy, drain: seed.floor_mod(20) * 100ms })
+  expect broken_rules(simulation.accounts()) == []
+
+  submitted = simulation.regions.sum(region => region.requests.size)
+  expect simulation.is_settled()
+    == simulation.replicas().all(replica => replica.executor.executed.size == submitted)
+}
+
+// Site 4 loses its majority, but still learns from site 0 that its slots were revoked.
+test "sites haven't caught up while a displaced command waits for a majority" {
+  faults = [during(:isolated([4]), 0s, 3s), during(:cut([4], [1, 2, 3]), 0s, none)]
+  simulation = run(Scenario { ..with_faults([0.0, 0.0, 0.0, 0.0, 3.0], faults, 1), drain: 5s })
+  stranded = simulation.regions[4]
+  expect stranded.requests.size > 0 and stranded.site.replica.executor.executed.is_empty()
+  expect simulation.replicas().all(replica => replica.next_slot() >= stranded.site.frontier)
+  expect not simulation.is_settled() and broken_rules(simulation.accounts()) == []
+}
+
 test "the rest carry on when a minority goes for good" (seed: Int, is_still_running: Bool) {
   gone: List<SiteId> = [seed.floor_mod(5), (seed / 5).floor_mod(5)]
   fault = for_good(if is_still_running { :isolated(gone) } else { :down(gone) })

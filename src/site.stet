@@ -70,12 +70,6 @@ pub fn Site.id(self) -> SiteId { @replica.site }
 // As of the last event that it handled.
 pub fn Site.hears_majority(self) -> Bool { @watch.hears_majority() }
 
-// True if it has executed every slot before this one, and has no displaced command left to propose.
-pub fn Site.is_finished_before(self, slot: Size) -> Bool {
-  @replica.next_slot() >= slot
-    and every turn in @checked_turns..@executed_turns(@id()) { @displaced_command(turn) is none }
-}
-
 fn Site.site_count(self) -> SiteCount { @replica.site_count }
 
 // Puts a client's command in this site's next turn.
