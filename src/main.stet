@@ -5,19 +5,23 @@ import ./drawing
 import ./history
 import ./options { Options }
 import ./report
-import ./simulation
+import ./simulation { Simulation }
 
 fn main() -> u8 {
   chosen = cli.read<Options>("mencius") catch e { return cli.report(e) }
   scenario = chosen.scenario() catch mistake { return io.report(2, "mencius: {mistake.message}") }
 
-  finished = simulation.run(scenario)
+  conclude(simulation.run(scenario), chosen.summary)
+}
+
+// Checks a finished run and prints it, and returns the exit code.
+pub fn conclude(finished: Simulation, is_summary: Bool) -> u8 {
   replicas = finished.replicas()
   fates = history.fates(replicas)
   broken = history.broken_rules(finished.accounts())
 
   var sections = List<Text>()
-  if not chosen.summary {
+  if not is_summary {
     sections.push(drawing.draw(fates, replicas.size))
     sections.push(report.timeline(finished))
   }
