@@ -46,21 +46,41 @@ pub spec fn Replica.has_heard(self, owner: SiteId, turn: Turn, note: Note) -> Bo
   @slot(owner, turn) is some(slot) and slot.journal.heard.has(note)
 }
 
+// The message has nothing that this site hasn't said or heard.
+pub spec fn Replica.knows_all(self, message: Message) -> Bool {
+  every owner: SiteId, turn: Turn, note: Note {
+    if message.carries(owner, turn, note) { @knows(owner, turn, note) }
+  }
+}
+
+// No slot has gone back on anything.
+pub spec fn Replica.keeps(self, before: Replica) -> Bool {
+  @site == before.site and @site_count == before.site_count and every owner: SiteId, turn: Turn {
+    if before.slot(owner, turn) is some(was) {
+      @slot(owner, turn) is some(now) and now.follows(was)
+    }
+  }
+}
+
+// As `follows`, but over many steps, in which it may also hear what it has said itself.
+pub spec fn Replica.learns_only(self, before: Replica, received: [Message]) -> Bool {
+  @keeps(before) and every owner: SiteId, turn: Turn, note: Note {
+    if @slot(owner, turn) is some(slot) and slot.journal.heard.has(note) {
+      before.has_heard(owner, turn, note)
+        or (note.author == @site and slot.journal.said.has(note.step))
+        or any message in received { message.carries(owner, turn, note) }
+    }
+  }
+}
+
 // No slot has gone back on anything, and all that's newly heard was in `received`.
 pub spec fn Replica.follows(self, before: Replica, received: Message?) -> Bool {
-  @site == before.site
-    and @site_count == before.site_count
-    and (every owner: SiteId, turn: Turn {
-      if before.slot(owner, turn) is some(was) {
-        @slot(owner, turn) is some(now) and now.follows(was)
-      }
-    })
-    and every owner: SiteId, turn: Turn, note: Note {
-      if @has_heard(owner, turn, note) {
-        before.has_heard(owner, turn, note)
-          or (received is some(message) and message.carries(owner, turn, note))
-      }
+  @keeps(before) and every owner: SiteId, turn: Turn, note: Note {
+    if @has_heard(owner, turn, note) {
+      before.has_heard(owner, turn, note)
+        or (received is some(message) and message.carries(owner, turn, note))
     }
+  }
 }
 
 // Any suggestion that's new is of this command.
@@ -135,11 +155,7 @@ pub fn Replica.receive(edit self, message: Message) {
 // Returns what there is to send. Letters that include this site have to come back to `receive`.
 pub fn Replica.take_letters(edit self) -> List<Letter> {
   claim @follows(old self, none) and @suggests_only(old self, none)
-  claim every letter in result {
-    every owner: SiteId, turn: Turn, note: Note {
-      if letter.message.carries(owner, turn, note) { @knows(owner, turn, note) }
-    }
-  }
+  claim every letter in result { @knows_all(letter.message) }
 
   replace(edit @outbox.letters, [])
 }

@@ -3,6 +3,7 @@ import random
 import ./faults { is_down }
 import ./history { Account }
 import ./network { Conditions, Network, Span }
+import ./proofs/cluster { Cluster, is_authentic, is_cluster, stays_a_cluster }
 import ./protocol { Command, SiteId }
 import ./replica { Replica }
 import ./site { Packet, Policy, RangeSize, Site }
@@ -45,6 +46,30 @@ pub type Simulation {
   policy: Policy,
   agenda: Heap<Appointment> = Heap(),
   scheduled: Size = 0,
+}
+  // The sites have heard only what was said, so all that's proved of a cluster holds for them.
+  claim is_cluster(replicas_in(@regions))
+  claim every appointment in @agenda.items() { may_happen(@regions, appointment.event) }
+
+  // No site changes its mind about a slot.
+  claim every method {
+    @regions.size == old @regions.size
+      and every id, before in old @regions { @regions[id].site.replica.keeps(before.site.replica) }
+  }
+
+pub spec fn Simulation.cluster(self) -> Cluster { Cluster.of(replicas_in(@regions)) }
+
+pub spec fn replicas_in(regions: [Region]) -> [Replica] {
+  regions.map(region => region.site.replica)
+}
+
+// Nothing forged is ever delivered.
+spec fn may_happen(regions: [Region], event: Event) -> Bool {
+  if event is :delivery(packet) { is_honest(regions, packet) }
+}
+
+spec fn is_honest(regions: [Region], packet: Packet) -> Bool {
+  every message in packet.messages { is_authentic(replicas_in(regions), message) }
 }
 
 // Runs until the traffic has ended and every site has caught up, or until the time runs out.
@@ -102,6 +127,8 @@ pub fn Simulation.accounts(self) -> List<Account> {
 }
 
 fn Simulation.handle(edit self, event: Event) {
+  proved require may_happen(@regions, event)
+
   id = match event {
     :arrival(id) => {
       @schedule_arrival(id)
@@ -116,6 +143,7 @@ fn Simulation.handle(edit self, event: Event) {
 
   if is_down(@scenario.conditions.faults, id, @now) { return }
 
+  spec before = replicas_in(@regions)
   edit region = @regions[id]
   packets = match event {
     :arrival(_) => region.submit(@now)
@@ -124,16 +152,22 @@ fn Simulation.handle(edit self, event: Event) {
   }
 
   region.answer_clients(@now)
+  spec received = if event is :delivery(packet) { packet.messages } else { [] }
+  proof stays_a_cluster(before, replicas_in(@regions), id, received)
   @send(packets)
 }
 
 fn Simulation.send(edit self, packets: List<Packet>) {
+  proved require every packet in packets { is_honest(@regions, packet) }
+
   for packet in packets {
     for at in @network.send(packet.from, packet.to, @now) { @schedule(at, :delivery(packet)) }
   }
 }
 
 fn Simulation.schedule(edit self, at: Duration, take event: Event) {
+  proved require may_happen(@regions, event)
+
   @agenda.push(Appointment { at, order: @scheduled, event }, is_sooner)
   @scheduled += 1
 }

@@ -3,7 +3,7 @@
 // A site does no input or output. Its driver calls `submit`, `receive` and `tick`, and sends the
 // packets that they return. Packets may be lost, repeated or reordered.
 import random
-import ./outbox { Message }
+import ./outbox { Letter, Message }
 import ./protocol { Command, SiteCount, SiteId }
 import ./replica { Replica }
 import ./rotation { Turn, Turns, slot_number, turns_before }
@@ -55,6 +55,11 @@ pub type Site {
   next_retry: Duration = 0s,
 }
 
+// The packet has nothing that this site hasn't said or heard.
+pub spec fn Site.could_send(self, packet: Packet) -> Bool {
+  every message in packet.messages { @replica.knows_all(message) }
+}
+
 pub fn Site.new(id: SiteId, site_count: SiteCount, policy: Policy) -> Site {
   Site {
     replica: Replica(id, site_count),
@@ -74,6 +79,9 @@ fn Site.site_count(self) -> SiteCount { @replica.site_count }
 
 // Puts a client's command in this site's next turn.
 pub fn Site.submit(edit self, command: Command, now: Duration) -> List<Packet> {
+  claim @replica.learns_only(old @replica, [])
+  claim every sent in result { @could_send(sent) }
+
   @watch.advance(now)
   _ = @suggest(command)
   @respond(now).filter(has_news)
@@ -81,10 +89,16 @@ pub fn Site.submit(edit self, command: Command, now: Duration) -> List<Packet> {
 
 pub fn Site.receive(edit self, packet: Packet, now: Duration) -> List<Packet> {
   require packet.to == @id()
+  claim @replica.learns_only(old @replica, packet.messages)
+  claim every sent in result { @could_send(sent) }
 
   @watch.advance(now)
   @watch.hear(packet.from, packet.sightings)
-  for message in packet.messages { @replica.receive(message) }
+  for message in packet.messages {
+    invariant @replica.learns_only(old @replica, packet.messages)
+
+    @replica.receive(message)
+  }
 
   // It gives up the turns that others have moved past, and any that it's too late to use.
   @frontier = max(@frontier, packet.frontier)
@@ -94,6 +108,9 @@ pub fn Site.receive(edit self, packet: Packet, now: Duration) -> List<Packet> {
 
 // Chases overdue slots, and returns a packet for every peer, even if there's nothing to say.
 pub fn Site.tick(edit self, now: Duration) -> List<Packet> {
+  claim @replica.learns_only(old @replica, [])
+  claim every sent in result { @could_send(sent) }
+
   @watch.advance(now)
   if now >= @next_retry and @watch.is_in_touch() {
     @chase_overdue_slots()
@@ -107,6 +124,8 @@ pub fn Site.tick(edit self, now: Duration) -> List<Packet> {
 // Returns the slot that it used. No peer has touched that turn, as far as this site knows, since
 // a packet about one of this site's turns counts it as spent.
 fn Site.suggest(edit self, command: Command) -> Size {
+  claim @replica.learns_only(old @replica, [])
+
   turn = @used_turns
   @used_turns += 1
   @replica.act(Turns { owner: @id(), start: turn, end: @used_turns }, :suggest(command))
@@ -118,6 +137,8 @@ fn Site.suggest(edit self, command: Command) -> Size {
 }
 
 fn Site.pass_until(edit self, end: Turn) {
+  claim @replica.learns_only(old @replica, [])
+
   if end <= @used_turns { return }
   @replica.act(Turns { owner: @id(), start: @used_turns, end }, :pass)
   @used_turns = end
@@ -125,9 +146,13 @@ fn Site.pass_until(edit self, end: Turn) {
 
 // Makes up for lost packets, and finishes revocations that were left half done.
 fn Site.chase_overdue_slots(edit self) {
+  claim @replica.learns_only(old @replica, [])
+
   // Two sites that both feel responsible for a slot could overtake each other's ballots forever.
   may_overtake = @watch.hears_majority() and @coin.chance(0.5)
   for owner in 0..@site_count() {
+    invariant @replica.learns_only(old @replica, [])
+
     turns = Turns {
       owner,
       start: @executed_turns(owner),
@@ -135,7 +160,9 @@ fn Site.chase_overdue_slots(edit self) {
     }
 
     @replica.act(turns, :repeat)
+    prove @replica.learns_only(old @replica, [])
     @replica.act(turns, :ask)
+    prove @replica.learns_only(old @replica, [])
     if may_overtake and (owner == @id() or @watch.should_revoke(owner)) {
       @replica.act(turns, :revoke)
     }
@@ -145,6 +172,8 @@ fn Site.chase_overdue_slots(edit self) {
 // Revokes a silent site's turns ahead of the frontier, so that later commands needn't wait for
 // them. The next range starts when half of that lead is used up.
 fn Site.revoke_ahead(edit self, owner: SiteId, now: Duration) {
+  claim @replica.learns_only(old @replica, [])
+
   needed = turns_before(@frontier, owner, @site_count())
   start = max(@revoked_turns[owner], @executed_turns(owner))
   if start > needed + @policy.range / 2 { return }
@@ -159,9 +188,13 @@ fn Site.revoke_ahead(edit self, owner: SiteId, now: Duration) {
 // keep it, and it would end up in two slots. It also waits for a majority, or it would only be
 // displaced again.
 fn Site.propose_displaced_again(edit self, now: Duration) {
+  claim @replica.learns_only(old @replica, [])
+
   if not @watch.hears_majority() { return }
 
   while @checked_turns < @executed_turns(@id()) {
+    invariant @replica.learns_only(old @replica, [])
+
     turn = @checked_turns
     @checked_turns += 1
     command = @displaced_command(turn) else continue
@@ -181,10 +214,17 @@ fn Site.executed_turns(self, owner: SiteId) -> Turn {
 
 // Does all that follows from an event, and returns a packet for each peer.
 fn Site.respond(edit self, now: Duration) -> List<Packet> {
+  claim @replica.learns_only(old @replica, [])
+  claim every sent in result { @could_send(sent) }
+
   var mail = List.filled(@site_count(), List<Message>())
   loop {
+    invariant @replica.learns_only(old @replica, []) and @knows_mail(mail)
+
     @propose_displaced_again(now)
     for owner in 0..@site_count() {
+      invariant @replica.learns_only(old @replica, []) and @knows_mail(mail)
+
       if @watch.should_revoke(owner) { @revoke_ahead(owner, now) }
     }
 
@@ -192,19 +232,41 @@ fn Site.respond(edit self, now: Duration) -> List<Packet> {
     if letters.is_empty() { break }
 
     for letter in letters {
-      for to in 0..@site_count() {
-        if not letter.audience.includes(to) { continue }
-        if to == @id() { @replica.receive(letter.message) } else { mail[to].push(letter.message) }
-      }
+      invariant @replica.learns_only(old @replica, []) and @knows_mail(mail)
+      invariant every each in letters { @replica.knows_all(each.message) }
+
+      @post(letter, edit mail)
     }
   }
 
   var packets = List<Packet>()
   for to, messages in take mail {
+    invariant every sent in packets { @could_send(sent) }
+
     if to != @id() { packets.push(@packet_for(to, messages)) }
   }
 
   packets
+}
+
+// Adds a letter to the mail for each peer that it's for, and reads it if it's for this site too.
+fn Site.post(edit self, letter: Letter, edit mail: List<List<Message>>) {
+  proved require @replica.knows_all(letter.message) and @knows_mail(mail)
+  claim @replica.learns_only(old @replica, []) and @knows_mail(mail)
+
+  for to in 0..@site_count() {
+    invariant @knows_mail(mail)
+
+    if to != @id() and letter.audience.includes(to) { mail[to].push(letter.message) }
+  }
+
+  if letter.audience.includes(@id()) { @replica.receive(letter.message) }
+}
+
+spec fn Site.knows_mail(self, mail: [List<Message>]) -> Bool {
+  every messages in mail {
+    every message in messages { @replica.knows_all(message) }
+  }
 }
 
 fn Site.packet_for(self, to: SiteId, take messages: List<Message>) -> Packet {

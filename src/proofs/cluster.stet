@@ -12,22 +12,8 @@ import /src/slot {
 import /src/tally { Tally }
 
 pub type Cluster { pub readonly replicas: List<Replica>, pub readonly sent: List<Message> = [] }
-  claim @replicas.size >= 1
-  claim every site, replica in @replicas {
-    replica.site == site and replica.site_count == @replicas.size
-  }
-
-  // Every note that has been heard, or still could be, was said by its author about that slot.
-  claim every replica in @replicas {
-    every owner: SiteId, turn: Turn, note: Note {
-      if replica.has_heard(owner, turn, note) { was_said(@replicas, owner, turn, note) }
-    }
-  }
-  claim every message in @sent {
-    every owner: SiteId, turn: Turn, note: Note {
-      if message.carries(owner, turn, note) { was_said(@replicas, owner, turn, note) }
-    }
-  }
+  claim is_cluster(@replicas)
+  claim every message in @sent { is_authentic(@replicas, message) }
 
   // No site changes its mind about a slot.
   claim every method {
@@ -40,7 +26,26 @@ pub type Cluster { pub readonly replicas: List<Replica>, pub readonly sent: List
     }
   }
 
-spec fn was_said(replicas: [Replica], owner: SiteId, turn: Turn, note: Note) -> Bool {
+// These are all of the sites, and every note that any has heard was said by its author about that
+// slot.
+pub spec fn is_cluster(replicas: [Replica]) -> Bool {
+  replicas.size >= 1 and every site, replica in replicas {
+    replica.site == site
+      and replica.site_count == replicas.size
+      and every owner: SiteId, turn: Turn, note: Note {
+        if replica.has_heard(owner, turn, note) { was_said(replicas, owner, turn, note) }
+      }
+  }
+}
+
+// Every note in the message was said by its author about that slot.
+pub spec fn is_authentic(replicas: [Replica], message: Message) -> Bool {
+  every owner: SiteId, turn: Turn, note: Note {
+    if message.carries(owner, turn, note) { was_said(replicas, owner, turn, note) }
+  }
+}
+
+pub spec fn was_said(replicas: [Replica], owner: SiteId, turn: Turn, note: Note) -> Bool {
   replicas.get(note.author) is some(author)
     and author.slot(owner, turn) is some(slot)
     and slot.journal.said.has(note.step)
@@ -62,6 +67,37 @@ pub fn Cluster.post(edit self, site: SiteId) {
 
 pub fn Cluster.deliver(edit self, site: SiteId, index: Size) {
   @replicas[site].receive(@sent[index])
+}
+
+// Any replicas that have heard only what was said are a cluster, however they were driven.
+pub spec fn Cluster.of(replicas: [Replica]) -> Cluster {
+  require is_cluster(replicas)
+
+  Cluster { replicas }
+}
+
+// A cluster stays one when a site is handed authentic messages, and what that site then sends is
+// authentic too.
+pub proof fn stays_a_cluster(
+  before: [Replica],
+  after: [Replica],
+  site: SiteId,
+  received: [Message],
+) {
+  require is_cluster(before), site < before.size, after.size == before.size
+  require every other in 0..before.size { other == site or identical(after[other], before[other]) }
+  require after[site].learns_only(before[site], received)
+  require every message in received { is_authentic(before, message) }
+  claim is_cluster(after)
+  claim every message: Message {
+    if is_authentic(before, message) or after[site].knows_all(message) {
+      is_authentic(after, message)
+    }
+  }
+
+  prove every owner: SiteId, turn: Turn, note: Note {
+    if was_said(before, owner, turn, note) { was_said(after, owner, turn, note) }
+  }
 }
 
 // No two sites disagree about a slot.
