@@ -84,7 +84,7 @@ pub spec fn Replica.follows(self, before: Replica, received: Message?) -> Bool {
 }
 
 // Any suggestion that's new is of this command.
-spec fn Replica.suggests_only(self, before: Replica, command: Command?) -> Bool {
+pub spec fn Replica.suggests_only(self, before: Replica, command: Command?) -> Bool {
   every owner: SiteId, turn: Turn {
     if @slot(owner, turn)?.suggestion is some(held) {
       held == command or held == before.slot(owner, turn)?.suggestion

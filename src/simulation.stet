@@ -3,7 +3,7 @@ import random
 import ./faults { is_down }
 import ./history { Account }
 import ./network { Conditions, Network, Span }
-import ./proofs/cluster { Cluster, is_authentic, is_cluster, stays_a_cluster }
+import ./proofs/cluster { is_authentic, is_cluster, stays_a_cluster }
 import ./protocol { Command, SiteId }
 import ./replica { Replica }
 import ./site { Packet, Policy, RangeSize, Site }
@@ -32,6 +32,15 @@ pub type Region {
   reported: Size = 0,       // How many executed commands its clients have been told of.
   waiting: Size = 0,        // How many requests have no answer yet.
 }
+  // The site has been given each of its clients' commands once, and no others.
+  claim every command: Command {
+    @site.submitted.count_of(command) == if @was_submitted(command) { 1 } else { 0 }
+  }
+
+// One of this region's clients submitted the command.
+pub spec fn Region.was_submitted(self, command: Command) -> Bool {
+  command.origin == @site.replica.site and 1 <= command.number <= @requests.size
+}
 
 type Event = arrival(SiteId) | tick(SiteId) | delivery(Packet)
 
@@ -56,8 +65,6 @@ pub type Simulation {
     @regions.size == old @regions.size
       and every id, before in old @regions { @regions[id].site.replica.keeps(before.site.replica) }
   }
-
-pub spec fn Simulation.cluster(self) -> Cluster { Cluster.of(replicas_in(@regions)) }
 
 pub spec fn replicas_in(regions: [Region]) -> [Replica] {
   regions.map(region => region.site.replica)

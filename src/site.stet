@@ -53,7 +53,16 @@ pub type Site {
   revoked_turns: List<Turn>,  // For each owner, where this site's last revocation ended.
   overdue_before: Size = 0,   // The frontier at the last retry.
   next_retry: Duration = 0s,
+  pub readonly submitted: ProofOnly<List<Command>> = proof_only([]),  // What `submit` was given.
 }
+  // Only `receive` tells the replica anything that it hasn't said itself.
+  claim every method except [receive] { @replica.learns_only(old @replica, []) }
+
+  // It suggests only what was submitted here.
+  claim every method except [submit] { @submitted == old @submitted }
+  claim every turn: Turn {
+    if @replica.suggestion(turn) is some(command) { @submitted.has(command) }
+  }
 
 // The packet has nothing that this site hasn't said or heard.
 pub spec fn Site.could_send(self, packet: Packet) -> Bool {
@@ -79,10 +88,11 @@ fn Site.site_count(self) -> SiteCount { @replica.site_count }
 
 // Puts a client's command in this site's next turn.
 pub fn Site.submit(edit self, command: Command, now: Duration) -> List<Packet> {
-  claim @replica.learns_only(old @replica, [])
+  claim @submitted == old @submitted + [command]
   claim every sent in result { @could_send(sent) }
 
   @watch.advance(now)
+  @submitted = proof_only(@submitted + [command])
   _ = @suggest(command)
   @respond(now).filter(has_news)
 }
@@ -108,7 +118,6 @@ pub fn Site.receive(edit self, packet: Packet, now: Duration) -> List<Packet> {
 
 // Chases overdue slots, and returns a packet for every peer, even if there's nothing to say.
 pub fn Site.tick(edit self, now: Duration) -> List<Packet> {
-  claim @replica.learns_only(old @replica, [])
   claim every sent in result { @could_send(sent) }
 
   @watch.advance(now)
@@ -124,7 +133,7 @@ pub fn Site.tick(edit self, now: Duration) -> List<Packet> {
 // Returns the slot that it used. No peer has touched that turn, as far as this site knows, since
 // a packet about one of this site's turns counts it as spent.
 fn Site.suggest(edit self, command: Command) -> Size {
-  claim @replica.learns_only(old @replica, [])
+  proved require @submitted.has(command)
 
   turn = @used_turns
   @used_turns += 1
@@ -137,8 +146,6 @@ fn Site.suggest(edit self, command: Command) -> Size {
 }
 
 fn Site.pass_until(edit self, end: Turn) {
-  claim @replica.learns_only(old @replica, [])
-
   if end <= @used_turns { return }
   @replica.act(Turns { owner: @id(), start: @used_turns, end }, :pass)
   @used_turns = end
@@ -146,8 +153,6 @@ fn Site.pass_until(edit self, end: Turn) {
 
 // Makes up for lost packets, and finishes revocations that were left half done.
 fn Site.chase_overdue_slots(edit self) {
-  claim @replica.learns_only(old @replica, [])
-
   // Two sites that both feel responsible for a slot could overtake each other's ballots forever.
   may_overtake = @watch.hears_majority() and @coin.chance(0.5)
   for owner in 0..@site_count() {
@@ -172,8 +177,6 @@ fn Site.chase_overdue_slots(edit self) {
 // Revokes a silent site's turns ahead of the frontier, so that later commands needn't wait for
 // them. The next range starts when half of that lead is used up.
 fn Site.revoke_ahead(edit self, owner: SiteId, now: Duration) {
-  claim @replica.learns_only(old @replica, [])
-
   needed = turns_before(@frontier, owner, @site_count())
   start = max(@revoked_turns[owner], @executed_turns(owner))
   if start > needed + @policy.range / 2 { return }
@@ -188,8 +191,6 @@ fn Site.revoke_ahead(edit self, owner: SiteId, now: Duration) {
 // keep it, and it would end up in two slots. It also waits for a majority, or it would only be
 // displaced again.
 fn Site.propose_displaced_again(edit self, now: Duration) {
-  claim @replica.learns_only(old @replica, [])
-
   if not @watch.hears_majority() { return }
 
   while @checked_turns < @executed_turns(@id()) {
@@ -214,7 +215,6 @@ fn Site.executed_turns(self, owner: SiteId) -> Turn {
 
 // Does all that follows from an event, and returns a packet for each peer.
 fn Site.respond(edit self, now: Duration) -> List<Packet> {
-  claim @replica.learns_only(old @replica, [])
   claim every sent in result { @could_send(sent) }
 
   var mail = List.filled(@site_count(), List<Message>())
@@ -252,7 +252,7 @@ fn Site.respond(edit self, now: Duration) -> List<Packet> {
 // Adds a letter to the mail for each peer that it's for, and reads it if it's for this site too.
 fn Site.post(edit self, letter: Letter, edit mail: List<List<Message>>) {
   proved require @replica.knows_all(letter.message) and @knows_mail(mail)
-  claim @replica.learns_only(old @replica, []) and @knows_mail(mail)
+  claim @knows_mail(mail)
 
   for to in 0..@site_count() {
     invariant @knows_mail(mail)
