@@ -92,6 +92,14 @@ pub spec fn Replica.suggests_only(self, before: Replica, command: Command?) -> B
   }
 }
 
+// Any slots that it has newly heard of are among these turns, or come before them.
+spec fn Replica.reaches_only(self, before: Replica, turns: Turns) -> Bool {
+  every owner in 0..@lanes.size {
+    @lanes[owner].size == before.lanes.get(owner)?.size
+      or (owner == turns.owner and turns.start < turns.end and @lanes[owner].size <= turns.end)
+  }
+}
+
 // It has executed all that it can.
 spec fn Replica.is_up_to_date(self) -> Bool { entry_in(@lanes, @executor.entries.size) is none }
 
@@ -122,9 +130,23 @@ pub fn Replica.suggestion(self, turn: Turn) -> Command? { @lanes[@site].get(turn
 pub fn Replica.act(edit self, turns: Turns, action: Action) {
   claim @follows(old self, none) and @is_up_to_date()
   claim @suggests_only(old self, if action is :suggest(command) { command } else { none })
+  claim @reaches_only(old self, turns)
+
+  // One of its own turns that nobody has touched takes a suggestion.
+  claim if action is :suggest(command)
+      and turns.owner == @site
+      and (old self).turns_known(@site) <= turns.start < turns.end {
+    @suggestion(turns.start) == command
+  }
 
   for turn in turns.start..turns.end {
-    invariant @follows(old self, none)
+    invariant @follows(old self, none) and @reaches_only(old self, turns)
+    invariant if turn == turns.start { identical(self, old self) }
+    invariant if action is :suggest(command)
+        and turns.owner == @site
+        and (old self).turns_known(@site) <= turns.start < turn {
+      @suggestion(turns.start) == command
+    }
 
     @reach(turns.owner, turn)
     if @lanes[turns.owner][turn].act(action) is some(note) {
@@ -137,11 +159,13 @@ pub fn Replica.act(edit self, turns: Turns, action: Action) {
 
 pub fn Replica.receive(edit self, message: Message) {
   claim @follows(old self, message) and @is_up_to_date() and @suggests_only(old self, none)
+  claim @reaches_only(old self, message.turns)
 
   Message { turns, note } = message
   audience: Audience = if note.step.is_request() { :one(note.author) } else { :everyone }
   for turn in turns.start..turns.end {
     invariant @follows(old self, message) and @suggests_only(old self, none)
+    invariant @reaches_only(old self, turns)
 
     @reach(turns.owner, turn)
     if @lanes[turns.owner][turn].receive(note) is some(answer) {

@@ -25,13 +25,19 @@ pub fn Policy.new(round_trip: Duration, range: RangeSize) -> Policy {
 }
 
 // A packet with no messages is a heartbeat.
-pub data Packet {
-  from: SiteId,
-  to: SiteId,
+pub type Packet {
+  pub readonly from: SiteId,
+  pub readonly to: SiteId,
+  pub readonly messages: List<Message>,
   frontier: Size,  // The sender's.
   sightings: Sightings,
   spent_turns: Turn,  // The receiver's turns before this are used, or are being revoked.
-  messages: List<Message>,
+}
+  claim every message in @messages { stops_before(message.turns, @to, @spent_turns) }
+
+// None of these turns is this owner's from `end` on.
+spec fn stops_before(turns: Turns, owner: SiteId, end: Int) -> Bool {
+  if turns.owner == owner and turns.start < turns.end { turns.end <= end }
 }
 
 // What a site has done about an outage.
@@ -57,6 +63,10 @@ pub type Site {
 }
   // Only `receive` tells the replica anything that it hasn't said itself.
   claim every method except [receive] { @replica.learns_only(old @replica, []) }
+
+  // Its next turn is untouched, and isn't before the frontier.
+  claim @replica.slot(@replica.site, @used_turns) is none
+  claim @overdue_before <= @frontier <= @used_turns * @replica.site_count + @replica.site
 
   // It suggests only what was submitted here.
   claim every method except [submit] { @submitted == old @submitted }
@@ -106,13 +116,21 @@ pub fn Site.receive(edit self, packet: Packet, now: Duration) -> List<Packet> {
   @watch.hear(packet.from, packet.sightings)
   for message in packet.messages {
     invariant @replica.learns_only(old @replica, packet.messages)
+    invariant @replica.suggests_only(old @replica, none)
+    invariant @replica.turns_known(packet.to) <= max(@used_turns, packet.spent_turns)
 
     @replica.receive(message)
   }
 
   // It gives up the turns that others have moved past, and any that it's too late to use.
   @frontier = max(@frontier, packet.frontier)
-  @pass_until(max(turns_before(@frontier, @id(), @site_count()), packet.spent_turns))
+  spent = max(turns_before(@frontier, packet.to, @replica.site_count), packet.spent_turns)
+  if spent > @used_turns {
+    @replica.act(Turns { owner: packet.to, start: @used_turns, end: spent }, :pass)
+    @used_turns = spent
+  }
+
+  prove @replica.learns_only(old @replica, packet.messages)
   @respond(now).filter(has_news)
 }
 
@@ -134,21 +152,15 @@ pub fn Site.tick(edit self, now: Duration) -> List<Packet> {
 // a packet about one of this site's turns counts it as spent.
 fn Site.suggest(edit self, command: Command) -> Size {
   proved require @submitted.has(command)
+  claim @replica.suggestion(old @used_turns) == command
 
   turn = @used_turns
   @used_turns += 1
   @replica.act(Turns { owner: @id(), start: turn, end: @used_turns }, :suggest(command))
-  if @replica.suggestion(turn) != command { panic("a turn that isn't spent takes a suggestion") }
 
   slot = slot_number(@id(), turn, @site_count())
   @frontier = slot + 1
   slot
-}
-
-fn Site.pass_until(edit self, end: Turn) {
-  if end <= @used_turns { return }
-  @replica.act(Turns { owner: @id(), start: @used_turns, end }, :pass)
-  @used_turns = end
 }
 
 // Makes up for lost packets, and finishes revocations that were left half done.
@@ -177,6 +189,8 @@ fn Site.chase_overdue_slots(edit self) {
 // Revokes a silent site's turns ahead of the frontier, so that later commands needn't wait for
 // them. The next range starts when half of that lead is used up.
 fn Site.revoke_ahead(edit self, owner: SiteId, now: Duration) {
+  proved require owner != @id()
+
   needed = turns_before(@frontier, owner, @site_count())
   start = max(@revoked_turns[owner], @executed_turns(owner))
   if start > needed + @policy.range / 2 { return }
@@ -225,7 +239,7 @@ fn Site.respond(edit self, now: Duration) -> List<Packet> {
     for owner in 0..@site_count() {
       invariant @replica.learns_only(old @replica, []) and @knows_mail(mail)
 
-      if @watch.should_revoke(owner) { @revoke_ahead(owner, now) }
+      if owner != @id() and @watch.should_revoke(owner) { @revoke_ahead(owner, now) }
     }
 
     letters = @replica.take_letters()
@@ -260,6 +274,11 @@ fn Site.post(edit self, letter: Letter, edit mail: List<List<Message>>) {
     if to != @id() and letter.audience.includes(to) { mail[to].push(letter.message) }
   }
 
+  spec turns = letter.message.turns
+  prove if turns.start < turns.end {
+    @replica.knows(turns.owner, turns.end - 1, letter.message.note)
+  }
+
   if letter.audience.includes(@id()) { @replica.receive(letter.message) }
 }
 
@@ -270,6 +289,14 @@ spec fn Site.knows_mail(self, mail: [List<Message>]) -> Bool {
 }
 
 fn Site.packet_for(self, to: SiteId, take messages: List<Message>) -> Packet {
+  proved require every message in messages { @replica.knows_all(message) }
+
+  prove every message in messages { stops_before(message.turns, to, @replica.turns_known(to)) } by {
+    prove if message.turns.owner == to and message.turns.start < message.turns.end {
+      @replica.knows(to, message.turns.end - 1, message.note)
+    }
+  }
+
   Packet {
     from: @id(),
     to,
