@@ -3,7 +3,7 @@
 import ./executor { Executor }
 import ./outbox { Audience, Letter, Message, Outbox }
 import ./protocol { Command, Decision, Entry, Note, SiteCount, SiteId }
-import ./rotation { Turn, Turns, owner_of, turn_of }
+import ./rotation { Turn, Turns, owner_of, slot_is_dealt_back, turn_of }
 import ./slot { Action, Slot }
 
 pub type Replica {
@@ -101,7 +101,19 @@ spec fn Replica.reaches_only(self, before: Replica, turns: Turns) -> Bool {
 }
 
 // It has executed all that it can.
-spec fn Replica.is_up_to_date(self) -> Bool { entry_in(@lanes, @executor.entries.size) is none }
+pub spec fn Replica.is_up_to_date(self) -> Bool { entry_in(@lanes, @executor.entries.size) is none }
+
+// What a replica has executed in a turn is what it holds as decided there.
+pub proof fn executed_is_decided(replica: Replica, owner: SiteId, turn: Turn) {
+  spec slot = turn * replica.site_count + owner
+
+  require owner < replica.site_count, slot < replica.executor.entries.size
+
+  claim replica.slot(owner, turn)?.entry() == replica.executor.entries[slot]
+
+  slot_is_dealt_back(owner, turn, replica.lanes.size)
+  prove entry_in(replica.lanes, slot) == replica.executor.entries[slot]
+}
 
 pub fn Replica.new(site: SiteId, site_count: SiteCount) -> Replica {
   require site < site_count
@@ -131,6 +143,9 @@ pub fn Replica.act(edit self, turns: Turns, action: Action) {
   claim @follows(old self, none) and @is_up_to_date()
   claim @suggests_only(old self, if action is :suggest(command) { command } else { none })
   claim @reaches_only(old self, turns)
+  claim every turn: Turn {
+    if @suggestion(turn) != (old self).suggestion(turn) { turns.start <= turn < turns.end }
+  }
 
   // One of its own turns that nobody has touched takes a suggestion.
   claim if action is :suggest(command)
@@ -141,6 +156,10 @@ pub fn Replica.act(edit self, turns: Turns, action: Action) {
 
   for turn in turns.start..turns.end {
     invariant @follows(old self, none) and @reaches_only(old self, turns)
+    invariant every other: Turn {
+      if @suggestion(other) != (old self).suggestion(other) { turns.start <= other < turn }
+    }
+
     invariant if turn == turns.start { identical(self, old self) }
     invariant if action is :suggest(command)
         and turns.owner == @site

@@ -19,6 +19,12 @@ pub fn turns_before(slot: Size, owner: SiteId, site_count: SiteCount) -> Turn {
   turn_of(slot, site_count) + if owner < owner_of(slot, site_count) { 1 } else { 0 }
 }
 
+pub proof fn slot_is_dealt_back(owner: SiteId, turn: Turn, site_count: SiteCount) {
+  require owner < site_count
+  claim (turn * site_count + owner) % site_count == owner
+  claim (turn * site_count + owner) / site_count == turn
+}
+
 test "turns go round the sites in order" {
   site_count = each(1..5)
   var dealt = List.filled(site_count, Turn(0)), owner: SiteId = 0

@@ -4,8 +4,8 @@
 // packets that they return. Packets may be lost, repeated or reordered.
 import random
 import ./outbox { Letter, Message }
-import ./protocol { Command, SiteCount, SiteId }
-import ./replica { Replica }
+import ./protocol { Command, Entry, SiteCount, SiteId }
+import ./replica { Replica, executed_is_decided }
 import ./rotation { Turn, Turns, slot_number, turns_before }
 import ./watch { Sightings, Watch }
 
@@ -43,6 +43,9 @@ spec fn stops_before(turns: Turns, owner: SiteId, end: Int) -> Bool {
 // What a site has done about an outage.
 pub type Incident = revoking(Turns) | displaced(command: Command, lost_slot: Size, new_slot: Size)
 
+// Why a command needs a turn: a client has submitted it, or it has lost the first unchecked turn.
+type Cause = submitted | displaced
+
 pub type Site {
   pub readonly replica: Replica,
 
@@ -60,6 +63,7 @@ pub type Site {
   overdue_before: Size = 0,   // The frontier at the last retry.
   next_retry: Duration = 0s,
   pub readonly submitted: ProofOnly<List<Command>> = proof_only([]),  // What `submit` was given.
+  pub readonly latest_turns: ProofOnly<SpecMap<Command, Turn>> = proof_only(SpecMap()),
 }
   // Only `receive` tells the replica anything that it hasn't said itself.
   claim every method except [receive] { @replica.learns_only(old @replica, []) }
@@ -69,10 +73,39 @@ pub type Site {
   claim @overdue_before <= @frontier <= @used_turns * @replica.site_count + @replica.site
 
   // It suggests only what was submitted here.
-  claim every method except [submit] { @submitted == old @submitted }
+  claim every method except [submit, suggest] { @submitted == old @submitted }
   claim every turn: Turn {
-    if @replica.suggestion(turn) is some(command) { @submitted.has(command) }
+    if @replica.suggestion(turn) is some(command) {
+      @submitted.has(command) and own_slot(@replica, turn) < @frontier
+    }
   }
+
+  claim @checked_turns <= @used_turns
+
+  // No command is lost. Its latest turn is decided as a command, or is still to be checked.
+  claim every command in @submitted { @latest_turns.has(command) }
+  claim every command, turn in @latest_turns {
+    @replica.suggestion(turn) == command
+      and (turn >= @checked_turns or own_entry(@replica, turn) is some(:command(_)))
+  }
+
+  // A command leaves only a turn that's decided as a blank, unless it was submitted again.
+  claim every turn: Turn {
+    if @replica.suggestion(turn) is some(command)
+        and @submitted.count_of(command) == 1
+        and @latest_turns.get(command) != turn {
+      turn < @checked_turns and own_entry(@replica, turn) == :blank
+    }
+  }
+
+pub spec fn own_slot(replica: Replica, turn: Int) -> Int {
+  turn * replica.site_count + replica.site
+}
+
+// What the replica knows one of its own turns to hold.
+pub spec fn own_entry(replica: Replica, turn: Turn) -> Entry? {
+  replica.slot(replica.site, turn)?.entry()
+}
 
 // The packet has nothing that this site hasn't said or heard.
 pub spec fn Site.could_send(self, packet: Packet) -> Bool {
@@ -102,8 +135,7 @@ pub fn Site.submit(edit self, command: Command, now: Duration) -> List<Packet> {
   claim every sent in result { @could_send(sent) }
 
   @watch.advance(now)
-  @submitted = proof_only(@submitted + [command])
-  _ = @suggest(command)
+  _ = @suggest(command, :submitted)
   @respond(now).filter(has_news)
 }
 
@@ -150,15 +182,28 @@ pub fn Site.tick(edit self, now: Duration) -> List<Packet> {
 
 // Returns the slot that it used. No peer has touched that turn, as far as this site knows, since
 // a packet about one of this site's turns counts it as spent.
-fn Site.suggest(edit self, command: Command) -> Size {
-  proved require @submitted.has(command)
+fn Site.suggest(edit self, command: Command, cause: Cause) -> Size {
+  proved require if cause == :displaced {
+    own_entry(@replica, @checked_turns) == :blank and @replica.suggestion(@checked_turns) == command
+  }
+
   claim @replica.suggestion(old @used_turns) == command
+  claim @submitted == if cause == :submitted { old @submitted + [command] } else { old @submitted }
+
+  match cause {
+    :submitted => @submitted = proof_only(@submitted + [command])
+    :displaced => @checked_turns += 1
+  }
 
   turn = @used_turns
   @used_turns += 1
-  @replica.act(Turns { owner: @id(), start: turn, end: @used_turns }, :suggest(command))
+  @latest_turns = proof_only(@latest_turns.with_entry(command, turn))
+  @replica.act(Turns { owner: @replica.site, start: turn, end: @used_turns }, :suggest(command))
+  prove every other: Turn {
+    if own_entry(old @replica, other) is some(entry) { own_entry(@replica, other) == entry }
+  }
 
-  slot = slot_number(@id(), turn, @site_count())
+  slot = slot_number(@replica.site, turn, @replica.site_count)
   @frontier = slot + 1
   slot
 }
@@ -168,7 +213,7 @@ fn Site.chase_overdue_slots(edit self) {
   // Two sites that both feel responsible for a slot could overtake each other's ballots forever.
   may_overtake = @watch.hears_majority() and @coin.chance(0.5)
   for owner in 0..@site_count() {
-    invariant @replica.learns_only(old @replica, [])
+    invariant @replica.learns_only(old @replica, []) and @replica.suggests_only(old @replica, none)
 
     turns = Turns {
       owner,
@@ -177,11 +222,17 @@ fn Site.chase_overdue_slots(edit self) {
     }
 
     @replica.act(turns, :repeat)
-    prove @replica.learns_only(old @replica, [])
+    prove @replica.learns_only(old @replica, []) and @replica.suggests_only(old @replica, none)
     @replica.act(turns, :ask)
-    prove @replica.learns_only(old @replica, [])
+    prove @replica.learns_only(old @replica, []) and @replica.suggests_only(old @replica, none)
     if may_overtake and (owner == @id() or @watch.should_revoke(owner)) {
       @replica.act(turns, :revoke)
+    }
+
+    prove @replica.learns_only(old @replica, []) and @replica.suggests_only(old @replica, none)
+    prove every turn: Turn { @replica.suggestion(turn) == (old @replica).suggestion(turn) }
+    prove every turn: Turn {
+      if own_entry(old @replica, turn) is some(entry) { own_entry(@replica, turn) == entry }
     }
   }
 }
@@ -211,9 +262,14 @@ fn Site.propose_displaced_again(edit self, now: Duration) {
     invariant @replica.learns_only(old @replica, [])
 
     turn = @checked_turns
-    @checked_turns += 1
-    command = @displaced_command(turn) else continue
-    new_slot = @suggest(command)
+    prove own_slot(@replica, turn) < @replica.next_slot()
+    proof executed_is_decided(@replica, @replica.site, turn)
+    command = @displaced_command(turn) else {
+      @checked_turns += 1
+      continue
+    }
+
+    new_slot = @suggest(command, :displaced)
     lost_slot = slot_number(@id(), turn, @site_count())
     @incidents.push((now, :displaced(command, lost_slot, new_slot)))
   }

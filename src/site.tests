@@ -1,5 +1,3 @@
-import ./protocol { Entry }
-
 // Three sites on a network with no delay. Packets to and from an unplugged site are lost.
 type Bench { sites: List<Site>, now: Duration = 0s, unplugged: List<SiteId> = [] }
 
