@@ -143,6 +143,10 @@ pub fn Replica.act(edit self, turns: Turns, action: Action) {
   claim @follows(old self, none) and @is_up_to_date()
   claim @suggests_only(old self, if action is :suggest(command) { command } else { none })
   claim @reaches_only(old self, turns)
+  claim if action == :revoke and (old self).is_up_to_date() {
+    @next_slot() == (old self).next_slot()
+  }
+
   claim every turn: Turn {
     if @suggestion(turn) != (old self).suggestion(turn) { turns.start <= turn < turns.end }
   }
@@ -160,6 +164,7 @@ pub fn Replica.act(edit self, turns: Turns, action: Action) {
       if @suggestion(other) != (old self).suggestion(other) { turns.start <= other < turn }
     }
 
+    invariant if action == :revoke and (old self).is_up_to_date() { @is_up_to_date() }
     invariant if turn == turns.start { identical(self, old self) }
     invariant if action is :suggest(command)
         and turns.owner == @site
@@ -198,6 +203,7 @@ pub fn Replica.receive(edit self, message: Message) {
 // Returns what there is to send. Letters that include this site have to come back to `receive`.
 pub fn Replica.take_letters(edit self) -> List<Letter> {
   claim @follows(old self, none) and @suggests_only(old self, none)
+  claim identical(self, Replica { ..old self, outbox: Outbox {} })
   claim every letter in result { @knows_all(letter.message) }
 
   replace(edit @outbox.letters, [])
@@ -212,6 +218,11 @@ fn Replica.reach(edit self, owner: SiteId, turn: Turn) {
 // Executes slots in order, and stops at the first that's undecided.
 fn Replica.execute(edit self) {
   claim @follows(old self, none) and @is_up_to_date() and @suggests_only(old self, none)
+  claim if (old self).is_up_to_date() { @next_slot() == (old self).next_slot() }
 
-  while @decision_at(@next_slot()) is some(decision) { @executor.apply(decision.entry()) }
+  while @decision_at(@next_slot()) is some(decision) {
+    invariant if (old self).is_up_to_date() { @next_slot() == (old self).next_slot() }
+
+    @executor.apply(decision.entry())
+  }
 }

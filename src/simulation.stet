@@ -36,6 +36,7 @@ pub type Region {
   claim every command: Command {
     @site.submitted.count_of(command) == if @was_submitted(command) { 1 } else { 0 }
   }
+  claim @site.has_proposed_again()
 
 // One of this region's clients submitted the command.
 pub spec fn Region.was_submitted(self, command: Command) -> Bool {

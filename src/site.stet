@@ -68,6 +68,8 @@ pub type Site {
   // Only `receive` tells the replica anything that it hasn't said itself.
   claim every method except [receive] { @replica.learns_only(old @replica, []) }
 
+  claim @replica.is_up_to_date()
+
   // Its next turn is untouched, and isn't before the frontier.
   claim @replica.slot(@replica.site, @used_turns) is none
   claim @overdue_before <= @frontier <= @used_turns * @replica.site_count + @replica.site
@@ -107,6 +109,12 @@ pub spec fn own_entry(replica: Replica, turn: Turn) -> Entry? {
   replica.slot(replica.site, turn)?.entry()
 }
 
+// If it hears a majority, no turn that it has executed is still to be checked for a displaced
+// command.
+pub spec fn Site.has_proposed_again(self) -> Bool {
+  if @watch.hears_majority() { own_slot(@replica, @checked_turns) >= @replica.next_slot() }
+}
+
 // The packet has nothing that this site hasn't said or heard.
 pub spec fn Site.could_send(self, packet: Packet) -> Bool {
   every message in packet.messages { @replica.knows_all(message) }
@@ -133,6 +141,7 @@ fn Site.site_count(self) -> SiteCount { @replica.site_count }
 pub fn Site.submit(edit self, command: Command, now: Duration) -> List<Packet> {
   claim @submitted == old @submitted + [command]
   claim every sent in result { @could_send(sent) }
+  claim @has_proposed_again()
 
   @watch.advance(now)
   _ = @suggest(command, :submitted)
@@ -143,6 +152,7 @@ pub fn Site.receive(edit self, packet: Packet, now: Duration) -> List<Packet> {
   require packet.to == @id()
   claim @replica.learns_only(old @replica, packet.messages)
   claim every sent in result { @could_send(sent) }
+  claim @has_proposed_again()
 
   @watch.advance(now)
   @watch.hear(packet.from, packet.sightings)
@@ -169,6 +179,7 @@ pub fn Site.receive(edit self, packet: Packet, now: Duration) -> List<Packet> {
 // Chases overdue slots, and returns a packet for every peer, even if there's nothing to say.
 pub fn Site.tick(edit self, now: Duration) -> List<Packet> {
   claim every sent in result { @could_send(sent) }
+  claim @has_proposed_again()
 
   @watch.advance(now)
   if now >= @next_retry and @watch.is_in_touch() {
@@ -241,6 +252,7 @@ fn Site.chase_overdue_slots(edit self) {
 // them. The next range starts when half of that lead is used up.
 fn Site.revoke_ahead(edit self, owner: SiteId, now: Duration) {
   proved require owner != @id()
+  claim if (old self).has_proposed_again() { @has_proposed_again() }
 
   needed = turns_before(@frontier, owner, @site_count())
   start = max(@revoked_turns[owner], @executed_turns(owner))
@@ -256,6 +268,8 @@ fn Site.revoke_ahead(edit self, owner: SiteId, now: Duration) {
 // keep it, and it would end up in two slots. It also waits for a majority, or it would only be
 // displaced again.
 fn Site.propose_displaced_again(edit self, now: Duration) {
+  claim @has_proposed_again()
+
   if not @watch.hears_majority() { return }
 
   while @checked_turns < @executed_turns(@id()) {
@@ -286,6 +300,7 @@ fn Site.executed_turns(self, owner: SiteId) -> Turn {
 // Does all that follows from an event, and returns a packet for each peer.
 fn Site.respond(edit self, now: Duration) -> List<Packet> {
   claim every sent in result { @could_send(sent) }
+  claim @has_proposed_again()
 
   var mail = List.filled(@site_count(), List<Message>())
   loop {
@@ -294,6 +309,7 @@ fn Site.respond(edit self, now: Duration) -> List<Packet> {
     @propose_displaced_again(now)
     for owner in 0..@site_count() {
       invariant @replica.learns_only(old @replica, []) and @knows_mail(mail)
+      invariant @has_proposed_again()
 
       if owner != @id() and @watch.should_revoke(owner) { @revoke_ahead(owner, now) }
     }

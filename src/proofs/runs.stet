@@ -1,7 +1,10 @@
 // The rules as a client sees them, proved for the sites that main runs, at any moment of any run.
 import ./cluster { Cluster, sites_agree, slot_belongs_to_owner }
-import /src/protocol { SiteId }
+import /src/protocol { Command, SiteId }
+import /src/replica { executed_is_decided }
+import /src/rotation { slot_is_dealt_back }
 import /src/simulation { Simulation, replicas_in }
+import /src/site { own_slot }
 
 // A run's sites are a cluster, so every proof in cluster.stet is about them too.
 spec fn cluster_of(run: Simulation) -> Cluster {
@@ -32,4 +35,60 @@ pub proof fn slot_holds_clients_command(run: Simulation, site: SiteId, slot: Siz
   }
 
   slot_belongs_to_owner(cluster_of(run), site, slot)
+}
+
+// No command is lost. Its site has executed it, or else it's in a slot that its site has yet to
+// execute, or else its site hears no majority and still has it.
+pub proof fn command_is_kept(run: Simulation, site: SiteId, command: Command) {
+  require site < run.regions.size, run.regions[site].was_submitted(command)
+
+  spec home = run.regions[site].site
+  claim home.latest_turns.get(command) is some(turn)
+    and home.replica.suggestion(turn) == command
+    and (home.replica.executor.executed.has(command)
+      or own_slot(home.replica, turn) >= home.replica.next_slot()
+      or not home.hears_majority())
+
+  prove home.submitted.has(command)
+  if home.latest_turns.get(command) is some(turn)
+      and own_slot(home.replica, turn) < home.replica.next_slot() {
+    slot = own_slot(home.replica, turn)
+    slot_is_dealt_back(site, turn, run.regions.size)
+    executed_is_decided(home.replica, site, turn)
+    slot_belongs_to_owner(cluster_of(run), site, slot)
+  }
+}
+
+// A command is in two of its site's slots only if the site knows that one is decided as a blank.
+// So no sites, even two different ones, ever find one command in two slots.
+pub proof fn command_has_one_slot(
+  run: Simulation,
+  command: Command,
+  site: SiteId,
+  slot: Size,
+  other_site: SiteId,
+  other_slot: Size,
+) {
+  require site < run.regions.size, other_site < run.regions.size
+  require holds(run, site, slot, command), holds(run, other_site, other_slot, command)
+  claim slot == other_slot
+
+  held_slot_is_latest(run, site, slot, command)
+  held_slot_is_latest(run, other_site, other_slot, command)
+}
+
+spec fn holds(run: Simulation, site: SiteId, slot: Size, command: Command) -> Bool {
+  require site < run.regions.size
+
+  run.regions[site].site.replica.decision_at(slot)?.entry() == :command(command)
+}
+
+proof fn held_slot_is_latest(run: Simulation, site: SiteId, slot: Size, command: Command) {
+  require site < run.regions.size, holds(run, site, slot, command)
+  claim command.origin == slot % run.regions.size
+  claim run.regions[command.origin].site.latest_turns.get(command) == slot / run.regions.size
+
+  slot_holds_clients_command(run, site, slot)
+  slot_belongs_to_owner(cluster_of(run), site, slot)
+  run_agrees(run, site, command.origin, slot)
 }
