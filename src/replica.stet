@@ -1,6 +1,6 @@
 // One site's copy of the whole log. It knows what's safe to say, and leaves when to say it to
 // site.stet, so no mistake about time or about who is silent can make two replicas disagree.
-import ./executor { Executor }
+import ./executor { Executor, longer_log_extends }
 import ./outbox { Audience, Letter, Message, Outbox }
 import ./protocol { Command, Decision, Entry, Note, SiteCount, SiteId }
 import ./rotation { Turn, Turns, owner_of, slot_is_dealt_back, turn_of }
@@ -113,6 +113,23 @@ pub proof fn executed_is_decided(replica: Replica, owner: SiteId, turn: Turn) {
 
   slot_is_dealt_back(owner, turn, replica.lanes.size)
   prove entry_in(replica.lanes, slot) == replica.executor.entries[slot]
+}
+
+// A replica never takes back what it has executed.
+pub proof fn execution_is_final(before: Replica, after: Replica) {
+  require after.keeps(before), after.is_up_to_date()
+  claim before.executor.executed.is_prefix_of(after.executor.executed)
+
+  spec shorter = before.executor.entries
+  spec longer = after.executor.entries
+  prove every slot, entry in shorter { entry_in(after.lanes, slot) == entry } by {
+    prove entry_in(before.lanes, slot) == entry
+    prove before.slot(slot % before.site_count, slot / before.site_count)?.entry() == entry
+  }
+
+  prove shorter.size <= longer.size
+  prove every slot in 0..shorter.size { shorter[slot] == longer[slot] }
+  longer_log_extends(shorter, longer)
 }
 
 pub fn Replica.new(site: SiteId, site_count: SiteCount) -> Replica {

@@ -5,7 +5,7 @@ import ./history { Account }
 import ./network { Conditions, Network, Span }
 import ./proofs/cluster { is_authentic, is_cluster, stays_a_cluster }
 import ./protocol { Command, SiteId }
-import ./replica { Replica }
+import ./replica { Replica, execution_is_final }
 import ./site { Packet, Policy, RangeSize, Site }
 
 // Commands per second. The clock counts microseconds.
@@ -38,6 +38,19 @@ pub type Region {
   }
   claim @site.has_proposed_again()
 
+  // A request has an answer just if its command is among those that have been reported.
+  claim @reported <= @site.replica.executor.executed.size
+  claim every command: Command {
+    if command.origin == @site.replica.site {
+      @site.replica.executor.executed[..@reported].has(command) == is_answered(@requests, command)
+    }
+  }
+  claim @waiting == @requests.count(request => request.latency is none)
+
+pub spec fn is_answered(requests: [Request], command: Command) -> Bool {
+  requests.get(command.number - 1)?.latency is not none
+}
+
 // One of this region's clients submitted the command.
 pub spec fn Region.was_submitted(self, command: Command) -> Bool {
   command.origin == @site.replica.site and 1 <= command.number <= @requests.size
@@ -60,6 +73,9 @@ pub type Simulation {
   // The sites have heard only what was said, so all that's proved of a cluster holds for them.
   claim is_cluster(replicas_in(@regions))
   claim every appointment in @agenda.items() { may_happen(@regions, appointment.event) }
+  claim every region in @regions {
+    region.reported == region.site.replica.executor.executed.size
+  }
 
   // No site changes its mind about a slot.
   claim every method {
@@ -159,9 +175,11 @@ fn Simulation.handle(edit self, event: Event) {
     :delivery(packet) => region.site.receive(packet, @now)
   }
 
+  proof execution_is_final(before[id], region.site.replica)
   region.answer_clients(@now)
   spec received = if event is :delivery(packet) { packet.messages } else { [] }
   proof stays_a_cluster(before, replicas_in(@regions), id, received)
+  prove every packet in packets { @regions[id].site.could_send(packet) }
   @send(packets)
 }
 
@@ -197,13 +215,27 @@ fn is_sooner(a: Appointment, b: Appointment) -> Bool { (a.at, a.order) < (b.at, 
 fn Region.submit(edit self, now: Duration) -> List<Packet> {
   @requests.push(Request { submitted: now })
   @waiting += 1
-  @site.submit(Command { origin: @site.id(), number: @requests.size }, now)
+  packets = @site.submit(Command { origin: @site.id(), number: @requests.size }, now)
+  proof execution_is_final(old @site.replica, @site.replica)
+  packets
 }
 
 // A client has its answer when its own site executes its command.
 fn Region.answer_clients(edit self, now: Duration) {
+  claim identical(@site, old @site) and @reported == @site.replica.executor.executed.size
+
   executed = @site.replica.executor.executed
-  for command in executed[@reported..] {
+  for index in @reported..executed.size {
+    invariant @requests.size == old @requests.size
+    invariant @waiting == @requests.count(request => request.latency is none)
+    invariant every command: Command {
+      if command.origin == @site.replica.site {
+        executed[..index].has(command) == is_answered(@requests, command)
+      }
+    }
+
+    command = executed[index]
+    prove not executed[..index].has(command)
     if command.origin != @site.id() { continue }
     edit request = @requests[command.number - 1]
     request.latency = now - request.submitted

@@ -2,8 +2,8 @@
 import ./cluster { Cluster, sites_agree, slot_belongs_to_owner }
 import /src/protocol { Command, SiteId }
 import /src/replica { executed_is_decided }
-import /src/rotation { slot_is_dealt_back }
-import /src/simulation { Simulation, replicas_in }
+import /src/rotation { Turn, slot_is_dealt_back }
+import /src/simulation { Region, Simulation, replicas_in }
 import /src/site { own_slot }
 
 // A run's sites are a cluster, so every proof in cluster.stet is about them too.
@@ -34,7 +34,27 @@ pub proof fn slot_holds_clients_command(run: Simulation, site: SiteId, slot: Siz
     command.origin == owner and 1 <= command.number <= run.regions[owner].requests.size
   }
 
+  slot_holds_suggestion(run, site, slot)
+  if run.regions[site].site.replica.decision_at(slot)?.entry() is some(:command(command)) {
+    suggestion_was_submitted(run.regions[owner], slot / run.regions.size, command)
+    prove run.regions[owner].site.replica.site == owner
+  }
+}
+
+proof fn slot_holds_suggestion(run: Simulation, site: SiteId, slot: Size) {
+  require site < run.regions.size
+  claim if run.regions[site].site.replica.decision_at(slot)?.entry() is some(:command(command)) {
+    run.regions[slot % run.regions.size].site.replica.suggestion(slot / run.regions.size) == command
+  }
+
   slot_belongs_to_owner(cluster_of(run), site, slot)
+}
+
+proof fn suggestion_was_submitted(region: Region, turn: Turn, command: Command) {
+  require region.site.replica.suggestion(turn) == command
+  claim region.was_submitted(command)
+
+  prove region.site.submitted.count_of(command) > 0
 }
 
 // No command is lost. Its site has executed it, or else it's in a slot that its site has yet to
@@ -55,7 +75,7 @@ pub proof fn command_is_kept(run: Simulation, site: SiteId, command: Command) {
     slot = own_slot(home.replica, turn)
     slot_is_dealt_back(site, turn, run.regions.size)
     executed_is_decided(home.replica, site, turn)
-    slot_belongs_to_owner(cluster_of(run), site, slot)
+    slot_holds_suggestion(run, site, slot)
   }
 }
 
@@ -89,6 +109,40 @@ proof fn held_slot_is_latest(run: Simulation, site: SiteId, slot: Size, command:
   claim run.regions[command.origin].site.latest_turns.get(command) == slot / run.regions.size
 
   slot_holds_clients_command(run, site, slot)
-  slot_belongs_to_owner(cluster_of(run), site, slot)
+  slot_holds_suggestion(run, site, slot)
   run_agrees(run, site, command.origin, slot)
+}
+
+// A client has an answer just if its site has executed its command.
+pub proof fn answer_means_executed(run: Simulation, site: SiteId, command: Command) {
+  require site < run.regions.size, run.regions[site].was_submitted(command)
+
+  spec region = run.regions[site]
+  claim (region.requests[command.number - 1].latency is not none)
+    == region.site.replica.executor.executed.has(command)
+}
+
+// When a run is said to have caught up, every site has executed every client's command once.
+pub proof fn caught_up_means_executed(
+  run: Simulation,
+  site: SiteId,
+  home: SiteId,
+  command: Command,
+) {
+  require site < run.regions.size, home < run.regions.size, run.regions[home].was_submitted(command)
+  claim if run.is_settled() {
+    run.regions[site].site.replica.executor.executed.count_of(command) == 1
+  }
+
+  answer_means_executed(run, home, command)
+  if run.is_settled()
+      and run.regions[home].site.replica.executor.entries.find(:command(command)) is some(slot) {
+    prove holds(run, home, slot, command)
+    slot_holds_clients_command(run, home, slot)
+    slot_holds_suggestion(run, home, slot)
+    prove slot < run.regions[home].site.frontier
+    prove slot < run.regions[site].site.replica.next_slot()
+    run_agrees(run, home, site, slot)
+    prove run.regions[site].site.replica.executor.entries[slot] == :command(command)
+  }
 }
