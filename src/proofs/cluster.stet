@@ -7,7 +7,8 @@ import /src/protocol { Command, Note, Proposal, SiteCount, SiteId }
 import /src/replica { Replica }
 import /src/rotation { Turn, Turns, owner_of, turn_of }
 import /src/slot {
-  Action, Slot, decision_keeps_choice, entries_agree, holds_owners_command, is_genuine,
+  Action, Slot, decision_is_grounded, decision_keeps_choice, entries_agree, holds_owners_command,
+  is_genuine, voters_for,
 }
 import /src/tally { Tally }
 
@@ -123,6 +124,29 @@ pub proof fn slot_belongs_to_owner(cluster: Cluster, site: SiteId, slot: Size) {
   }
 
   holds_owners_command(copies(cluster, owner, turn), owner, site)
+}
+
+// A slot is decided only by its owner's pass, or by a majority's votes.
+pub proof fn decision_has_authority(cluster: Cluster, site: SiteId, slot: Size) {
+  require site < cluster.replicas.size
+
+  spec owner = slot % cluster.replicas.size
+  spec turn = slot / cluster.replicas.size
+  claim if cluster.replicas[site].decision_at(slot) == :passed {
+    was_said(cluster.replicas, owner, turn, Note { author: owner, step: :announce(:passed) })
+  }
+
+  claim if cluster.replicas[site].decision_at(slot) is some(:chosen(proposal)) {
+    voters_for(copies(cluster, owner, turn), site) is some(voters)
+      and voters.is_majority_of(cluster.replicas.size)
+      and every voter, has_voted in voters.has_answered {
+        if has_voted {
+          was_said(cluster.replicas, owner, turn, Note { author: voter, step: :vote(proposal) })
+        }
+      }
+  }
+
+  decision_is_grounded(copies(cluster, owner, turn), owner, site)
 }
 
 // Once a majority has voted for an entry, no revocation replaces it, even if nobody counted the

@@ -120,7 +120,7 @@ proof fn choice_is_kept(
 }
 
 // The sites that voted for what this site holds as decided.
-spec fn voters_for(slots: [Slot], site: SiteId) -> Tally? {
+pub spec fn voters_for(slots: [Slot], site: SiteId) -> Tally? {
   announcement = try (try slots.get(site)).announcement
   (try slots.get(announcement.author)).journal.voters
 }
@@ -128,7 +128,10 @@ spec fn voters_for(slots: [Slot], site: SiteId) -> Tally? {
 // A decision is the owner's pass, or a majority's choice.
 pub proof fn decision_is_grounded(slots: [Slot], owner: SiteId, site: SiteId) {
   require is_genuine(slots, owner), site < slots.size
-  claim if slots[site].decision() == :passed { slots[owner].suggestion is none }
+  claim if slots[site].decision() == :passed {
+    slots[owner].suggestion is none and slots[owner].journal.said.has(:announce(:passed))
+  }
+
   claim if slots[site].decision() is some(:chosen(proposal)) {
     voters_for(slots, site) is some(voters) and was_chosen(slots, proposal, voters)
   }

@@ -1,5 +1,5 @@
 // The rules as a client sees them, proved for the sites that main runs, at any moment of any run.
-import ./cluster { Cluster, sites_agree, slot_belongs_to_owner }
+import ./cluster { Cluster, sites_agree, sites_execute_alike, slot_belongs_to_owner }
 import /src/protocol { Command, SiteId }
 import /src/replica { executed_is_decided }
 import /src/rotation { Turn, slot_is_dealt_back }
@@ -23,6 +23,21 @@ pub proof fn run_agrees(run: Simulation, first: SiteId, second: SiteId, slot: Si
   }
 
   sites_agree(cluster_of(run), first, second, slot)
+}
+
+// Of any two sites, one has executed the start of what the other has.
+pub proof fn run_executes_alike(run: Simulation, first: SiteId, second: SiteId) {
+  require first < run.regions.size, second < run.regions.size
+
+  spec one = run.regions[first].site.replica.executor
+  spec other = run.regions[second].site.replica.executor
+  claim one.executed.is_prefix_of(other.executed) or other.executed.is_prefix_of(one.executed)
+
+  if one.entries.size <= other.entries.size {
+    sites_execute_alike(cluster_of(run), first, second)
+  } else {
+    sites_execute_alike(cluster_of(run), second, first)
+  }
 }
 
 // A slot holds only a blank, or a command that a client submitted at the slot's owner.
