@@ -2,7 +2,7 @@
 import cli
 import io
 import ./drawing
-import ./history
+import ./history { Account }
 import ./options { Options }
 import ./report
 import ./simulation { Simulation }
@@ -11,14 +11,17 @@ fn main() -> u8 {
   chosen = cli.read<Options>("mencius") catch e { return cli.report(e) }
   scenario = chosen.scenario() catch mistake { return io.report(2, "mencius: {mistake.message}") }
 
-  conclude(simulation.run(scenario), chosen.summary)
+  finished = simulation.run(scenario)
+  conclude(finished, finished.accounts(), chosen.summary)
 }
 
-// Checks a finished run and prints it, and returns the exit code.
-pub fn conclude(finished: Simulation, is_summary: Bool) -> u8 {
+// Checks each site's account of a finished run, prints the run, and returns the exit code.
+fn conclude(finished: Simulation, accounts: [Account], is_summary: Bool) -> u8 {
+  require accounts.size == finished.regions.size
+
   replicas = finished.replicas()
   fates = history.fates(replicas)
-  broken = history.broken_rules(finished.accounts())
+  broken = history.broken_rules(accounts)
 
   var sections = List<Text>()
   if not is_summary {

@@ -1,4 +1,6 @@
 import server/scenarios { CommandResult, run_command }
+import ./helpers { tea }
+import ./protocol { Command }
 
 fn with_tool(scene: fn()) { scenarios.run(main, autostart: false, scene) }
 
@@ -71,6 +73,49 @@ test "the timeline has each fault's start and end, as far as the run got" with s
       "",
     ]
   })
+}
+
+// No real run breaks a rule, so this one ends with a false account of its first site.
+fn run_and_lie(lie: fn(edit Account)) -> u8 {
+  scenario = Options { down: [], cut: [], summary: true }.scenario() catch _ { return 2 }
+  finished = simulation.run(scenario)
+  var accounts = finished.accounts()
+  lie(edit accounts[0])
+  conclude(finished, accounts, true)
+}
+
+const tea_twice: List<Command> = [tea, tea]
+
+fn execute_twice() -> u8 { run_and_lie((edit account) => account.executed = tea_twice) }
+
+fn lose_a_command() -> u8 { run_and_lie((edit account) => account.submitted += 1) }
+
+fn invent_a_command() -> u8 { run_and_lie((edit account) => account.submitted -= 1) }
+
+fn expect_broken(lines: [Str]) {
+  outcome = run_command("")
+  expect outcome.exit_code == 1
+  expect outcome.stdout.lines().filter(line => line.starts_with("BROKEN")) == lines
+  expect outcome.stdout.lines().count(line => line.starts_with("held")) == 5 - lines.size
+}
+
+test "a command that executed twice is reported, with exit code 1" with scenarios {
+  scenarios.run(execute_twice, autostart: false, () => expect_broken([
+    "BROKEN: nothing executes past an undecided slot",
+    "BROKEN: no command executes twice",
+  ]))
+}
+
+test "a lost command is reported, with exit code 1" with scenarios {
+  scenarios.run(lose_a_command, autostart: false, () => expect_broken([
+    "BROKEN: no command is lost",
+  ]))
+}
+
+test "a command that no client submitted is reported, with exit code 1" with scenarios {
+  scenarios.run(invent_a_command, autostart: false, () => expect_broken([
+    "BROKEN: a slot holds only its owner's command or a blank",
+  ]))
 }
 
 table Wrong     | arguments: Str       | complaint: Str {

@@ -1,7 +1,5 @@
-import server/scenarios { run_command }
 import ./faults { Failure, Fault, Period }
 import ./history { broken_rules }
-import ./main { conclude }
 import ./protocol { Entry }
 
 const calm = Scenario {
@@ -201,25 +199,4 @@ test "two majorities hear of each other's slots through a site that has no major
 
   // Site 3 can't commit, and mustn't keep using up slots by trying.
   expect simulation.regions[3].site.incidents.is_empty()
-}
-
-// No real run breaks a rule, so this one ends with site 0 forgetting its log.
-fn run_and_forget() -> u8 {
-  var simulation = run(calm)
-  simulation.regions[0].site = Site(0, 3, simulation.policy)
-  conclude(simulation, true)
-}
-
-test "a broken rule is printed as BROKEN, and the exit code is 1" with scenarios {
-  scenarios.run(run_and_forget, autostart: false, () => {
-    outcome = run_command("")
-    expect outcome.exit_code == 1
-    expect outcome.stdout.lines().last_items(5) == [
-      "BROKEN: a slot holds only its owner's command or a blank",
-      "held: every site agrees on each slot",
-      "held: nothing executes past an undecided slot",
-      "held: no command executes twice",
-      "BROKEN: no command is lost",
-    ]
-  })
 }
