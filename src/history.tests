@@ -42,6 +42,20 @@ test "a site that forgets what it suggested is caught" {
   expect broken_rules(accounts_of(replicas)) == [Rule.ownership, :agreement]
 }
 
+test "a disagreement is caught between any two sites" {
+  owner = each(0..3)
+  witness = (owner + each(1, 2)) % 3
+  var replicas = three_replicas()
+  replicas[owner].act(one_turn(owner, 0), :pass)
+  _ = talk(edit replicas, [owner, witness])
+
+  // The owner forgets its pass, and gets a command chosen with the third site.
+  replicas[owner] = Replica(owner, 3)
+  replicas[owner].act(one_turn(owner, 0), :suggest(Command { origin: owner, number: 1 }))
+  _ = talk(edit replicas, [owner, 3 - owner - witness])
+  expect broken_rules(accounts_of(replicas)) == [Rule.agreement]
+}
+
 // Every site knows that the log is tea, a blank, toast, jam, an undecided slot, and more toast.
 fn log_with_a_gap() -> List<Replica> {
   var replicas = three_replicas()
@@ -91,6 +105,16 @@ test "a command that no client submitted at its slot's owner is caught" {
   var accounts = accounts_of(replicas)
   accounts[0].submitted = 1
   expect broken_rules(accounts) == [Rule.ownership]
+}
+
+test "a slot is caught holding another of its owner's commands than was suggested there" {
+  var replicas = three_replicas()
+  replicas[0].act(one_turn(0, 0), :suggest(tea))
+  _ = talk(edit replicas, [0, 1])
+  replicas[0] = Replica(0, 3)
+  replicas[0].act(one_turn(0, 0), :suggest(jam))
+  replicas[0].act(one_turn(0, 1), :suggest(tea))
+  expect broken_rules(accounts_of(replicas)) == [Rule.ownership]
 }
 
 test "a command that never reached a slot is caught" {

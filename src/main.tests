@@ -133,6 +133,7 @@ table Wrong     | arguments: Str       | complaint: Str {
   both_sides    | "--cut AB:BC@1s..2s" | "both sides"
   too_lossy     | "--loss 101"         | "from 0 to 100"
   no_range      | "--range 0"          | "from 1 to 1,000,000"
+  huge_range    | "--range 1000001"    | "from 1 to 1,000,000"
 }
 
 test "a mistake in the command line is named, and nothing runs" with scenarios {

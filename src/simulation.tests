@@ -134,6 +134,8 @@ test "sites haven't caught up while a displaced command waits for a majority" {
   stranded = simulation.regions[4]
   expect stranded.requests.size > 0 and stranded.site.replica.executor.executed.is_empty()
   expect simulation.replicas().all(replica => replica.next_slot() >= stranded.site.frontier)
+  expect simulation.accounts().map(account => account.hears_majority)
+    == [true, true, true, true, false]
   expect not simulation.is_settled() and broken_rules(simulation.accounts()) == []
 }
 
@@ -143,6 +145,22 @@ test "the rest carry on when a minority goes for good" (seed: Int, is_still_runn
   simulation = run(Scenario { ..with_faults(List.filled(5, Rate(5.0)), [fault], seed), drain: 10s })
   expect broken_rules(simulation.accounts()) == []
   for id, region in simulation.regions { expect gone.has(id) or region.is_served() }
+}
+
+test "a majority that can talk is served, whatever other links fail for good" (seed: Int) {
+  var rng = random.new(seed), sites = List.filled_by(5, id => SiteId(id)), faults = List<Fault>()
+  rng.shuffle(edit sites)
+  for outsider in 3..5 {
+    for peer in sites[..outsider] {
+      if rng.chance(0.6) {
+        faults.push(during(:cut([sites[outsider]], [peer]), rng.below(2000) * 1ms, none))
+      }
+    }
+  }
+
+  simulation = run(Scenario { ..with_faults(List.filled(5, Rate(5.0)), faults, seed), drain: 10s })
+  expect broken_rules(simulation.accounts()) == []
+  expect sites[..3].all(id => simulation.regions[id].is_served())
 }
 
 test "two sites that can't reach each other are both served through the third" (seed: Int) {

@@ -124,3 +124,37 @@ test "without a majority, nothing is revoked or executed" {
   bench.wait(1s)
   expect bench.executed(0).is_empty() and bench.incidents(0).is_empty()
 }
+
+// A site starts to revoke site 2's first turn. Site 1 promises, and the revoker then goes silent.
+fn Bench.abandon_revocation(edit self, revoker: SiteId) {
+  @sites[revoker].replica.act(Turns { owner: 2, start: 0, end: 1 }, :revoke)
+  for packet in @sites[revoker].tick(@now) {
+    if packet.to == 1 { _ = @sites[1].receive(packet, @now) }
+  }
+
+  @unplugged = [revoker]
+}
+
+test "an owner finishes a revocation of its slot that was left half done" {
+  var bench = Bench()
+  bench.abandon_revocation(0)
+  bench.submit(2, tea)
+  bench.wait(1s)
+  expect bench.executed(1) == [tea] and bench.executed(2) == [tea]
+}
+
+test "a revoker overtakes a later ballot that a silent owner left behind" {
+  var bench = Bench()
+  bench.abandon_revocation(2)
+
+  // The second command is in slot 3, so it waits for the abandoned one.
+  more_jam = Command { origin: 0, number: 2 }
+  for command in [jam, more_jam] { bench.submit(0, command) }
+  bench.wait(1s)
+  expect bench.executed(0) == [jam, more_jam] and bench.executed(1) == [jam, more_jam]
+}
+
+test "a heartbeat is a quarter of the round trip, and at least 10ms" {
+  expect Policy(200ms, 1) == Policy { heartbeat: 50ms, retry: 250ms, patience: 400ms, range: 1 }
+  expect Policy(each(0s, 39ms), 1).heartbeat == 10ms
+}
