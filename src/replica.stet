@@ -112,7 +112,6 @@ pub proof fn executed_is_decided(replica: Replica, owner: SiteId, turn: Turn) {
   claim replica.slot(owner, turn)?.entry() == replica.executor.entries[slot]
 
   slot_is_dealt_back(owner, turn, replica.lanes.size)
-  prove entry_in(replica.lanes, slot) == replica.executor.entries[slot]
 }
 
 // A replica never takes back what it has executed.
@@ -122,13 +121,8 @@ pub proof fn execution_is_final(before: Replica, after: Replica) {
 
   spec shorter = before.executor.entries
   spec longer = after.executor.entries
-  prove every slot, entry in shorter { entry_in(after.lanes, slot) == entry } by {
-    prove entry_in(before.lanes, slot) == entry
-    prove before.slot(slot % before.site_count, slot / before.site_count)?.entry() == entry
-  }
+  prove every slot, entry in shorter { entry_in(after.lanes, slot) == entry }
 
-  prove shorter.size <= longer.size
-  prove every slot in 0..shorter.size { shorter[slot] == longer[slot] }
   longer_log_extends(shorter, longer)
 }
 
@@ -237,9 +231,5 @@ fn Replica.execute(edit self) {
   claim @follows(old self, none) and @is_up_to_date() and @suggests_only(old self, none)
   claim if (old self).is_up_to_date() { @next_slot() == (old self).next_slot() }
 
-  while @decision_at(@next_slot()) is some(decision) {
-    invariant if (old self).is_up_to_date() { @next_slot() == (old self).next_slot() }
-
-    @executor.apply(decision.entry())
-  }
+  while @decision_at(@next_slot()) is some(decision) { @executor.apply(decision.entry()) }
 }

@@ -47,7 +47,7 @@ pub type Region {
   }
   claim @waiting == @requests.count(request => request.latency is none)
 
-pub spec fn is_answered(requests: [Request], command: Command) -> Bool {
+spec fn is_answered(requests: [Request], command: Command) -> Bool {
   requests.get(command.number - 1)?.latency is not none
 }
 
@@ -215,9 +215,7 @@ fn is_sooner(a: Appointment, b: Appointment) -> Bool { (a.at, a.order) < (b.at, 
 fn Region.submit(edit self, now: Duration) -> List<Packet> {
   @requests.push(Request { submitted: now })
   @waiting += 1
-  packets = @site.submit(Command { origin: @site.id(), number: @requests.size }, now)
-  proof execution_is_final(old @site.replica, @site.replica)
-  packets
+  @site.submit(Command { origin: @site.id(), number: @requests.size }, now)
 }
 
 // A client has its answer when its own site executes its command.

@@ -68,13 +68,14 @@ pub type Site {
   // Only `receive` tells the replica anything that it hasn't said itself.
   claim every method except [receive] { @replica.learns_only(old @replica, []) }
 
+  // It has executed all that it can.
   claim @replica.is_up_to_date()
 
   // Its next turn is untouched, and isn't before the frontier.
   claim @replica.slot(@replica.site, @used_turns) is none
   claim @overdue_before <= @frontier <= @used_turns * @replica.site_count + @replica.site
 
-  // It suggests only what was submitted here.
+  // It suggests only what was submitted here, and only before its frontier.
   claim every method except [submit, suggest] { @submitted == old @submitted }
   claim every turn: Turn {
     if @replica.suggestion(turn) is some(command) {
@@ -82,9 +83,8 @@ pub type Site {
     }
   }
 
-  claim @checked_turns <= @used_turns
-
   // No command is lost. Its latest turn is decided as a command, or is still to be checked.
+  claim @checked_turns <= @used_turns
   claim every command in @submitted { @latest_turns.has(command) }
   claim every command, turn in @latest_turns {
     @replica.suggestion(turn) == command
@@ -100,6 +100,7 @@ pub type Site {
     }
   }
 
+// The number of the slot that's this turn of the replica's own.
 pub spec fn own_slot(replica: Replica, turn: Int) -> Int {
   turn * replica.site_count + replica.site
 }
@@ -276,7 +277,6 @@ fn Site.propose_displaced_again(edit self, now: Duration) {
     invariant @replica.learns_only(old @replica, [])
 
     turn = @checked_turns
-    prove own_slot(@replica, turn) < @replica.next_slot()
     proof executed_is_decided(@replica, @replica.site, turn)
     command = @displaced_command(turn) else {
       @checked_turns += 1
@@ -304,13 +304,8 @@ fn Site.respond(edit self, now: Duration) -> List<Packet> {
 
   var mail = List.filled(@site_count(), List<Message>())
   loop {
-    invariant @replica.learns_only(old @replica, []) and @knows_mail(mail)
-
     @propose_displaced_again(now)
     for owner in 0..@site_count() {
-      invariant @replica.learns_only(old @replica, []) and @knows_mail(mail)
-      invariant @has_proposed_again()
-
       if owner != @id() and @watch.should_revoke(owner) { @revoke_ahead(owner, now) }
     }
 
@@ -327,8 +322,6 @@ fn Site.respond(edit self, now: Duration) -> List<Packet> {
 
   var packets = List<Packet>()
   for to, messages in take mail {
-    invariant every sent in packets { @could_send(sent) }
-
     if to != @id() { packets.push(@packet_for(to, messages)) }
   }
 
@@ -341,11 +334,10 @@ fn Site.post(edit self, letter: Letter, edit mail: List<List<Message>>) {
   claim @knows_mail(mail)
 
   for to in 0..@site_count() {
-    invariant @knows_mail(mail)
-
     if to != @id() and letter.audience.includes(to) { mail[to].push(letter.message) }
   }
 
+  // A letter is about turns that this site has already heard of, so its next turn stays untouched.
   spec turns = letter.message.turns
   prove if turns.start < turns.end {
     @replica.knows(turns.owner, turns.end - 1, letter.message.note)

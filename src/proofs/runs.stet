@@ -1,4 +1,4 @@
-// The rules as a client sees them, proved for the sites that main runs, at any moment of any run.
+// The rules as a client sees them, proved for the sites that main runs, between any two events.
 import ./cluster { Cluster, sites_agree, sites_execute_alike, slot_belongs_to_owner }
 import /src/protocol { Command, SiteId }
 import /src/replica { executed_is_decided }
@@ -52,7 +52,6 @@ pub proof fn slot_holds_clients_command(run: Simulation, site: SiteId, slot: Siz
   slot_holds_suggestion(run, site, slot)
   if run.regions[site].site.replica.decision_at(slot)?.entry() is some(:command(command)) {
     suggestion_was_submitted(run.regions[owner], slot / run.regions.size, command)
-    prove run.regions[owner].site.replica.site == owner
   }
 }
 
@@ -68,8 +67,6 @@ proof fn slot_holds_suggestion(run: Simulation, site: SiteId, slot: Size) {
 proof fn suggestion_was_submitted(region: Region, turn: Turn, command: Command) {
   require region.site.replica.suggestion(turn) == command
   claim region.was_submitted(command)
-
-  prove region.site.submitted.count_of(command) > 0
 }
 
 // No command is lost. Its site has executed it, or else it's in a slot that its site has yet to
@@ -94,8 +91,7 @@ pub proof fn command_is_kept(run: Simulation, site: SiteId, command: Command) {
   }
 }
 
-// A command is in two of its site's slots only if the site knows that one is decided as a blank.
-// So no sites, even two different ones, ever find one command in two slots.
+// No command is decided in two slots, even by two different sites.
 pub proof fn command_has_one_slot(
   run: Simulation,
   command: Command,
@@ -156,7 +152,6 @@ pub proof fn caught_up_means_executed(
     slot_holds_clients_command(run, home, slot)
     slot_holds_suggestion(run, home, slot)
     prove slot < run.regions[home].site.frontier
-    prove slot < run.regions[site].site.replica.next_slot()
     run_agrees(run, home, site, slot)
     prove run.regions[site].site.replica.executor.entries[slot] == :command(command)
   }
