@@ -7,12 +7,13 @@
   executing it adds it to the site's list of executed commands.
 
 ## Rules that must always hold
-1. A slot holds only the command that its owner put there, or a blank.
+1. A slot holds only a blank, or a command that a client submitted at its owner.
 2. No two sites ever disagree about a slot, and no site changes its mind.
 3. A revocation takes a majority, and never erases a command that may have been committed.
 4. Nothing executes past an undecided slot, so every site executes in the same order.
 5. No command executes twice.
-6. My command isn't lost: if a revocation displaces it, my site proposes it again.
+6. My command isn't lost: if a revocation displaces it, my site proposes it again. It moves
+   only once its old slot is decided as a blank, so it never ends up in two slots.
 7. An idle or silent site doesn't hold up the others, as long as a majority can talk.
 
 ## Other rules that a user would notice
@@ -30,5 +31,9 @@
 - Clients arrive at random, at each site's average rate. Faults don't change when.
 - There are 1 to 26 sites, since each is named by a letter.
 - A run ends when the traffic is over and every site has caught up, or else `--drain` after the
-  traffic. Sites that are still behind are reported, but break no rule, so the exit code is 0.
+  traffic. Caught up means that every client has its answer, and every site has executed every slot
+  that has had a command suggested. Sites that are still behind are reported, but break no rule, so
+  the exit code is 0.
+- A displaced command isn't reported as lost while its site has yet to execute the blank, or hears
+  no majority. It's counted as waiting.
 - The drawing has what any site has decided, so a site that's behind may not know all of it.

@@ -65,13 +65,13 @@ take about 2 seconds and 900 MB.
 | `site`, `watch` | Choose when to suggest, pass, revoke and retry. A driver calls `Site.submit`, `receive` and `tick` |
 | `simulation`, `network`, `faults` | The clients, the clock and the network |
 | `history`, `drawing`, `report`, `names`, `options`, `main` | The command |
-| `proofs/`, `journal` | The proofs. Start with `proofs/cluster.stet` |
+| `proofs/`, `journal` | The proofs. Start with `proofs/runs.stet`, and then `proofs/cluster.stet` |
 
 ## How sure it is
 
-**Proved,** for any number of the real replicas, whenever they choose to suggest, pass or revoke,
-and however messages are lost, repeated or reordered. This assumes that no message is forged and
-that no site loses its state.
+**Proved,** for the sites that the command runs, after every event of any scenario. The first five
+also hold for bare replicas, whenever they choose to suggest, pass or revoke, and however messages
+are lost, repeated or reordered.
 
 - A slot holds only a blank or the command that its owner suggested there.
 - No two sites disagree about a slot, and no site changes its mind.
@@ -80,14 +80,29 @@ that no site loses its state.
 - A site executes just the commands in the slots before its first undecided one, in slot order. So
   of any two sites, one has executed the start of what the other has.
 - No command executes twice, even if it's submitted twice.
+- Everything that a site hears about a slot was really said by its author, about that slot.
+- A slot's command is one that a client submitted at the slot's owner.
+- No command is lost. Its site has executed it, or has it in a slot that it has yet to execute, or
+  hears no majority and still has it. So a site that hears a majority puts a displaced command in a
+  new slot as soon as it has executed the blank.
+- A command moves only once its site knows that its old slot is a blank, and no command is decided
+  in two slots.
+- A client has an answer just if its site has executed its command.
+- If a run has caught up, every site has executed every command that was submitted.
+
+**Where the proofs stop.** They say what can't go wrong, and not that anything happens in time, or
+that the program never panics. A site in the simulation keeps its state, and nobody forges a packet.
+A real driver would have to see to both.
 
 **Only tested,** by examples and by random runs with outages:
 
-- That anything gets decided: idle sites pass, silent ones are revoked, and a site that can reach a
-  majority gets its commands executed.
-- That a displaced command is proposed again, and ends up in exactly one slot.
-- That `site` and the simulation hand a replica only messages that were really sent.
-- The drawing, the report and the command line.
+- That anything gets decided: packets go to the right peers, idle sites pass, silent ones are
+  revoked, and a site that can reach a majority gets its commands executed. That includes a command
+  that's proposed again.
+- How a site judges that it hears a majority, or that a peer is silent.
+- That a run is said to have caught up whenever it has.
+- The checks below, the drawing, the report, the exit code and the command line.
 
 **Checked at run time:** each run ends by checking the five rules that it prints against every
-site's final state.
+site's final state and what its clients submitted. The check for a lost command takes a site's word
+for whether it hears a majority.
