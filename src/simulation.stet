@@ -215,7 +215,11 @@ fn is_sooner(a: Appointment, b: Appointment) -> Bool { (a.at, a.order) < (b.at, 
 fn Region.submit(edit self, now: Duration) -> List<Packet> {
   @requests.push(Request { submitted: now })
   @waiting += 1
-  @site.submit(Command { origin: @site.id(), number: @requests.size }, now)
+  packets = @site.submit(Command { origin: @site.id(), number: @requests.size }, now)
+
+  // What has been reported is still the start of what has executed.
+  proof execution_is_final(old @site.replica, @site.replica)
+  packets
 }
 
 // A client has its answer when its own site executes its command.

@@ -304,8 +304,16 @@ fn Site.respond(edit self, now: Duration) -> List<Packet> {
 
   var mail = List.filled(@site_count(), List<Message>())
   loop {
+    // The replica only ever knows more, so the mail that's already written stays true.
+    invariant @replica.learns_only(old @replica, []) and @knows_mail(mail)
+
     @propose_displaced_again(now)
     for owner in 0..@site_count() {
+      // Starting a revocation decides nothing, so no more commands are displaced.
+      invariant @replica.learns_only(old @replica, [])
+        and @knows_mail(mail)
+        and @has_proposed_again()
+
       if owner != @id() and @watch.should_revoke(owner) { @revoke_ahead(owner, now) }
     }
 
@@ -322,6 +330,9 @@ fn Site.respond(edit self, now: Duration) -> List<Packet> {
 
   var packets = List<Packet>()
   for to, messages in take mail {
+    // Each packet holds only mail.
+    invariant every sent in packets { @could_send(sent) }
+
     if to != @id() { packets.push(@packet_for(to, messages)) }
   }
 
