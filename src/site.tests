@@ -1,3 +1,5 @@
+import ./protocol { Ballot, Note }
+
 // Three sites on a network with no delay. Packets to and from an unplugged site are lost.
 type Bench { sites: List<Site>, now: Duration = 0s, unplugged: List<SiteId> = [] }
 
@@ -127,11 +129,8 @@ test "without a majority, nothing is revoked or executed" {
 
 // A site starts to revoke site 2's first turn. Site 1 promises, and the revoker then goes silent.
 fn Bench.abandon_revocation(edit self, revoker: SiteId) {
-  @sites[revoker].replica.act(Turns { owner: 2, start: 0, end: 1 }, :revoke)
-  for packet in @sites[revoker].tick(@now) {
-    if packet.to == 1 { _ = @sites[1].receive(packet, @now) }
-  }
-
+  note = Note { author: revoker, step: :prepare(Ballot { round: 1, leader: revoker }) }
+  @sites[1].replica.receive(Message { turns: Turns { owner: 2, start: 0, end: 1 }, note })
   @unplugged = [revoker]
 }
 
