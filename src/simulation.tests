@@ -218,3 +218,16 @@ test "two majorities hear of each other's slots through a site that has no major
   // Site 3 can't commit, and mustn't keep using up slots by trying.
   expect simulation.regions[3].site.incidents.is_empty()
 }
+
+// The longest that any command from this time on has waited, or is still waiting.
+fn Simulation.longest_wait(self, sites: [SiteId], since: Duration) -> Duration {
+  requests = sites.flat_map(id => @regions[id].requests.filter(each => each.submitted >= since))
+  requests.map(request => request.latency else (@now - request.submitted)).max() else 0s
+}
+
+test "a moment's outage during a revocation doesn't slow the rest of the run" {
+  faults = [during(:down([1]), 1s, none), during(:isolated([2]), 1300ms, 1500ms)]
+  conditions = Conditions { ..calm.conditions, faults }
+  simulation = run(Scenario { ..calm, duration: 6s, drain: 2s, range: 1000, conditions })
+  expect simulation.longest_wait([0], since: 4s) == 160ms
+}
