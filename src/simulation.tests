@@ -231,3 +231,28 @@ test "a moment's outage during a revocation doesn't slow the rest of the run" {
   simulation = run(Scenario { ..calm, duration: 6s, drain: 2s, range: 1000, conditions })
   expect simulation.longest_wait([0], since: 4s) == 160ms
 }
+
+// A command waits at most for a peer that suggests just before hearing of it: one trip there, a
+// round trip for that peer's votes, and one trip back.
+fn Scenario.longest_fair_wait(self) -> Duration { @conditions.slowest_round_trip(@rates.size) * 2 }
+
+type Odd = Int where it == 3 or it == 5
+
+test "once the outages are over, a site that's gone for good holds up nobody" (
+  sites: Odd,
+  seed: Int,
+) {
+  gone = seed.floor_mod(sites)
+  faults = random_faults(sites, seed) + [for_good(:down([gone]))]
+  scenario = Scenario {
+    rates: List.filled(sites, Rate(5.0)),
+    duration: 8s,
+    drain: 1s,
+    conditions: Conditions { delay: 20ms, jitter: 30ms, loss: 0, duplicates: 10, faults },
+    range: 200,
+    seed,
+  }
+
+  others = List.filled_by(sites, id => SiteId(id)).filter(id => id != gone)
+  expect run(scenario).longest_wait(others, since: 7s) <= scenario.longest_fair_wait()
+}
