@@ -236,6 +236,14 @@ test "a moment's outage during a revocation doesn't slow the rest of the run" {
 // round trip for that peer's votes, and one trip back.
 fn Scenario.longest_fair_wait(self) -> Duration { @conditions.slowest_round_trip(@rates.size) * 2 }
 
+test "a site that missed all of a revocation learns the whole range from its peers" {
+  faults = [during(:down([1]), 1s, none), during(:cut([0], [4]), 1s, 3s)]
+  conditions = Conditions { ..calm.conditions, faults }
+  rates: List<Rate> = [0.0, 0.0, 0.0, 0.0, 10.0]
+  simulation = run(Scenario { ..calm, rates, duration: 7s, drain: 2s, range: 1000, conditions })
+  expect simulation.longest_wait([4], since: 5s) == 320ms
+}
+
 type Odd = Int where it == 3 or it == 5
 
 test "once the outages are over, a site that's gone for good holds up nobody" (

@@ -31,9 +31,10 @@ pub type Packet {
   pub readonly messages: List<Message>,
   frontier: Size,  // The sender's.
   sightings: Sightings,
-  spent_turns: Turn,  // The receiver's turns before this are used, or are being revoked.
+  spent_turns: List<Turn>,  // Each owner's turns before this are used, or are being revoked.
 }
-  claim every message in @messages { stops_before(message.turns, @to, @spent_turns) }
+  claim @to < @spent_turns.size
+  claim every message in @messages { stops_before(message.turns, @to, @spent_turns[@to]) }
 
 // None of these turns is this owner's from `end` on.
 spec fn stops_before(turns: Turns, owner: SiteId, end: Int) -> Bool {
@@ -45,6 +46,14 @@ pub type Incident = revoking(Turns) | displaced(command: Command, lost_slot: Siz
 
 // Why a command needs a turn: a client has submitted it, or it has lost the first unchecked turn.
 type Cause = submitted | displaced
+
+// How far a site has got with one owner's turns. Each field is where some of those turns end.
+data Progress {
+  revoked: Turn = 0,  // This site has moved to revoke them.
+  spent: Turn = 0,    // A peer has said that they're spent.
+  overdue: Turn = 0,  // They were in play at the last retry, so they should be decided by the next.
+  decided: Turn = 0,  // They're known to be decided, so no retry has to look at them.
+}
 
 pub type Site {
   pub readonly replica: Replica,
@@ -59,8 +68,7 @@ pub type Site {
   used_turns: Turn = 0,  // It has suggested in, or given up, all of its turns before this.
   // Any command displaced from a turn before this has been proposed again.
   checked_turns: Turn = 0,
-  revoked_turns: List<Turn>,  // For each owner, where this site's last revocation ended.
-  overdue_before: Size = 0,   // The frontier at the last retry.
+  progress: List<Progress>,  // For each owner.
   next_retry: Duration = 0s,
   pub readonly submitted: ProofOnly<List<Command>> = proof_only([]),  // What `submit` was given.
   pub readonly latest_turns: ProofOnly<SpecMap<Command, Turn>> = proof_only(SpecMap()),
@@ -73,7 +81,8 @@ pub type Site {
 
   // Its next turn is untouched, and isn't before the frontier.
   claim @replica.slot(@replica.site, @used_turns) is none
-  claim @overdue_before <= @frontier <= @used_turns * @replica.site_count + @replica.site
+  claim @frontier <= @used_turns * @replica.site_count + @replica.site
+  claim @progress.size == @replica.site_count and @progress[@replica.site].overdue <= @used_turns
 
   // It suggests only what was submitted here, and only before its frontier.
   claim every method except [submit, suggest] { @submitted == old @submitted }
@@ -127,7 +136,7 @@ pub fn Site.new(id: SiteId, site_count: SiteCount, policy: Policy) -> Site {
     policy,
     watch: Watch(id, site_count, policy.patience),
     coin: random.new(id),
-    revoked_turns: List.filled(site_count, Turn(0)),
+    progress: List.filled(site_count, Progress {}),
   }
 }
 
@@ -160,18 +169,21 @@ pub fn Site.receive(edit self, packet: Packet, now: Duration) -> List<Packet> {
   for message in packet.messages {
     invariant @replica.learns_only(old @replica, packet.messages)
     invariant @replica.suggests_only(old @replica, none)
-    invariant @replica.turns_known(packet.to) <= max(@used_turns, packet.spent_turns)
+    invariant @replica.turns_known(packet.to) <= max(@used_turns, packet.spent_turns[packet.to])
 
     @replica.receive(message)
   }
 
   // It gives up the turns that others have moved past, and any that it's too late to use.
   @frontier = max(@frontier, packet.frontier)
-  spent = max(turns_before(@frontier, packet.to, @replica.site_count), packet.spent_turns)
+  spent =
+    max(turns_before(@frontier, packet.to, @replica.site_count), packet.spent_turns[packet.to])
   if spent > @used_turns {
     @replica.act(Turns { owner: packet.to, start: @used_turns, end: spent }, :pass)
     @used_turns = spent
   }
+
+  for owner, end in packet.spent_turns { @progress[owner].spent = max(@progress[owner].spent, end) }
 
   prove @replica.learns_only(old @replica, packet.messages)
   @respond(now).filter(has_news)
@@ -185,7 +197,6 @@ pub fn Site.tick(edit self, now: Duration) -> List<Packet> {
   @watch.advance(now)
   if now >= @next_retry and @watch.is_in_touch() {
     @chase_overdue_slots()
-    @overdue_before = @frontier
     @next_retry = now + @policy.retry
   }
 
@@ -227,12 +238,7 @@ fn Site.chase_overdue_slots(edit self) {
   for owner in 0..@site_count() {
     invariant @replica.learns_only(old @replica, []) and @replica.suggests_only(old @replica, none)
 
-    turns = Turns {
-      owner,
-      start: @executed_turns(owner),
-      end: turns_before(@overdue_before, owner, @site_count()),
-    }
-
+    turns = @take_overdue_turns(owner)
     @replica.act(turns, :repeat)
     prove @replica.learns_only(old @replica, []) and @replica.suggests_only(old @replica, none)
     @replica.act(turns, :ask)
@@ -249,6 +255,23 @@ fn Site.chase_overdue_slots(edit self) {
   }
 }
 
+// Returns the turns to chase now, and notes those to chase next time.
+fn Site.take_overdue_turns(edit self, owner: SiteId) -> Turns {
+  in_play = @turns_in_play(owner)
+  edit progress = @progress[owner]
+  while @replica.decision(owner, progress.decided) is not none { progress.decided += 1 }
+  Turns { owner, start: progress.decided, end: replace(edit progress.overdue, in_play) }
+}
+
+// How many of an owner's turns have to be decided. That includes a range that's being revoked
+// beyond the frontier, or each command would wait for its own part of the range to be chased.
+fn Site.turns_in_play(self, owner: SiteId) -> Turn {
+  if owner == @id() { return @used_turns }
+
+  spent = max(@replica.turns_known(owner), @progress[owner].spent)
+  max(turns_before(@frontier, owner, @site_count()), spent)
+}
+
 // Revokes a silent site's turns ahead of the frontier, so that later commands needn't wait for
 // them. The next range starts when half of that lead is used up.
 fn Site.revoke_ahead(edit self, owner: SiteId, now: Duration) {
@@ -256,12 +279,12 @@ fn Site.revoke_ahead(edit self, owner: SiteId, now: Duration) {
   claim if (old self).has_proposed_again() { @has_proposed_again() }
 
   needed = turns_before(@frontier, owner, @site_count())
-  start = max(@revoked_turns[owner], @executed_turns(owner))
+  start = max(@progress[owner].revoked, @executed_turns(owner))
   if start > needed + @policy.range / 2 { return }
 
   turns = Turns { owner, start, end: needed + @policy.range }
   @replica.act(turns, :revoke)
-  @revoked_turns[owner] = turns.end
+  @progress[owner].revoked = turns.end
   @incidents.push((now, :revoking(turns)))
 }
 
@@ -364,7 +387,7 @@ spec fn Site.knows_mail(self, mail: [List<Message>]) -> Bool {
 }
 
 fn Site.packet_for(self, to: SiteId, take messages: List<Message>) -> Packet {
-  proved require every message in messages { @replica.knows_all(message) }
+  proved require to < @site_count() and every message in messages { @replica.knows_all(message) }
 
   prove every message in messages { stops_before(message.turns, to, @replica.turns_known(to)) } by {
     prove if message.turns.owner == to and message.turns.start < message.turns.end {
@@ -377,7 +400,7 @@ fn Site.packet_for(self, to: SiteId, take messages: List<Message>) -> Packet {
     to,
     frontier: @frontier,
     sightings: @watch.sightings(),
-    spent_turns: @replica.turns_known(to),
+    spent_turns: List.filled_by(@site_count(), owner => @replica.turns_known(owner)),
     messages,
   }
 }
