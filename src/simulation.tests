@@ -264,3 +264,13 @@ test "once the outages are over, a site that's gone for good holds up nobody" (
   others = List.filled_by(sites, id => SiteId(id)).filter(id => id != gone)
   expect run(scenario).longest_wait(others, since: 7s) <= scenario.longest_fair_wait()
 }
+
+test "a busy site that reaches only one peer doesn't use up range after range" {
+  conditions = Conditions { ..calm.conditions, faults: [for_good(:cut([0], [1, 2, 3]))] }
+  rates: List<Rate> = [10.0, 4.0, 1.0, 1.0, 1.0]
+  simulation = run(Scenario { ..calm, rates, duration: 8s, drain: 2s, range: 1000, conditions })
+
+  // One range is enough for all the commands that the others submit.
+  expect simulation.regions[1].site.incidents.size == 1
+  expect simulation.regions[1].site.replica.next_slot() < 5 * 1000
+}
