@@ -244,15 +244,9 @@ test "a site that missed all of a revocation learns the whole range from its pee
   expect simulation.longest_wait([4], since: 5s) == 320ms
 }
 
-type Odd = Int where it == 3 or it == 5
-
-test "once the outages are over, a site that's gone for good holds up nobody" (
-  sites: Odd,
-  seed: Int,
-) {
-  gone = seed.floor_mod(sites)
-  faults = random_faults(sites, seed) + [for_good(:down([gone]))]
-  scenario = Scenario {
+// Even traffic and long ranges, on a network that loses only what faults block.
+fn steady(sites: Int, faults: List<Fault>, seed: Int) -> Scenario {
+  Scenario {
     rates: List.filled(sites, Rate(5.0)),
     duration: 8s,
     drain: 1s,
@@ -260,7 +254,16 @@ test "once the outages are over, a site that's gone for good holds up nobody" (
     range: 200,
     seed,
   }
+}
 
+type Odd = Int where it == 3 or it == 5
+
+test "once the outages are over, a site that's gone for good holds up nobody" (
+  sites: Odd,
+  seed: Int,
+) {
+  gone = seed.floor_mod(sites)
+  scenario = steady(sites, random_faults(sites, seed) + [for_good(:down([gone]))], seed)
   others = List.filled_by(sites, id => SiteId(id)).filter(id => id != gone)
   expect run(scenario).longest_wait(others, since: 7s) <= scenario.longest_fair_wait()
 }
@@ -273,4 +276,27 @@ test "a busy site that reaches only one peer doesn't use up range after range" {
   // One range is enough for all the commands that the others submit.
   expect simulation.regions[1].site.incidents.size == 1
   expect simulation.regions[1].site.replica.next_slot() < 5 * 1000
+}
+
+test "a site with no majority costs the others no time and no slots, whoever still hears it" (
+  seed: Int,
+) {
+  var rng = random.new(seed), sites = List.filled_by(5, id => SiteId(id)), faults = List<Fault>()
+  rng.shuffle(edit sites)
+  majority = copy sites[..3 + rng.below(2)]
+  for outsider in sites[majority.size..] {
+    contact = majority[rng.below(majority.size)]
+    lost = sites.filter(id => id != outsider and id != contact)
+    faults.push(during(:cut([outsider], lost), rng.below(1000) * 1ms, none))
+  }
+
+  scenario = steady(5, faults, seed)
+  simulation = run(scenario)
+  expect simulation.accounts().map(account => account.hears_majority)
+    == List.filled_by(5, id => majority.has(id))
+  expect simulation.longest_wait(majority, since: 6s) <= scenario.longest_fair_wait()
+
+  // Each command takes one round of slots at most.
+  submitted = simulation.regions.sum(region => region.requests.size)
+  expect simulation.regions.all(region => region.site.frontier <= submitted * 5)
 }
