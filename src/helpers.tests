@@ -46,6 +46,7 @@ pub fn accounts_of(replicas: [Replica]) -> List<Account> {
     replica,
     executed: replica.executor.executed,
     submitted: last_number(replica),
+    queued: [],
     hears_majority: false,
   })
 }

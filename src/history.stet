@@ -45,7 +45,8 @@ pub table Rule | text: Str {
 pub data Account {
   replica: read Replica,
   executed: [Command],
-  submitted: Size,  // Its clients' commands are numbered from 1 to this.
+  submitted: Size,        // Its clients' commands are numbered from 1 to this.
+  queued: List<Command>,  // Those that it has yet to put in a slot.
   hears_majority: Bool,
 }
 
@@ -77,8 +78,8 @@ fn holds(rule: Rule, accounts: [Account]) -> Bool {
   }
 }
 
-// Each command that was submitted at this site is in one of its slots. If the site has executed a
-// blank there, that slot only counts while it has no majority to propose the command to again.
+// Each command that was submitted at this site is in one of its slots. Its queue, or a slot where
+// it has executed a blank, only counts while it has no majority to propose the command to.
 fn keeps_every_command(account: Account) -> Bool {
   replica = account.replica
   var is_kept = List.filled(account.submitted, false)
@@ -87,6 +88,12 @@ fn keeps_every_command(account: Account) -> Bool {
     slot = slot_number(replica.site, turn, replica.site_count)
     is_gone = account.hears_majority and replica.executor.entries.get(slot) == Entry.blank
     if account.was_submitted(command) and not is_gone { is_kept[command.number - 1] = true }
+  }
+
+  for command in account.queued {
+    if account.was_submitted(command) and not account.hears_majority {
+      is_kept[command.number - 1] = true
+    }
   }
 
   not is_kept.has(false)

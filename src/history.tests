@@ -126,6 +126,21 @@ test "a command that never reached a slot is caught" {
   expect broken_rules(accounts) == [Rule.retention]
 }
 
+test "a command may wait in its site's queue, but only while that site hears no majority" {
+  replicas = log_with_a_gap()
+  var accounts = accounts_of(replicas)
+  accounts[1].submitted = 1
+  accounts[1].queued = [Command { origin: 1, number: 1 }]
+  expect broken_rules(accounts) == []
+  accounts[1].hears_majority = true
+  expect broken_rules(accounts) == [Rule.retention]
+
+  // Another site's command doesn't stand in for it.
+  accounts[1].hears_majority = false
+  accounts[1].queued = [tea]
+  expect broken_rules(accounts) == [Rule.retention]
+}
+
 fn broken_with_a_majority(replicas: [Replica]) -> List<Rule> {
   broken_rules(accounts_of(replicas).map(account => Account { ..account, hears_majority: true }))
 }

@@ -10,7 +10,7 @@ test "a run with an outage is drawn and explained" with scenarios {
       stdout: """
         slot 0    3    6    9    12   15   18   21   24   27   30   33   36   39   42   45   48   51   54
         A    A1   ·    A2   A3   A4   A5   A6   A7   A8   A9   A10  ·    ·    ·    ·    ·    ·    ·    ·
-        B    B1   B2   (B3)░(B4)░(B5)░(B6)░░░░░░░░░░░░░░░░░░░░░░░░░░░░░░░░░░░░·    ·    ·    ·    B7   B8
+        B    B1   B2   (B3)░░░░░░░░░░░░░░░░░░░░░░░░░░░░░░░░░░░░░░░░░░░░░░░░░░░(B4)░(B5)░(B6)░·    B7   B8
         C    C1   ·    C2   ·    ·    ·    ·    ·    ·    ·    ·    ·    ·    ·    ·    ·    ·    ·    ·
 
         slot 57   60   63   66   69
@@ -25,17 +25,17 @@ test "a run with an outage is drawn and explained" with scenarios {
           1.016s  A moves to revoke B's slots from 7 to 37
           1.469s  A moves to revoke B's slots from 40 to 49
           1.500s  reconnected: B
-          1.674s  B3 lost slot 7, and is proposed again in slot 58
-          1.908s  B4 lost slot 10, and is proposed again in slot 61
-          1.908s  B5 lost slot 13, and is proposed again in slot 64
-          1.908s  B6 lost slot 16, and is proposed again in slot 67
+          1.678s  B3 lost slot 7, and is proposed again in slot 58
+          1.906s  B4 lost slot 40, and is proposed again in slot 61
+          1.906s  B5 lost slot 43, and is proposed again in slot 64
+          1.906s  B6 lost slot 46, and is proposed again in slot 67
 
         site  submitted  waiting  passed  revoked  median wait  longest  executed
         A            10        0      14        0        199ms    642ms        22
-        B             9        0       4       11        304ms   1301ms        22
-        C             3        0      20        0         93ms    737ms        22
+        B             9        0       1       14        302ms   1299ms        22
+        C             3        0      20        0         91ms    737ms        22
 
-        Every site had caught up at 2.122s. The network lost 113 of 443 packets.
+        Every site had caught up at 2.122s. The network lost 107 of 448 packets.
         held: a slot holds only its owner's command or a blank
         held: every site agrees on each slot
         held: nothing executes past an undecided slot
@@ -57,7 +57,7 @@ test "a run that loses its majority says what's still waiting" with scenarios {
       "B             2        1       0        0         86ms     86ms         2",
       "C             1        1       1        0            -        -         2",
       "",
-      "Some sites were still behind at 2.000s. The network lost 106 of 155 packets.",
+      "Some sites were still behind at 2.000s. The network lost 96 of 145 packets.",
     ]
   })
 }

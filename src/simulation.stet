@@ -36,7 +36,7 @@ pub type Region {
   claim every command: Command {
     @site.submitted.count_of(command) == if @was_submitted(command) { 1 } else { 0 }
   }
-  claim @site.has_proposed_again()
+  claim @site.has_proposed_all()
 
   // A request has an answer just if its command is among those that have been reported.
   claim @reported <= @site.replica.executor.executed.size
@@ -146,6 +146,7 @@ pub fn Simulation.accounts(self) -> List<Account> {
     replica: region.site.replica,
     executed: region.site.replica.executor.executed,
     submitted: region.requests.size,
+    queued: region.site.queue.map(command => command),
     hears_majority: region.site.hears_majority(),
   })
 }

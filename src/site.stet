@@ -44,8 +44,8 @@ spec fn stops_before(turns: Turns, owner: SiteId, end: Int) -> Bool {
 // What a site has done about an outage.
 pub type Incident = revoking(Turns) | displaced(command: Command, lost_slot: Size, new_slot: Size)
 
-// Why a command needs a turn: a client has submitted it, or it has lost the first unchecked turn.
-type Cause = submitted | displaced
+// Why a command needs a turn: it's first in the queue, or it has lost the first unchecked turn.
+type Cause = queued | displaced
 
 // How far a site has got with one owner's turns. Each field is where some of those turns end.
 data Progress {
@@ -62,6 +62,7 @@ pub type Site {
   // to be decided. Blanks don't move it, or an idle cluster would keep passing and revoking.
   pub readonly frontier: Size = 0,
   pub readonly incidents: List<(Duration, Incident)> = [],
+  pub readonly queue: Deque<Command> = Deque(),  // Submitted, and waiting for a majority.
   policy: Policy,
   watch: Watch,
   coin: random.Rng,
@@ -85,16 +86,21 @@ pub type Site {
   claim @progress.size == @replica.site_count and @progress[@replica.site].overdue <= @used_turns
 
   // It suggests only what was submitted here, and only before its frontier.
-  claim every method except [submit, suggest] { @submitted == old @submitted }
+  claim every method except [submit] { @submitted == old @submitted }
   claim every turn: Turn {
     if @replica.suggestion(turn) is some(command) {
-      @submitted.has(command) and own_slot(@replica, turn) < @frontier
+      @latest_turns.has(command) and own_slot(@replica, turn) < @frontier
     }
   }
+  claim every command: Command {
+    @queue.items().count_of(command) + (if @latest_turns.has(command) { 1 } else { 0 })
+      <= @submitted.count_of(command)
+  }
 
-  // No command is lost. Its latest turn is decided as a command, or is still to be checked.
+  // No command is lost. It's in the queue, or its latest turn is decided as a command, or is still
+  // to be checked.
   claim @checked_turns <= @used_turns
-  claim every command in @submitted { @latest_turns.has(command) }
+  claim every command in @submitted { @queue.items().has(command) or @latest_turns.has(command) }
   claim every command, turn in @latest_turns {
     @replica.suggestion(turn) == command
       and (turn >= @checked_turns or own_entry(@replica, turn) is some(:command(_)))
@@ -119,10 +125,12 @@ pub spec fn own_entry(replica: Replica, turn: Turn) -> Entry? {
   replica.slot(replica.site, turn)?.entry()
 }
 
-// If it hears a majority, no turn that it has executed is still to be checked for a displaced
-// command.
-pub spec fn Site.has_proposed_again(self) -> Bool {
-  if @watch.hears_majority() { own_slot(@replica, @checked_turns) >= @replica.next_slot() }
+// If it hears a majority, its queue is empty, and no turn that it has executed is still to be
+// checked for a displaced command.
+pub spec fn Site.has_proposed_all(self) -> Bool {
+  if @watch.hears_majority() {
+    @queue.is_empty() and own_slot(@replica, @checked_turns) >= @replica.next_slot()
+  }
 }
 
 // The packet has nothing that this site hasn't said or heard.
@@ -147,14 +155,15 @@ pub fn Site.hears_majority(self) -> Bool { @watch.hears_majority() }
 
 fn Site.site_count(self) -> SiteCount { @replica.site_count }
 
-// Puts a client's command in this site's next turn.
+// Puts a client's command in this site's next turn, as soon as it hears a majority.
 pub fn Site.submit(edit self, command: Command, now: Duration) -> List<Packet> {
   claim @submitted == old @submitted + [command]
   claim every sent in result { @could_send(sent) }
-  claim @has_proposed_again()
+  claim @has_proposed_all()
 
   @watch.advance(now)
-  _ = @suggest(command, :submitted)
+  @submitted = proof_only(@submitted + [command])
+  @queue.push_back(command)
   @respond(now).filter(has_news)
 }
 
@@ -162,7 +171,7 @@ pub fn Site.receive(edit self, packet: Packet, now: Duration) -> List<Packet> {
   require packet.to == @id()
   claim @replica.learns_only(old @replica, packet.messages)
   claim every sent in result { @could_send(sent) }
-  claim @has_proposed_again()
+  claim @has_proposed_all()
 
   @watch.advance(now)
   @watch.hear(packet.from, packet.sightings)
@@ -192,7 +201,7 @@ pub fn Site.receive(edit self, packet: Packet, now: Duration) -> List<Packet> {
 // Chases overdue slots, and returns a packet for every peer, even if there's nothing to say.
 pub fn Site.tick(edit self, now: Duration) -> List<Packet> {
   claim every sent in result { @could_send(sent) }
-  claim @has_proposed_again()
+  claim @has_proposed_all()
 
   @watch.advance(now)
   if now >= @next_retry and @watch.is_in_touch() {
@@ -206,15 +215,16 @@ pub fn Site.tick(edit self, now: Duration) -> List<Packet> {
 // Returns the slot that it used. No peer has touched that turn, as far as this site knows, since
 // a packet about one of this site's turns counts it as spent.
 fn Site.suggest(edit self, command: Command, cause: Cause) -> Size {
-  proved require if cause == :displaced {
-    own_entry(@replica, @checked_turns) == :blank and @replica.suggestion(@checked_turns) == command
+  proved require match cause {
+    :queued => @queue.first() == command
+    :displaced => own_entry(@replica, @checked_turns) == :blank
+      and @replica.suggestion(@checked_turns) == command
   }
 
   claim @replica.suggestion(old @used_turns) == command
-  claim @submitted == if cause == :submitted { old @submitted + [command] } else { old @submitted }
 
   match cause {
-    :submitted => @submitted = proof_only(@submitted + [command])
+    :queued => @queue.pop_front()
     :displaced => @checked_turns += 1
   }
 
@@ -276,7 +286,7 @@ fn Site.turns_in_play(self, owner: SiteId) -> Turn {
 // them. The next range starts when half of that lead is used up.
 fn Site.revoke_ahead(edit self, owner: SiteId, now: Duration) {
   proved require owner != @id()
-  claim if (old self).has_proposed_again() { @has_proposed_again() }
+  claim if (old self).has_proposed_all() { @has_proposed_all() }
 
   needed = turns_before(@frontier, owner, @site_count())
   start = max(@progress[owner].revoked, @executed_turns(owner))
@@ -288,16 +298,23 @@ fn Site.revoke_ahead(edit self, owner: SiteId, now: Duration) {
   @incidents.push((now, :revoking(turns)))
 }
 
-// A command moves only once its slot is decided as a blank. Before that, a revocation could still
-// keep it, and it would end up in two slots. It also waits for a majority, or it would only be
-// displaced again.
-fn Site.propose_displaced_again(edit self, now: Duration) {
-  claim @has_proposed_again()
+// Gives a turn to each command that needs one. A site with no majority waits, since it would only
+// skip the turns that are being revoked, and make its peers revoke another range.
+fn Site.propose(edit self, now: Duration) {
+  claim @has_proposed_all()
 
   if not @watch.hears_majority() { return }
 
-  while @checked_turns < @executed_turns(@id()) {
+  while @queue.first() is some(command) {
     invariant @replica.learns_only(old @replica, [])
+
+    _ = @suggest(command, :queued)
+  }
+
+  // A command moves only once its slot is decided as a blank. Before that, a revocation could still
+  // keep it, and it would end up in two slots.
+  while @checked_turns < @executed_turns(@id()) {
+    invariant @replica.learns_only(old @replica, []) and @queue.is_empty()
 
     turn = @checked_turns
     proof executed_is_decided(@replica, @replica.site, turn)
@@ -323,19 +340,17 @@ fn Site.executed_turns(self, owner: SiteId) -> Turn {
 // Does all that follows from an event, and returns a packet for each peer.
 fn Site.respond(edit self, now: Duration) -> List<Packet> {
   claim every sent in result { @could_send(sent) }
-  claim @has_proposed_again()
+  claim @has_proposed_all()
 
   var mail = List.filled(@site_count(), List<Message>())
   loop {
     // The replica only ever knows more, so the mail that's already written stays true.
     invariant @replica.learns_only(old @replica, []) and @knows_mail(mail)
 
-    @propose_displaced_again(now)
+    @propose(now)
     for owner in 0..@site_count() {
       // Starting a revocation decides nothing, so no more commands are displaced.
-      invariant @replica.learns_only(old @replica, [])
-        and @knows_mail(mail)
-        and @has_proposed_again()
+      invariant @replica.learns_only(old @replica, []) and @knows_mail(mail) and @has_proposed_all()
 
       if owner != @id() and @watch.should_revoke(owner) { @revoke_ahead(owner, now) }
     }

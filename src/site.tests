@@ -127,6 +127,22 @@ test "without a majority, nothing is revoked or executed" {
   expect bench.executed(0).is_empty() and bench.incidents(0).is_empty()
 }
 
+test "a site with no majority keeps new commands out of the log, and proposes them on its return" {
+  var bench = Bench()
+  bench.unplugged = [2]
+  bench.wait(1s)
+  for command in [tea, toast] { bench.submit(2, command) }
+  expect bench.sites[2].frontier == 0
+
+  bench.unplugged = []
+  bench.wait(100ms)
+  for site in 0..3 { expect bench.executed(site) == [tea, toast] }
+
+  // Its return costs no second range, and displaces nothing.
+  expect bench.incidents(0) == [Incident.revoking(Turns { owner: 2, start: 0, end: 4 })]
+  expect bench.incidents(2).is_empty()
+}
+
 // A site starts to revoke site 2's first turn. Site 1 promises, and the revoker then goes silent.
 fn Bench.abandon_revocation(edit self, revoker: SiteId) {
   note = Note { author: revoker, step: :prepare(Ballot { round: 1, leader: revoker }) }

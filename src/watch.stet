@@ -45,6 +45,9 @@ pub fn Watch.hear(edit self, from: SiteId, sightings: Sightings) {
   for site, age in sightings {
     @peers[site].last_vouched = max(@peers[site].last_vouched, @now - age)
   }
+
+  // If that made a majority, the next packet has to say so, or its commands would get it revoked.
+  @advance(@now)
 }
 
 pub fn Watch.hears_majority(self) -> Bool { @heard_majority_within(@patience) }

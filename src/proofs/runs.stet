@@ -75,11 +75,12 @@ pub proof fn command_is_kept(run: Simulation, site: SiteId, command: Command) {
   require site < run.regions.size, run.regions[site].was_submitted(command)
 
   spec home = run.regions[site].site
-  claim home.latest_turns.get(command) is some(turn)
-    and home.replica.suggestion(turn) == command
-    and (home.replica.executor.executed.has(command)
-      or own_slot(home.replica, turn) >= home.replica.next_slot()
-      or not home.hears_majority())
+  claim (home.queue.items().has(command) and not home.hears_majority())
+    or (home.latest_turns.get(command) is some(turn)
+      and home.replica.suggestion(turn) == command
+      and (home.replica.executor.executed.has(command)
+        or own_slot(home.replica, turn) >= home.replica.next_slot()
+        or not home.hears_majority()))
 
   prove home.submitted.has(command)
   if home.latest_turns.get(command) is some(turn)
