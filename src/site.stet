@@ -164,7 +164,7 @@ pub fn Site.submit(edit self, command: Command, now: Duration) -> List<Packet> {
   @watch.advance(now)
   @submitted = proof_only(@submitted + [command])
   @queue.push_back(command)
-  @respond(now).filter(has_news)
+  @respond(now)
 }
 
 pub fn Site.receive(edit self, packet: Packet, now: Duration) -> List<Packet> {
@@ -195,7 +195,7 @@ pub fn Site.receive(edit self, packet: Packet, now: Duration) -> List<Packet> {
   for owner, end in packet.spent_turns { @progress[owner].spent = max(@progress[owner].spent, end) }
 
   prove @replica.learns_only(old @replica, packet.messages)
-  @respond(now).filter(has_news)
+  @respond(now)
 }
 
 // Chases overdue slots, and returns a packet for every peer, even if there's nothing to say.
@@ -209,7 +209,7 @@ pub fn Site.tick(edit self, now: Duration) -> List<Packet> {
     @next_retry = now + @policy.retry
   }
 
-  @respond(now)
+  @respond(now, is_heartbeat: true)
 }
 
 // Returns the slot that it used. No peer has touched that turn, as far as this site knows, since
@@ -337,8 +337,9 @@ fn Site.executed_turns(self, owner: SiteId) -> Turn {
   turns_before(@replica.next_slot(), owner, @site_count())
 }
 
-// Does all that follows from an event, and returns a packet for each peer.
-fn Site.respond(edit self, now: Duration) -> List<Packet> {
+// Does all that follows from an event, and returns a packet for each peer that has mail. A
+// heartbeat goes to every peer.
+fn Site.respond(edit self, now: Duration, is_heartbeat: Bool = false) -> List<Packet> {
   claim every sent in result { @could_send(sent) }
   claim @has_proposed_all()
 
@@ -371,7 +372,9 @@ fn Site.respond(edit self, now: Duration) -> List<Packet> {
     // Each packet holds only mail.
     invariant every sent in packets { @could_send(sent) }
 
-    if to != @id() { packets.push(@packet_for(to, messages)) }
+    if to != @id() and (is_heartbeat or not messages.is_empty()) {
+      packets.push(@packet_for(to, messages))
+    }
   }
 
   packets
@@ -419,5 +422,3 @@ fn Site.packet_for(self, to: SiteId, take messages: List<Message>) -> Packet {
     messages,
   }
 }
-
-fn has_news(packet: Packet) -> Bool { not packet.messages.is_empty() }
