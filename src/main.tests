@@ -75,6 +75,25 @@ test "the timeline has each fault's start and end, as far as the run got" with s
   })
 }
 
+// The timeline's lines about faults.
+fn outages_in(arguments: Str) -> List<Text> {
+  lines = run_command("--rates 0,0,0 {arguments}").stdout.lines()
+  lines.filter(line => line.starts_with("  ") and line.contains(":")).map(line => "{line.trim()}")
+}
+
+test "the timeline doesn't say that a site is back while another fault still holds it"
+    with scenarios {
+  with_tool(() => {
+    expect outages_in("--down BC@1s..2s --down B@1.5s..2.5s")
+      == ["1.000s  down: B, C", "1.500s  down: B", "2.000s  up again: C", "2.500s  up again: B"]
+    expect outages_in("--down B@2s.. --down B@1s..2s") == ["1.000s  down: B", "2.000s  down: B"]
+    expect outages_in("--cut B@1s.. --cut A:B@1.5s..2s")
+      == ["1.000s  cut off: B", "1.500s  link cut: A to B"]
+    expect outages_in("--cut B@1s..2s --cut A:B@1.5s..")
+      == ["1.000s  cut off: B", "1.500s  link cut: A to B", "2.000s  partly reconnected: B"]
+  })
+}
+
 // No real run breaks a rule, so this one ends with a false account of its first site.
 fn run_and_lie(lie: fn(edit Account)) -> u8 {
   scenario = Options { down: [], cut: [], summary: true }.scenario() catch _ { return 2 }
