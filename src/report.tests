@@ -1,0 +1,76 @@
+import random
+import ./faults { Period }
+import ./names { parse_sites }
+import ./network { Conditions }
+import ./simulation { Scenario }
+
+const sites: List<SiteId> = [0, 1, 2, 3]
+
+// Faults start and end on whole seconds, so they often overlap or meet.
+fn crowded_faults(seed: Int) -> List<Fault> {
+  var rng = random.new(seed)
+  List.filled_by(2 + rng.below(4), _ => {
+    var order = copy sites
+    rng.shuffle(edit order)
+    near = copy order[..1 + rng.below(2)]
+    failure: Failure = match rng.below(3) {
+      0 => :down(near)
+      1 => :isolated(near)
+      else => :cut(near, copy order[2 + rng.below(2)..])
+    }
+
+    start = rng.below(3) * 1s
+    Fault { failure, period: Period { start, end: start + rng.between(1, 3) * 1s } }
+  })
+}
+
+// The links that a cut covers, each from its lower site to its higher.
+fn links_between(near: [SiteId], far: [SiteId]) -> List<(SiteId, SiteId)> {
+  near.flat_map(one => far.map(other => (SiteId(min(one, other)), SiteId(max(one, other)))))
+}
+
+// The links that a line such as "reconnected: A, B" or "link restored: A to B, C" is about.
+fn links_named(text: Str) -> List<(SiteId, SiteId)> {
+  (first, second) = text.cut_text(" to ")
+  near = sites_named(first)
+  links_between(near, second.map(sites_named) else sites.filter(site => not near.has(site)))
+}
+
+fn sites_named(text: Str) -> List<SiteId> {
+  parse_sites(text.replace(", ", "")) else panic("it's a list of sites")
+}
+
+test "the timeline says that a site or a link is back just when it is" (seed: Int) {
+  all = crowded_faults(seed)
+  cuts = all.filter(fault => fault.failure is not :down(_))
+  conditions = Conditions { delay: 200ms, jitter: 0s, loss: 0, duplicates: 0, faults: all }
+  rates = List.filled(4, simulation.Rate(0.0))
+  scenario = Scenario { rates, duration: 6s, drain: 0s, conditions, range: 1, seed }
+  lines = timeline(simulation.run(scenario)).lines().map(line => "{line.trim()}")
+
+  for second in 1..=5 {
+    now = second * 1s
+    var sites_back = List<SiteId>(), links_back = List<(SiteId, SiteId)>()
+    for line in lines {
+      (what, some(names)) =
+        (line.strip_prefix("{second}.000s  ") else continue).cut_text(": ") else continue
+      if what == "up again" { sites_back.append(sites_named(names)) }
+      if what.ends_with("reconnected") or what.ends_with("link restored") {
+        named = links_named(names)
+        working = named.filter(((from, to)) => not faults.is_blocked(cuts, from, to, now))
+        expect not working.is_empty() and what.starts_with("partly") == (working != named)
+        links_back.append(working)
+      }
+    }
+
+    for site in sites {
+      expect sites_back.has(site)
+        == (faults.is_down(all, site, now - 1ms) and not faults.is_down(all, site, now))
+      for peer in sites[site + 1..] {
+        expect links_back.has((site, peer))
+          == (faults.is_blocked(cuts, site, peer, now - 1ms)
+            and not faults.is_blocked(cuts, site, peer, now))
+      }
+    }
+  }
+}
