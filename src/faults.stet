@@ -1,5 +1,5 @@
 // The outages that a scenario schedules.
-import ./protocol { SiteId }
+import ./protocol { SiteCount, SiteId }
 
 // From `start` up to but not including `end`, or for good if there's none.
 pub data Period { start: Duration, end: Duration? }
@@ -21,6 +21,27 @@ fn Failure.blocks(self, from: SiteId, to: SiteId) -> Bool {
     :isolated(sites) => sites.has(from) != sites.has(to)
     :cut(near, far) => (near.has(from) and far.has(to)) or (far.has(from) and near.has(to))
   }
+}
+
+// The links that it blocks, each with its lower site first.
+pub fn Failure.links(self, site_count: SiteCount) -> List<(SiteId, SiteId)> {
+  var links = List<(SiteId, SiteId)>()
+  for to in 0..site_count {
+    for from in 0..to {
+      if @blocks(from, to) { links.push((from, to)) }
+    }
+  }
+
+  links
+}
+
+// The link itself is broken, whether or not its sites are up.
+pub fn is_cut(faults: [Fault], from: SiteId, to: SiteId, now: Duration) -> Bool {
+  faults.any(
+    fault => fault.period.has(now)
+      and fault.failure is not :down(_)
+      and fault.failure.blocks(from, to)
+  )
 }
 
 pub fn is_down(faults: [Fault], site: SiteId, now: Duration) -> Bool {

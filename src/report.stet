@@ -1,20 +1,22 @@
 // Tells the story of a run: what went wrong, how each site fared, and whether the rules held.
 import unicode
-import ./faults { Failure, Fault }
+import ./faults { Failure, is_cut, is_down }
 import ./history { Fate, Rule }
 import ./names { command_name, site_name }
 import ./protocol { SiteCount, SiteId }
 import ./rotation { owner_of, slot_number }
-import ./simulation { Simulation }
+import ./simulation { Scenario, Simulation }
 import ./site { Incident }
 
 // The faults, and what the sites did about them, in order.
 pub fn timeline(simulation: Simulation) -> Text {
   var events = List<(Duration, Text)>()
   for fault in simulation.scenario.conditions.faults {
-    (begins, ends) = describe_failure(fault.failure)
-    events.push((fault.period.start, begins))
-    if fault.period.end is some(end) { events.push((end, ends)) }
+    events.push((fault.period.start, describe_start(fault.failure)))
+    end = fault.period.end else continue
+    if describe_end(fault.failure, end, simulation.scenario) is some(news) {
+      events.push((end, news))
+    }
   }
 
   for id, region in simulation.regions {
@@ -28,16 +30,29 @@ pub fn timeline(simulation: Simulation) -> Text {
   events.map(((at, what)) => "{seconds(at).pad_start(8)}  {what}\n").join("")
 }
 
-// What to say when a failure begins, and when it ends.
-fn describe_failure(failure: Failure) -> (Text, Text) {
+fn describe_start(failure: Failure) -> Text {
   match failure {
-    :down(sites) => ("down: {group(sites)}", "up again: {group(sites)}")
-    :isolated(sites) => ("cut off: {group(sites)}", "reconnected: {group(sites)}")
-    :cut(near, far) => {
-      link = "{group(near)} to {group(far)}"
-      ("link cut: {link}", "link restored: {link}")
-    }
+    :down(sites) => "down: {group(sites)}"
+    :isolated(sites) => "cut off: {group(sites)}"
+    :cut(near, far) => "link cut: {group(near)} to {group(far)}"
   }
+}
+
+// What comes back when a failure ends. It's none if other faults still hold all of that.
+fn describe_end(failure: Failure, end: Duration, scenario: Scenario) -> Text? {
+  faults = scenario.conditions.faults
+  news = match failure {
+    :down(sites) => {
+      back = sites.filter(site => not is_down(faults, site, end))
+      return if back.is_empty() { none } else { "up again: {group(back)}" }
+    }
+    :isolated(sites) => "reconnected: {group(sites)}"
+    :cut(near, far) => "link restored: {group(near)} to {group(far)}"
+  }
+
+  links = failure.links(scenario.rates.size)
+  still_cut = links.count(((from, to)) => is_cut(faults, from, to, end))
+  if still_cut == 0 { news } else if still_cut < links.size { "partly {news}" } else { none }
 }
 
 fn describe_incident(site: SiteId, incident: Incident, site_count: SiteCount) -> Text {

@@ -1,8 +1,7 @@
 import random
-import ./faults { Period }
+import ./faults { Fault, Period }
 import ./names { parse_sites }
 import ./network { Conditions }
-import ./simulation { Scenario }
 
 const sites: List<SiteId> = [0, 1, 2, 3]
 
