@@ -300,3 +300,8 @@ test "a site with no majority costs the others no time and no slots, whoever sti
   submitted = simulation.regions.sum(region => region.requests.size)
   expect simulation.regions.all(region => region.site.frontier <= submitted * 5)
 }
+
+test "a run that has caught up by the end of its traffic ends then" {
+  conditions = Conditions { ..calm.conditions, delay: 1m }
+  expect run(Scenario { ..calm, rates: [0.0, 0.0, 0.0], conditions }).now == calm.duration
+}
