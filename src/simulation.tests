@@ -305,3 +305,13 @@ test "a run that has caught up by the end of its traffic ends then" {
   conditions = Conditions { ..calm.conditions, delay: 1m }
   expect run(Scenario { ..calm, rates: [0.0, 0.0, 0.0], conditions }).now == calm.duration
 }
+
+test "a run ends at the first moment when its traffic is over and it has caught up" (seed: Int) {
+  scenario = Scenario { ..with_faults([1.0, 0.5, 0.0], [], seed), duration: 2001ms }
+  end = run(scenario).now
+  expect end >= scenario.duration
+  if end > scenario.duration {
+    // A deadline stops the run just before whatever happens at that moment.
+    expect not run(Scenario { ..scenario, drain: end - scenario.duration }).is_settled()
+  }
+}
