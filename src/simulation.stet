@@ -100,8 +100,13 @@ spec fn is_honest(regions: [Region], packet: Packet) -> Bool {
 pub fn run(scenario: Scenario) -> Simulation {
   var simulation = Simulation(scenario)
   deadline = scenario.duration + scenario.drain
-  while simulation.now < scenario.duration or not simulation.is_settled() {
+  loop {
     next = simulation.agenda.pop(is_sooner) else panic("every site always has a tick to come")
+    if next.at >= scenario.duration and simulation.is_settled() {
+      simulation.now = max(simulation.now, scenario.duration)
+      break
+    }
+
     simulation.now = min(next.at, deadline)
     if next.at >= deadline { break }
     simulation.handle(next.event)
