@@ -54,7 +54,9 @@ its own site executes it, and `executed` counts everyone's commands. The exit co
 held, 1 if one was broken, and 2 for a mistake in the command line.
 
 Every site keeps the whole log in memory, at about 270 bytes a slot. A million slots at three sites
-take about 2 seconds and 900 MB.
+take about 2 seconds and 900 MB. When a revoked site comes back, the log skips `--range` turns of
+every site, so mind a large range: 1,000,000 at three sites takes 2.3 GB, and 10,000 at 26 sites
+takes 2.6 GB.
 
 ## The code
 
@@ -83,8 +85,8 @@ are lost, repeated or reordered.
 - Everything that a site hears about a slot was really said by its author, about that slot.
 - A slot's command is one that a client submitted at the slot's owner.
 - No command is lost. Its site has executed it, or has it in a slot that it has yet to execute, or
-  hears no majority and still has it. So a site that hears a majority puts a displaced command in a
-  new slot as soon as it has executed the blank.
+  hears no majority and still has it. So a site that hears a majority has put every new command in a
+  slot, and puts a displaced one in a new slot as soon as it has executed the blank.
 - A command moves only once its site knows that its old slot is a blank, and no command is decided
   in two slots.
 - A client has an answer just if its site has executed its command.
@@ -99,9 +101,11 @@ A real driver would have to see to both.
 - That anything gets decided: packets go to the right peers, idle sites pass, silent ones are
   revoked, and a site that can reach a majority gets its commands executed. That includes a command
   that's proposed again.
+- That a silent site holds up nobody once its turns are revoked, and that one with no majority wastes
+  no slots.
 - How a site judges that it hears a majority, or that a peer is silent.
-- That a run is said to have caught up whenever it has.
-- The checks below, the drawing, the report, the exit code and the command line.
+- That a run is said to have caught up whenever it has, and ends then.
+- The checks below, the drawing, the timeline, the report, the exit code and the command line.
 
 **Checked at run time:** each run ends by checking the five rules that it prints against every
 site's final state and what its clients submitted. The check for a lost command takes a site's word
