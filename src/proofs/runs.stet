@@ -50,9 +50,6 @@ pub proof fn slot_holds_clients_command(run: Simulation, site: SiteId, slot: Siz
   }
 
   slot_holds_suggestion(run, site, slot)
-  if run.regions[site].site.replica.decision_at(slot)?.entry() is some(:command(command)) {
-    suggestion_was_submitted(run.regions[owner], slot / run.regions.size, command)
-  }
 }
 
 proof fn slot_holds_suggestion(run: Simulation, site: SiteId, slot: Size) {
@@ -62,11 +59,6 @@ proof fn slot_holds_suggestion(run: Simulation, site: SiteId, slot: Size) {
   }
 
   slot_belongs_to_owner(cluster_of(run), site, slot)
-}
-
-proof fn suggestion_was_submitted(region: Region, turn: Turn, command: Command) {
-  require region.site.replica.suggestion(turn) == command
-  claim region.was_submitted(command)
 }
 
 // No command is lost. Its site has executed it, or else it's in a slot that its site has yet to
@@ -150,7 +142,6 @@ pub proof fn caught_up_means_executed(
   if run.is_settled()
       and run.regions[home].site.replica.executor.entries.find(:command(command)) is some(slot) {
     prove holds(run, home, slot, command)
-    slot_holds_clients_command(run, home, slot)
     slot_holds_suggestion(run, home, slot)
     prove slot < run.regions[home].site.frontier
     run_agrees(run, home, site, slot)
