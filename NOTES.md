@@ -10,7 +10,7 @@
   revoker, as in `--rates 10,4,1,1,1 --cut A:CDE@1s..`. But it then uses up one revoked range after
   another, and the other sites wait up to several times as long, against rule 7.
 - **Should the limit on `--range` depend on the number of sites?** It doesn't, so an allowed run can
-  fill the memory. README.md has the cost. A lower limit would refuse runs that a large machine can do.
+  fill the memory. README.md has the cost. A lower limit would refuse runs that fit elsewhere.
 
 ## Rules that must always hold
 1. A slot holds only a blank, or a command that a client submitted at its owner.

@@ -101,8 +101,8 @@ A real driver would have to see to both.
 - That anything gets decided: packets go to the right peers, idle sites pass, silent ones are
   revoked, and a site that can reach a majority gets its commands executed. That includes a command
   that's proposed again.
-- That a silent site holds up nobody once its turns are revoked, and that one with no majority wastes
-  no slots.
+- That a silent site holds up nobody once its turns are revoked, and that one with no majority
+  wastes no slots.
 - How a site judges that it hears a majority, or that a peer is silent.
 - That a run is said to have caught up whenever it has, and ends then.
 - The checks below, the drawing, the timeline, the report, the exit code and the command line.

@@ -249,6 +249,9 @@ fn Site.chase_overdue_slots(edit self) {
     invariant @replica.learns_only(old @replica, []) and @replica.suggests_only(old @replica, none)
 
     turns = @take_overdue_turns(owner)
+
+    // Chasing its own turns leaves the next one untouched.
+    prove if owner == @id() { turns.end <= @used_turns }
     @replica.act(turns, :repeat)
     prove @replica.learns_only(old @replica, []) and @replica.suggests_only(old @replica, none)
     @replica.act(turns, :ask)
