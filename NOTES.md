@@ -1,16 +1,7 @@
 # Notes
 
 ## Open questions
-- **Does a site keep its state through an outage?** SPEC.md doesn't say. Here it does, as if every
-  promise and vote were on disk. Mencius isn't safe for a site that forgets them.
-- **What does a command do?** SPEC.md gives no application, so a command is only a name, and
-  executing it adds it to the site's list of executed commands.
-- **Should a site with no majority be served through a peer that it still reaches?** SPEC.md doesn't
-  say. Here it isn't: its commands wait. Letting it suggest gets them executed when that peer is the
-  revoker, as in `--rates 10,4,1,1,1 --cut A:CDE@1s..`. But it then uses up one revoked range after
-  another, and the other sites wait up to several times as long, against rule 7.
-- **Should the limit on `--range` depend on the number of sites?** It doesn't, so an allowed run can
-  fill the memory. README.md has the cost. A lower limit would refuse runs that fit elsewhere.
+None.
 
 ## Rules that must always hold
 1. A slot holds only a blank, or a command that a client submitted at its owner.
@@ -21,21 +12,40 @@
 6. My command isn't lost: if a revocation displaces it, my site proposes it again. It moves
    only once its old slot is decided as a blank, so it never ends up in two slots.
 7. An idle or silent site doesn't hold up the others, as long as a majority can talk.
+8. Each recorded command is submitted exactly once, at its site and time, or is counted as turned
+   away. Reordering the lines of the file never changes a run.
+9. No command is shown as decided later than it executed, or as held by anything but an earlier slot
+   that its site lacked when it was decided.
+10. Asking for `--commands` or `--leaders` changes nothing else in the output.
 
 ## Other rules that a user would notice
+- A site keeps its state through an outage, as if every promise and vote were on disk.
+- A command is only a name. Executing it adds it to the site's list of executed commands.
 - A site is silent when no peer has known it to hear a majority for eight heartbeats. A heartbeat is
   a quarter of the slowest round trip, and at least 10ms. One broken link isn't silence.
+- `--link` replaces one pair's `--delay` distance in both directions, so that distance no longer
+  counts toward the slowest round trip. A pair can be given only once, even with the same time.
 - The lowest-lettered site that isn't silent does the revoking. It revokes `--range` turns beyond
   the latest command, and extends that when half are used up. A range that lost packets interrupt is
-  finished as a whole. `--range` is at most 1,000,000, since every revoked turn is stored.
+  finished as a whole. `--range` is at most 1,000,000 for any number of sites, since every revoked
+  turn is stored.
 - A site that comes back passes any turn that a peer has begun to revoke. If its pass arrives first,
   the turn is drawn as passed, although the timeline has the move to revoke it.
 - A displaced command is proposed again once its site has executed the blank and hears a majority.
   So a site's commands may execute in another order than they were submitted in.
-- A site that's down takes no commands, and those that would have arrived aren't counted. One that's
-  cut off keeps taking them. Once it notices that it hears no majority, it queues them, and gives
-  them slots when it hears one again. Until then they count as waiting, and aren't drawn.
-- Clients arrive at random, at each site's average rate. Faults don't change when.
+- A site that's down takes no commands. Recorded ones are counted as turned away, and random ones
+  aren't counted. A site that's cut off keeps taking them. Once it notices that it hears no majority,
+  it queues them, even if it still reaches a peer, and gives them slots when it hears one again.
+  Until then they count as waiting, and aren't drawn.
+- Clients arrive at random, at each site's average rate. Faults, links and recorded commands don't
+  change when.
+- A recorded command is submitted before any packet or heartbeat of the same moment. Those of one
+  moment go in the order of their sites. Times are rounded down to the microsecond.
+- In a `--traffic` file, a comment may be indented, and needn't be UTF-8, but can't follow a command.
+  A time has no spaces in it. A mistake in the options is reported before one in the file.
+- In `--commands`, a displaced command shows the slot that it lost, as not decided, until it gets
+  another. One that executes at the very moment when it's decided is held by nothing.
+- In `--leaders`, a site counts toward `all` once for each of its commands that was answered.
 - There are 1 to 26 sites, since each is named by a letter.
 - A run ends when the traffic is over and every site has caught up, or else `--drain` after the
   traffic. Caught up means that every client has its answer, and every site has executed every slot
