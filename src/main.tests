@@ -96,7 +96,7 @@ test "the timeline doesn't say that a site is back while another fault still hol
 
 // No real run breaks a rule, so this one ends with a false account of its first site.
 fn run_and_lie(lie: fn(edit Account)) -> u8 {
-  scenario = Options { down: [], cut: [], summary: true }.scenario() catch _ { return 2 }
+  scenario = Options { down: [], cut: [], link: [], summary: true }.scenario() catch _ { return 2 }
   finished = simulation.run(scenario)
   var accounts = finished.accounts()
   lie(edit accounts[0])
@@ -137,22 +137,31 @@ test "a command that no client submitted is reported, with exit code 1" with sce
   ]))
 }
 
-table Wrong     | arguments: Str       | complaint: Str {
-  no_number     | "--rates 1,,2"       | "--rates takes numbers"
-  negative_rate | "--rates 1,-2"       | "--rates takes numbers"
-  not_a_number  | "--rates nan"        | "--rates takes numbers"
+table Wrong     | arguments: Str                    | complaint: Str {
+  no_number     | "--rates 1,,2"                    | "--rates takes numbers"
+  negative_rate | "--rates 1,-2"                    | "--rates takes numbers"
+  not_a_number  | "--rates nan"                     | "--rates takes numbers"
   many_sites    | "--rates 0,0,0,0,0,0,0,0,0,0,0,0,0,0,0,0,0,0,0,0,0,0,0,0,0,0,0" | "at most 26"
-  no_period     | "--down B"           | "needs a period"
-  no_dots       | "--down B@1s"        | "needs a period"
-  no_unit       | "--cut B@1..2"       | "needs a period"
-  backward      | "--down B@2s..1s"    | "has to end after it starts"
-  no_site       | "--down @1s..2s"     | "capital letters"
-  link_down     | "--down A:B@1s..2s"  | "capital letters"
-  fourth_site   | "--cut A:D@1s..2s"   | "has no number for"
-  both_sides    | "--cut AB:BC@1s..2s" | "both sides"
-  too_lossy     | "--loss 101"         | "from 0 to 100"
-  no_range      | "--range 0"          | "from 1 to 1,000,000"
-  huge_range    | "--range 1000001"    | "from 1 to 1,000,000"
+  no_period     | "--down B"                        | "needs a period"
+  no_dots       | "--down B@1s"                     | "needs a period"
+  no_unit       | "--cut B@1..2"                    | "needs a period"
+  backward      | "--down B@2s..1s"                 | "has to end after it starts"
+  no_site       | "--down @1s..2s"                  | "capital letters"
+  link_down     | "--down A:B@1s..2s"               | "capital letters"
+  fourth_site   | "--cut A:D@1s..2s"                | "has no number for"
+  both_sides    | "--cut AB:BC@1s..2s"              | "both sides"
+  too_lossy     | "--loss 101"                      | "from 0 to 100"
+  no_range      | "--range 0"                       | "from 1 to 1,000,000"
+  huge_range    | "--range 1000001"                 | "from 1 to 1,000,000"
+  link_no_time  | "--link A:C"                      | "--link takes two sites and a time"
+  link_no_unit  | "--link A:C=95"                   | "--link takes two sites and a time"
+  link_one_site | "--link A=95ms"                   | "--link takes two sites and a time"
+  link_group    | "--link AA:C=95ms"                | "--link takes two sites and a time"
+  link_unknown  | "--link D:A=95ms"                 | "--link names a site"
+  link_itself   | "--link B:B=95ms"                 | "--link needs two different sites"
+  link_negative | "--link A:C=-1us"                 | "--link can't have a negative time"
+  link_twice    | "--link A:C=95ms --link A:C=95ms" | "--link is given twice"
+  link_reversed | "--link A:C=95ms --link C:A=90ms" | "--link is given twice"
 }
 
 test "a mistake in the command line is named, and nothing runs" with scenarios {
@@ -161,5 +170,14 @@ test "a mistake in the command line is named, and nothing runs" with scenarios {
     outcome = run_command(wrong.arguments)
     expect outcome.exit_code == 2 and outcome.stdout == ""
     expect outcome.stderr.contains(wrong.complaint)
+  })
+}
+
+test "links that match another --delay give that delay's run, heartbeats and all" with scenarios {
+  (near, far) = each(("0s", "0s"), ("15ms", "30ms"), ("100ms", "0.2s"))
+  with_tool(() => {
+    weather = "--duration 2s --loss 10 --cut B@500ms..1.5s"
+    linked = run_command("{weather} --link A:B={near} --link C:B={near} --link C:A={far}")
+    expect linked.exit_code == 0 and linked == run_command("{weather} --delay {near}")
   })
 }

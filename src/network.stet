@@ -6,17 +6,33 @@ import ./protocol { SiteCount, SiteId }
 pub type Percent = Int where 0 <= it <= 100, "has to be from 0 to 100"
 pub type Span = Duration where it >= 0s, "can't be negative"
 
-// The sites lie along a line, so the first and the last are the farthest apart.
+// Two sites, with the lower one first.
+pub type Pair = (SiteId, SiteId)
+
+pub fn pair_of(one: SiteId, other: SiteId) -> Pair { (min(one, other), max(one, other)) }
+
+// The sites lie along a line, except that a pair in `links` has its own one-way delay.
 pub data Conditions {
   delay: Span,   // One way, between neighbors.
   jitter: Span,  // The most that's added to a packet's delay.
   loss: Percent,
   duplicates: Percent,
   faults: List<Fault> = [],
+  links: Map<Pair, Span> = Map(),
+}
+
+// One way, without jitter.
+pub fn Conditions.delay_between(self, from: SiteId, to: SiteId) -> Duration {
+  @links.get(pair_of(from, to)) else (@delay * (to - from).abs())
 }
 
 pub fn Conditions.slowest_round_trip(self, site_count: SiteCount) -> Duration {
-  (@delay * (site_count - 1) + @jitter) * 2
+  var longest = 0s
+  for to in 0..site_count {
+    for from in 0..to { longest = max(longest, @delay_between(from, to)) }
+  }
+
+  (longest + @jitter) * 2
 }
 
 pub type Network {
@@ -36,7 +52,7 @@ pub fn Network.send(edit self, from: SiteId, to: SiteId, now: Duration) -> List<
   @sent += 1
   var arrivals = List<Duration>()
   if not is_blocked(@conditions.faults, from, to, now) and not @happens(@conditions.loss) {
-    earliest = now + @conditions.delay * (to - from).abs()
+    earliest = now + @conditions.delay_between(from, to)
     arrivals.push(earliest + @jitter())
     if @happens(@conditions.duplicates) { arrivals.push(earliest + @jitter()) }
     arrivals.retain(at => not is_blocked(@conditions.faults, from, to, at))

@@ -2,8 +2,8 @@
 import cli
 import time
 import ./faults { Failure, Fault, Period }
-import ./names { max_sites, parse_sites }
-import ./network { Conditions, Percent, Span }
+import ./names { max_sites, parse_site, parse_sites }
+import ./network { Conditions, Pair, Percent, Span, pair_of }
 import ./protocol { SiteId }
 import ./simulation { Rate, Scenario }
 
@@ -17,6 +17,7 @@ pub data Options {
   down: List<Text>,         // stop some sites for a while, as in B@1s..2s
   cut: List<Text>,          // cut some sites off, as in BC@1s..2s, or cut a link, as in A:C@1s..2s
   delay: Span = 40ms,       // one-way delay between neighbors, with the sites in a line
+  link: List<Text>,         // set the one-way delay between two sites, as in A:C=95ms
   jitter: Span = 10ms,      // the most extra delay that a packet gets
   loss: Percent = 0,        // percentage of packets that are lost
   duplicates: Percent = 0,  // percentage of packets that arrive twice
@@ -29,7 +30,10 @@ pub data Options {
 type Range = Int where 1 <= it <= 1_000_000, "has to be from 1 to 1,000,000"
 
 pub Options is cli.Cli {
-  rates as "--rates N,N,...", down as "--down SITES@FROM..TO", cut as "--cut SITES[:SITES]@FROM..TO"
+  rates as "--rates N,N,...",
+  down as "--down SITES@FROM..TO",
+  cut as "--cut SITES[:SITES]@FROM..TO",
+  link as "--link SITE:SITE=TIME"
 }
 
 pub table Mistake | message: LogLine {
@@ -40,6 +44,11 @@ pub table Mistake | message: LogLine {
   bad_sites       | "a fault names its sites by capital letters, as in BC@1s..2s"
   unknown_site    | "a fault names a site that --rates has no number for"
   both_sides      | "a site can't be on both sides of a cut"
+  bad_link        | "--link takes two sites and a time, as in A:C=95ms"
+  unknown_link    | "--link names a site that --rates has no number for"
+  link_to_itself  | "--link needs two different sites"
+  negative_link   | "--link can't have a negative time"
+  repeated_link   | "--link is given twice for the same two sites"
 }
 
 pub fn Options.scenario(self) -> Scenario {
@@ -65,6 +74,7 @@ pub fn Options.scenario(self) -> Scenario {
       loss: @loss,
       duplicates: @duplicates,
       faults,
+      links: parse_links(@link, rates.size),
     },
     range: @range,
     seed: @seed,
@@ -80,6 +90,28 @@ fn parse_rates(text: Str) -> List<Rate> {
 
   if rates.size > max_sites { fail Mistake.too_many_sites }
   rates
+}
+
+fn parse_links(texts: [Text], site_count: Size) -> Map<Pair, Span> {
+  var links = Map<Pair, Span>()
+  for text in texts {
+    (sites, some(written)) = text.cut('=') else fail Mistake.bad_link
+    pair = parse_pair(sites, site_count)
+    delay = time.parse_duration(written) else fail Mistake.bad_link
+    if links.has(pair) { fail Mistake.repeated_link }
+    links[pair] = Span.of(delay) else fail Mistake.negative_link
+  }
+
+  links
+}
+
+fn parse_pair(text: Str, site_count: Size) -> Pair {
+  (first, some(second)) = text.cut(':') else fail Mistake.bad_link
+  one = parse_site(first) else fail Mistake.bad_link
+  other = parse_site(second) else fail Mistake.bad_link
+  if max(one, other) >= site_count { fail Mistake.unknown_link }
+  if one == other { fail Mistake.link_to_itself }
+  pair_of(one, other)
 }
 
 // Splits "B@1s..2s" into its sites and its period.

@@ -114,6 +114,23 @@ test "every command executes once, whatever outages come and go" (
   }))
 }
 
+// Most pairs get their own delay, which may be zero, or longer than a detour through a third site.
+fn Scenario.with_random_links(self) -> Scenario {
+  var rng = random.stream(@seed, 100), links = Map<network.Pair, Span>()
+  for to in 0..@rates.size {
+    for from in 0..to {
+      if rng.chance(0.7) { links[(from, to)] = rng.below(5) * 30ms }
+    }
+  }
+
+  Scenario { ..self, conditions: Conditions { ..@conditions, links } }
+}
+
+test "every command executes once, however uneven the links are" (sites: Several, seed: Int) {
+  stormy = with_faults(List.filled(sites, Rate(4.0)), random_faults(sites, seed), seed)
+  expect_one_complete_log(run(stormy.with_random_links()))
+}
+
 test "a run that's stopped in a storm breaks no rule, and has caught up only if all is executed" (
   sites: Several,
   seed: Int,
