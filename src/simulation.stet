@@ -7,6 +7,7 @@ import ./proofs/cluster { is_authentic, is_cluster, stays_a_cluster }
 import ./protocol { Command, SiteId }
 import ./replica { Replica, execution_is_final }
 import ./site { Packet, Policy, RangeSize, Site }
+import ./traffic { Arrival }
 
 // Commands per second. The clock counts microseconds.
 pub type Rate = F64 where 0.0 <= it <= 1_000_000.0, "has to be from 0 to 1,000,000"
@@ -18,7 +19,10 @@ pub data Scenario {
   conditions: Conditions,
   range: RangeSize,
   seed: Int,
-} where not rates.is_empty()
+  recorded: List<Arrival> = [],  // Commands besides the random ones, in any order.
+}
+  where not rates.is_empty()
+    and recorded.all(arrival => arrival.site < rates.size and arrival.at < duration)
 
 // A command's story, as the client that submitted it saw it.
 pub data Request { submitted: Duration, latency: Duration? = none }
@@ -56,7 +60,7 @@ pub spec fn Region.was_submitted(self, command: Command) -> Bool {
   command.origin == @site.replica.site and 1 <= command.number <= @requests.size
 }
 
-type Event = arrival(SiteId) | tick(SiteId) | delivery(Packet)
+type Event = arrival(SiteId) | recorded(SiteId) | tick(SiteId) | delivery(Packet)
 
 // Events that are due at the same time happen in the order that they were scheduled.
 data Appointment { at: Duration, order: Size, event: Event }
@@ -66,6 +70,7 @@ pub type Simulation {
   pub readonly regions: List<Region>,
   pub readonly network: Network,
   pub readonly now: Duration = 0s,
+  pub readonly turned_away: Size = 0,  // How many recorded commands found their site down.
   policy: Policy,
   agenda: Heap<Appointment> = Heap(),
   scheduled: Size = 0,
@@ -99,9 +104,11 @@ spec fn is_honest(regions: [Region], packet: Packet) -> Bool {
 // Runs until the traffic has ended and every site has caught up, or until the time runs out.
 pub fn run(scenario: Scenario) -> Simulation {
   var simulation = Simulation(scenario)
+  for arrival in scenario.recorded.sorted() { simulation.replay(arrival) }
+
   deadline = scenario.duration + scenario.drain
   loop {
-    next = simulation.agenda.pop(is_sooner) else panic("every site always has a tick to come")
+    next = simulation.take_next()
     if next.at >= scenario.duration and simulation.is_settled() {
       simulation.now = max(simulation.now, scenario.duration)
       break
@@ -156,6 +163,23 @@ pub fn Simulation.accounts(self) -> List<Account> {
   })
 }
 
+// Runs up to a recorded command, and submits it. These stay off the agenda, where a long recording
+// would slow every other event.
+fn Simulation.replay(edit self, arrival: Arrival) {
+  while @agenda.peek() is some(first) and first.at < arrival.at {
+    next = @take_next()
+    @now = next.at
+    @handle(next.event)
+  }
+
+  @now = arrival.at
+  @handle(:recorded(arrival.site))
+}
+
+fn Simulation.take_next(edit self) -> Appointment {
+  @agenda.pop(is_sooner) else panic("every site always has a tick to come")
+}
+
 fn Simulation.handle(edit self, event: Event) {
   proved require may_happen(@regions, event)
 
@@ -164,6 +188,7 @@ fn Simulation.handle(edit self, event: Event) {
       @schedule_arrival(id)
       id
     }
+    :recorded(id) => id
     :tick(id) => {
       @schedule(@now + @policy.heartbeat, :tick(id))
       id
@@ -171,12 +196,15 @@ fn Simulation.handle(edit self, event: Event) {
     :delivery(packet) => packet.to
   }
 
-  if is_down(@scenario.conditions.faults, id, @now) { return }
+  if is_down(@scenario.conditions.faults, id, @now) {
+    if event is :recorded(_) { @turned_away += 1 }
+    return
+  }
 
   spec before = replicas_in(@regions)
   edit region = @regions[id]
   packets = match event {
-    :arrival(_) => region.submit(@now)
+    :arrival(_) | :recorded(_) => region.submit(@now)
     :tick(_) => region.site.tick(@now)
     :delivery(packet) => region.site.receive(packet, @now)
   }

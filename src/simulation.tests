@@ -332,3 +332,60 @@ test "a run ends at the first moment when its traffic is over and it has caught 
     expect not run(Scenario { ..scenario, drain: end - scenario.duration }).is_settled()
   }
 }
+
+// The times are coarse and unsorted, so commands often share one, or meet the edge of a fault.
+fn Scenario.with_random_recording(self) -> Scenario {
+  var rng = random.stream(@seed, 101), times: List<Duration> = [0s, 1s, @duration - 1us]
+  for fault in @conditions.faults {
+    times.push(fault.period.start)
+    if fault.period.end is some(end) and end < @duration { times.push(end) }
+  }
+
+  recorded = List.filled_by(rng.below(20), _ => Arrival {
+    at: times[rng.below(times.size)],
+    site: rng.below(@rates.size),
+  })
+
+  Scenario { ..self, recorded }
+}
+
+fn Region.submission_times(self) -> List<Duration> { @requests.map(request => request.submitted) }
+
+test "each recorded command joins the same random ones once, or is counted as turned away" (
+  sites: Several,
+  seed: Int,
+) {
+  stormy = with_faults(List.filled(sites, Rate(3.0)), random_faults(sites, seed), seed)
+  scenario = stormy.with_random_recording()
+  (random_only, mixed) = (run(stormy), run(scenario))
+  expect_one_complete_log(mixed)
+
+  taken =
+    scenario.recorded.filter(each => not is_down(stormy.conditions.faults, each.site, each.at))
+  expect mixed.turned_away == scenario.recorded.size - taken.size and random_only.turned_away == 0
+  for id, region in mixed.regions {
+    added: List<Duration> = taken.filter(arrival => arrival.site == id).map(arrival => arrival.at)
+    expect region.submission_times()
+      == (random_only.regions[id].submission_times() + added).sorted()
+  }
+}
+
+test "the order of a recording doesn't change the run" (sites: Several, seed: Int) {
+  stormy = with_faults(List.filled(sites, Rate(3.0)), random_faults(sites, seed), seed)
+  scenario = stormy.with_random_recording()
+  var rng = random.new(seed), recorded = scenario.recorded
+  rng.shuffle(edit recorded)
+  (first, second) = (run(scenario), run(Scenario { ..scenario, recorded }))
+  expect first.now == second.now and first.network.sent == second.network.sent
+  for id, region in first.regions {
+    expect region.requests == second.regions[id].requests
+    expect region.site.replica.executor.entries == second.regions[id].site.replica.executor.entries
+  }
+}
+
+test "a command recorded at the last moment is submitted, even with no time to drain" {
+  recorded = [Arrival { at: calm.duration - 1us, site: 2 }]
+  simulation = run(Scenario { ..calm, drain: 0s, recorded })
+  expect simulation.regions[2].submission_times() == [calm.duration - 1us]
+  expect not simulation.is_settled()
+}
