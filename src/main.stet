@@ -3,13 +3,20 @@ import cli
 import io
 import ./drawing
 import ./history { Account }
-import ./options { Options }
+import ./options { Mistake, Options }
 import ./report
 import ./simulation { Simulation }
+import ./traffic { BadLine }
 
 fn main() -> u8 {
   chosen = cli.read<Options>("mencius") catch e { return cli.report(e) }
-  scenario = chosen.scenario() catch mistake { return io.report(2, "mencius: {mistake.message}") }
+  scenario = chosen.scenario() catch e {
+    return match e {
+      Mistake(mistake) => io.report(2, "mencius: {mistake.message}")
+      BadLine(line) => io.report(2, "mencius: --traffic line {line.number}: {line.problem.message}")
+      io.Error(error) => io.report(2, "mencius: --traffic can't read {error}")
+    }
+  }
 
   finished = simulation.run(scenario)
   conclude(finished, finished.accounts(), chosen.summary)

@@ -1,4 +1,4 @@
-import server/scenarios { CommandResult, run_command }
+import server/scenarios { CommandResult, run_command, write_file }
 import ./helpers { tea }
 import ./protocol { Command }
 
@@ -96,7 +96,16 @@ test "the timeline doesn't say that a site is back while another fault still hol
 
 // No real run breaks a rule, so this one ends with a false account of its first site.
 fn run_and_lie(lie: fn(edit Account)) -> u8 {
-  scenario = Options { down: [], cut: [], link: [], summary: true }.scenario() catch _ { return 2 }
+  scenario = Options {
+    down: [],
+    cut: [],
+    link: [],
+    traffic: none,
+    summary: true,
+  }.scenario() catch _ {
+    return 2
+  }
+
   finished = simulation.run(scenario)
   var accounts = finished.accounts()
   lie(edit accounts[0])
@@ -179,5 +188,39 @@ test "links that match another --delay give that delay's run, heartbeats and all
     weather = "--duration 2s --loss 10 --cut B@500ms..1.5s"
     linked = run_command("{weather} --link A:B={near} --link C:B={near} --link C:A={far}")
     expect linked.exit_code == 0 and linked == run_command("{weather} --delay {near}")
+  })
+}
+
+fn run_recording(recording: Str, arguments: Str) -> CommandResult {
+  write_file("day.txt", recording)
+  run_command("--traffic day.txt {arguments}")
+}
+
+test "recorded commands that a down site turns away are counted above the verdict" with scenarios {
+  with_tool(() => {
+    outcome = run_recording("2s B\n1s B\n0.5s A\n1s B\n", "--rates 0,0,0 --down B@1s..2s")
+    expect outcome.exit_code == 0
+    expect outcome.stdout.contains(
+      "\n\nDown sites turned away 2 of 4 recorded commands.\nEvery site"
+    )
+  })
+}
+
+test "a recording with no commands changes nothing" with scenarios {
+  with_tool(() => {
+    expect run_recording("# Nobody came\n", "--down B@1s..2s") == run_command("--down B@1s..2s")
+  })
+}
+
+fn expect_mistake(outcome: CommandResult, complaint: Str) {
+  expect outcome.exit_code == 2 and outcome.stdout == ""
+  expect outcome.stderr.contains(complaint)
+}
+
+test "a mistake in a recording is named, and nothing runs" with scenarios {
+  with_tool(() => {
+    expect_mistake(run_command("--traffic missing.txt"), "missing.txt")
+    expect_mistake(run_recording("# One too late\n\n1s A\n3s B\n2s D\n", ""), "line 4")
+    expect_mistake(run_recording("1s A\n2s C\n", "--rates 0,0"), "line 2")
   })
 }

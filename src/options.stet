@@ -1,17 +1,20 @@
 // The command line.
 import cli
+import io
 import time
 import ./faults { Failure, Fault, Period }
 import ./names { max_sites, parse_site, parse_sites }
 import ./network { Conditions, Pair, Percent, Span, pair_of }
 import ./protocol { SiteId }
 import ./simulation { Rate, Scenario }
+import ./traffic { Arrival }
 
 // Simulates sites that take turns at one log under the Mencius protocol, and draws the log.
 // The sites are named A, B, C and so on. A fault with no end, such as B@1s.., lasts for good.
 pub data Options {
   // commands per second at each site, which also sets how many sites there are
   rates: Text = "10,4,1",
+  traffic: cli.File?,       // add recorded commands, from lines such as 1.25s B
   duration: Span = 3s,      // how long clients submit commands
   drain: Span = 30s,        // how much longer the sites get to finish
   down: List<Text>,         // stop some sites for a while, as in B@1s..2s
@@ -33,7 +36,8 @@ pub Options is cli.Cli {
   rates as "--rates N,N,...",
   down as "--down SITES@FROM..TO",
   cut as "--cut SITES[:SITES]@FROM..TO",
-  link as "--link SITE:SITE=TIME"
+  link as "--link SITE:SITE=TIME",
+  traffic as "--traffic FILE"
 }
 
 pub table Mistake | message: LogLine {
@@ -78,7 +82,13 @@ pub fn Options.scenario(self) -> Scenario {
     },
     range: @range,
     seed: @seed,
+    recorded: @read_traffic(rates.size),
   }
+}
+
+fn Options.read_traffic(self, site_count: Size) -> List<Arrival> {
+  file = @traffic else return []
+  traffic.parse(io.read(file.path()), site_count, @duration)
 }
 
 fn parse_rates(text: Str) -> List<Rate> {

@@ -111,8 +111,15 @@ pub fn verdict(simulation: Simulation, broken: [Rule]) -> Text {
     "Some sites were still behind"
   }
 
+  var text = ""
+  if simulation.turned_away > 0 {
+    recorded = simulation.scenario.recorded.size
+    text.add("Down sites turned away {simulation.turned_away} of {recorded} recorded commands.\n")
+  }
+
   network = simulation.network
-  var text = "{progress} at {seconds(simulation.now)}. The network lost {network.lost} of {network.sent} packets.\n"
+  text.add("{progress} at {seconds(simulation.now)}. ")
+  text.add("The network lost {network.lost} of {network.sent} packets.\n")
   for rule in Rule.all {
     text.add("{if broken.has(rule) { "BROKEN" } else { "held" }}: {rule.text}\n")
   }
