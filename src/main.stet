@@ -19,11 +19,11 @@ fn main() -> u8 {
   }
 
   finished = simulation.run(scenario)
-  conclude(finished, finished.accounts(), chosen.summary)
+  conclude(finished, finished.accounts(), chosen)
 }
 
 // Checks each site's account of a finished run, prints the run, and returns the exit code.
-fn conclude(finished: Simulation, accounts: [Account], is_summary: Bool) -> u8 {
+fn conclude(finished: Simulation, accounts: [Account], chosen: Options) -> u8 {
   require accounts.size == finished.regions.size
 
   replicas = finished.replicas()
@@ -31,12 +31,13 @@ fn conclude(finished: Simulation, accounts: [Account], is_summary: Bool) -> u8 {
   broken = history.broken_rules(accounts)
 
   var sections = List<Text>()
-  if not is_summary {
+  if not chosen.summary {
     sections.push(drawing.draw(fates, replicas.size))
     sections.push(report.timeline(finished))
   }
 
   sections.push(report.site_table(finished, fates))
+  if chosen.leaders { sections.push(report.leader_table(finished)) }
   sections.push(report.verdict(finished, broken))
   Console.print(sections.filter(section => not section.is_empty()).join("\n").trim_end())
   if broken.is_empty() { 0 } else { 1 }

@@ -96,20 +96,12 @@ test "the timeline doesn't say that a site is back while another fault still hol
 
 // No real run breaks a rule, so this one ends with a false account of its first site.
 fn run_and_lie(lie: fn(edit Account)) -> u8 {
-  scenario = Options {
-    down: [],
-    cut: [],
-    link: [],
-    traffic: none,
-    summary: true,
-  }.scenario() catch _ {
-    return 2
-  }
-
+  chosen = Options { down: [], cut: [], link: [], traffic: none, summary: true, leaders: false }
+  scenario = chosen.scenario() catch _ { return 2 }
   finished = simulation.run(scenario)
   var accounts = finished.accounts()
   lie(edit accounts[0])
-  conclude(finished, accounts, true)
+  conclude(finished, accounts, chosen)
 }
 
 const tea_twice: List<Command> = [tea, tea]
@@ -222,5 +214,22 @@ test "a mistake in a recording is named, and nothing runs" with scenarios {
     expect_mistake(run_command("--traffic missing.txt"), "missing.txt")
     expect_mistake(run_recording("# One too late\n\n1s A\n3s B\n2s D\n", ""), "line 4")
     expect_mistake(run_recording("1s A\n2s C\n", "--rates 0,0"), "line 2")
+  })
+}
+
+test "--leaders weighs each site by the commands that it had answered" with scenarios {
+  with_tool(() => {
+    recording = "103ms A\n303ms A\n503ms B\n903ms C\n"
+    outcome = run_recording(recording, "--rates 0,0,0 --jitter 0s --cut C@900ms.. --leaders")
+    expect outcome.stdout.contains("""
+
+      leader        A      B      C    all
+      A          80ms  160ms  240ms  106ms
+      B         160ms   80ms  160ms  133ms
+      C         240ms  160ms   80ms  213ms
+      this run  120ms   80ms      -  106ms
+
+      Some sites were still behind
+      """)
   })
 }

@@ -27,6 +27,7 @@ pub data Options {
   range: Range = 8,         // how many turns ahead a silent site is revoked
   seed: Int = 1,            // picks the traffic, and what the network does
   summary: Bool,            // leave out the log and the timeline
+  leaders: Bool,            // compare the waits with those under each single leader
 }
 
 // Every site stores each revoked turn, so a larger range could fill the memory in one step.

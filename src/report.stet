@@ -2,6 +2,7 @@
 import unicode
 import ./faults { Failure, is_cut, is_down }
 import ./history { Fate, Rule }
+import ./leaders { mean, waits_under }
 import ./names { command_name, site_name }
 import ./protocol { SiteCount, SiteId }
 import ./rotation { owner_of, slot_number }
@@ -84,7 +85,7 @@ pub fn site_table(simulation: Simulation, fates: [Fate]) -> Text {
       }
     }
 
-    waits = region.requests.filter_map(request => request.latency).sorted()
+    waits = region.waits().sorted()
     rows.push([
       site_name(id),
       "{region.requests.size}",
@@ -97,6 +98,40 @@ pub fn site_table(simulation: Simulation, fates: [Fate]) -> Text {
     ])
   }
 
+  format_table(rows)
+}
+
+// A row for each site as the only leader, and then one for this run. `all` weighs each site by its
+// answered commands, so that every row is about the same commands.
+pub fn leader_table(simulation: Simulation) -> Text {
+  site_count = simulation.regions.size
+  actual = simulation.regions.map(region => region.waits())
+  var heading: List<Text> = ["leader"]
+  for site in 0..site_count { heading.push(site_name(site)) }
+  heading.push("all")
+
+  var rows: List<List<Text>> = [heading]
+  for leader in 0..site_count {
+    waits = waits_under(leader, simulation.scenario.conditions, site_count)
+    var by_command = List<Duration>()
+    for site, wait in waits { by_command.grow_by(actual[site].size, wait) }
+    rows.push(leader_row(site_name(leader), waits.map(wait => some(wait)), by_command))
+  }
+
+  rows.push(
+    leader_row("this run", actual.map(waits => mean(waits)), actual.flat_map(waits => waits))
+  )
+  format_table(rows)
+}
+
+fn leader_row(name: Str, by_site: [Duration?], by_command: [Duration]) -> List<Text> {
+  var row: List<Text> = [name]
+  row.append(by_site.map(milliseconds))
+  row.push(milliseconds(mean(by_command)))
+  row
+}
+
+fn format_table(rows: [List<Text>]) -> Text {
   unicode.format_table(rows, List.filled_by(rows[0].size, column => if column == 0 {
     unicode.Align.left
   } else {

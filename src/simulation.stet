@@ -246,6 +246,9 @@ fn Simulation.schedule_arrival(edit self, id: SiteId) {
 
 fn is_sooner(a: Appointment, b: Appointment) -> Bool { (a.at, a.order) < (b.at, b.order) }
 
+// How long each of its answered commands waited.
+pub fn Region.waits(self) -> List<Duration> { @requests.filter_map(request => request.latency) }
+
 fn Region.submit(edit self, now: Duration) -> List<Packet> {
   @requests.push(Request { submitted: now })
   @waiting += 1
