@@ -3,13 +3,14 @@
 import ./executor { Executor, longer_log_extends }
 import ./outbox { Audience, Letter, Message, Outbox }
 import ./protocol { Command, Decision, Entry, Note, SiteCount, SiteId }
-import ./rotation { Turn, Turns, owner_of, slot_is_dealt_back, turn_of }
+import ./rotation { Turn, Turns, owner_of, slot_is_dealt_back, slot_number, turn_of }
 import ./slot { Action, Slot }
 
 pub type Replica {
   pub readonly site: SiteId,
   pub readonly site_count: SiteCount,
   pub readonly executor: Executor,
+  pub readonly learned: List<Size> = [],  // The decided slots, in the order that it learned them.
   lanes: List<List<Slot>>,  // By owner and then by turn, as far as this site has heard of them.
   outbox: Outbox = Outbox {},
 }
@@ -184,9 +185,12 @@ pub fn Replica.act(edit self, turns: Turns, action: Action) {
     }
 
     @reach(turns.owner, turn)
+    was_decided = @lanes[turns.owner][turn].is_decided()
     if @lanes[turns.owner][turn].act(action) is some(note) {
       @outbox.add(:everyone, turns.owner, turn, note)
     }
+
+    if not was_decided { @record_if_decided(turns.owner, turn) }
   }
 
   @execute()
@@ -203,9 +207,12 @@ pub fn Replica.receive(edit self, message: Message) {
     invariant @reaches_only(old self, turns)
 
     @reach(turns.owner, turn)
+    was_decided = @lanes[turns.owner][turn].is_decided()
     if @lanes[turns.owner][turn].receive(note) is some(answer) {
       @outbox.add(audience, turns.owner, turn, answer)
     }
+
+    if not was_decided { @record_if_decided(turns.owner, turn) }
   }
 
   @execute()
@@ -224,6 +231,10 @@ fn Replica.reach(edit self, owner: SiteId, turn: Turn) {
   claim @follows(old self, none) and @suggests_only(old self, none)
 
   @lanes[owner].grow_to(turn + 1, Slot(@site, owner, @site_count))
+}
+
+fn Replica.record_if_decided(edit self, owner: SiteId, turn: Turn) {
+  if @lanes[owner][turn].is_decided() { @learned.push(slot_number(owner, turn, @site_count)) }
 }
 
 // Executes slots in order, and stops at the first that's undecided.

@@ -32,9 +32,10 @@ pub type Region {
   pub readonly site: Site,
   pub readonly requests: List<Request> = [],  // Command n is at index n - 1.
   traffic: random.Rng,
-  next_arrival: F64 = 0.0,  // In seconds, so that rounding doesn't add up.
-  reported: Size = 0,       // How many executed commands its clients have been told of.
-  waiting: Size = 0,        // How many requests have no answer yet.
+  next_arrival: F64 = 0.0,          // In seconds, so that rounding doesn't add up.
+  reported: Size = 0,               // How many executed commands its clients have been told of.
+  waiting: Size = 0,                // How many requests have no answer yet.
+  learned_at: List<Duration> = [],  // A time for each slot in its replica's `learned`.
 }
   // The site has been given each of its clients' commands once, and no others.
   claim every command: Command {
@@ -210,6 +211,7 @@ fn Simulation.handle(edit self, event: Event) {
   }
 
   proof execution_is_final(before[id], region.site.replica)
+  region.learned_at.grow_to(region.site.replica.learned.size, @now)
   region.answer_clients(@now)
   spec received = if event is :delivery(packet) { packet.messages } else { [] }
   proof stays_a_cluster(before, replicas_in(@regions), id, received)
@@ -248,6 +250,17 @@ fn is_sooner(a: Appointment, b: Appointment) -> Bool { (a.at, a.order) < (b.at, 
 
 // How long each of its answered commands waited.
 pub fn Region.waits(self) -> List<Duration> { @requests.filter_map(request => request.latency) }
+
+// When its site learned each slot's decision, up to the last slot that it knows to be decided.
+pub fn Region.decision_times(self) -> List<Duration?> {
+  var times = List<Duration?>()
+  for index, slot in @site.replica.learned {
+    times.grow_to(slot + 1, none)
+    times[slot] = @learned_at[index]
+  }
+
+  times
+}
 
 fn Region.submit(edit self, now: Duration) -> List<Packet> {
   @requests.push(Request { submitted: now })

@@ -389,3 +389,36 @@ test "a command recorded at the last moment is submitted, even with no time to d
   expect simulation.regions[2].submission_times() == [calm.duration - 1us]
   expect not simulation.is_settled()
 }
+
+// A slow model, which looks at every slot of every site after every event.
+fn watch_decisions(scenario: Scenario, end: Duration) -> (Simulation, List<List<Duration?>>) {
+  var simulation = Simulation(scenario), times = List.filled(scenario.rates.size, List<Duration?>())
+  while simulation.now < end {
+    next = simulation.take_next()
+    simulation.now = next.at
+    simulation.handle(next.event)
+    for id, region in simulation.regions {
+      replica = region.site.replica
+      for owner in 0..replica.site_count {
+        for turn in 0..replica.turns_known(owner) {
+          if replica.decision(owner, turn) is none { continue }
+          slot = turn * replica.site_count + owner
+          times[id].grow_to(slot + 1, none)
+          if times[id][slot] is none { times[id][slot] = next.at }
+        }
+      }
+    }
+  }
+
+  (simulation, times)
+}
+
+test "a decision is timed by the event after which its site first knew it" (
+  sites: Sites,
+  seed: Int,
+) {
+  faults = if sites == 1 { [] } else { random_faults(sites, seed) }
+  scenario = with_faults(List.filled(sites, Rate(3.0)), faults, seed).with_random_links()
+  (simulation, times) = watch_decisions(scenario, 1s + seed.floor_mod(20) * 100ms)
+  expect simulation.regions.map(region => region.decision_times()) == times
+}

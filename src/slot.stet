@@ -146,6 +146,8 @@ pub fn Slot.new(site: SiteId, owner: SiteId, site_count: SiteCount) -> Slot {
   Slot { site, owner, site_count, promised: Ballot { round: 0, leader: owner } }
 }
 
+pub fn Slot.is_decided(self) -> Bool { @announcement is not none }
+
 pub fn Slot.decision(self) -> Decision? { @announcement?.decision }
 
 // What the slot holds, or none if this site doesn't know yet.
