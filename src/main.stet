@@ -36,6 +36,7 @@ fn conclude(finished: Simulation, accounts: [Account], chosen: Options) -> u8 {
     sections.push(report.timeline(finished))
   }
 
+  if chosen.commands { sections.push(report.command_table(finished)) }
   sections.push(report.site_table(finished, fates))
   if chosen.leaders { sections.push(report.leader_table(finished)) }
   sections.push(report.verdict(finished, broken))

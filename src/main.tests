@@ -96,7 +96,16 @@ test "the timeline doesn't say that a site is back while another fault still hol
 
 // No real run breaks a rule, so this one ends with a false account of its first site.
 fn run_and_lie(lie: fn(edit Account)) -> u8 {
-  chosen = Options { down: [], cut: [], link: [], traffic: none, summary: true, leaders: false }
+  chosen = Options {
+    down: [],
+    cut: [],
+    link: [],
+    traffic: none,
+    summary: true,
+    commands: false,
+    leaders: false,
+  }
+
   scenario = chosen.scenario() catch _ { return 2 }
   finished = simulation.run(scenario)
   var accounts = finished.accounts()
@@ -231,5 +240,215 @@ test "--leaders weighs each site by the commands that it had answered" with scen
 
       Some sites were still behind
       """)
+  })
+}
+
+const measured_links = "--link A:B=35ms --link B:C=110ms --link C:A=80ms"
+
+test "a team's own links and traffic are replayed, with both tables" with scenarios {
+  with_tool(() => {
+    recording = "# A quiet day\n1.203s C\n101ms A\n\n1.207s B\n  607ms\tB\n2.011s A\n2.011s A\n"
+    setup = "--rates 0,0,0 --jitter 0s {measured_links}"
+    expect run_recording(recording, "{setup} --commands --leaders") == CommandResult {
+      stdout: """
+        slot 0  3  6  9
+        A    A1 ·  A2 A3
+        B    B1 B2 ·
+        C    C1 ·  ·
+
+        Read down each column, and then across.
+        A1 committed   · passed   ░░░ revoked   A1*░ kept by a revocation   (A1) displaced   ? undecided
+
+        command  submitted  slot  decided   wait     held by
+        A1          0.101s     0     70ms   70ms           -
+        B1          0.607s     1     70ms   70ms           -
+        C1          1.203s     2    160ms  160ms           -
+        B2          1.207s     4     70ms  266ms  C's slot 2
+        A2          2.011s     6     70ms  160ms  C's slot 5
+        A3          2.011s     9     70ms  160ms  C's slot 5
+
+        site  submitted  waiting  passed  revoked  median wait  longest  executed
+        A             3        0       1        0        160ms    160ms         6
+        B             2        0       1        0        266ms    266ms         6
+        C             1        0       2        0        160ms    160ms         6
+
+        leader        A      B      C    all
+        A          70ms  140ms  230ms  120ms
+        B         140ms   70ms  290ms  141ms
+        C         320ms  380ms  160ms  313ms
+        this run  130ms  168ms  160ms  147ms
+
+        Every site had caught up at 3.000s. The network lost 0 of 368 packets.
+        held: a slot holds only its owner's command or a blank
+        held: every site agrees on each slot
+        held: nothing executes past an undecided slot
+        held: no command executes twice
+        held: no command is lost
+
+        """,
+    }
+  })
+}
+
+test "a displaced command is listed with its latest slot" with scenarios {
+  with_tool(() => {
+    recording = "281ms B\n351ms B\n403ms A\n457ms A\n1103ms B\n"
+    setup = "--rates 0,0,0 --jitter 0s --duration 2s --range 2 {measured_links} --cut B@300ms..1.4s"
+    expect run_recording(recording, "{setup} --commands --leaders") == CommandResult {
+      stdout: """
+        slot 0    3    6    9    12   15
+        A    A1   A2   ·    ·    ·    ·
+        B    (B1)░(B2)░░░░░░B3*░░B1   B2
+        C    ·    ·    ·    ·    ·
+
+        Read down each column, and then across.
+        A1 committed   · passed   ░░░ revoked   A1*░ kept by a revocation   (A1) displaced   ? undecided
+
+          0.300s  cut off: B
+          0.825s  A moves to revoke B's slots from 1 to 7
+          1.400s  reconnected: B
+          1.483s  A moves to revoke B's slot 10
+          1.573s  B1 lost slot 1, and is proposed again in slot 13
+          1.573s  B2 lost slot 4, and is proposed again in slot 16
+
+        command  submitted  slot  decided    wait      held by
+        B1          0.281s    13   1362ms  1512ms  C's slot 11
+        B2          0.351s    16   1292ms  1442ms  C's slot 11
+        A1          0.403s     0    160ms   160ms            -
+        A2          0.457s     3    160ms   688ms   B's slot 1
+        B3          1.103s    10    555ms   582ms   C's slot 5
+
+        site  submitted  waiting  passed  revoked  median wait  longest  executed
+        A             2        0       4        0        688ms    688ms         5
+        B             3        0       0        3       1442ms   1512ms         5
+        C             0        0       5        0            -        -         5
+
+        leader        A       B      C    all
+        A          70ms   140ms  230ms  112ms
+        B         140ms    70ms  290ms   98ms
+        C         320ms   380ms  160ms  356ms
+        this run  424ms  1178ms      -  876ms
+
+        Every site had caught up at 2.000s. The network lost 97 of 269 packets.
+        held: a slot holds only its owner's command or a blank
+        held: every site agrees on each slot
+        held: nothing executes past an undecided slot
+        held: no command executes twice
+        held: no command is lost
+
+        """,
+    }
+  })
+}
+
+test "the tables show commands that were never executed, decided or given a slot" with scenarios {
+  with_tool(() => {
+    recording = "50ms C\r\n103ms A\r\n211ms A\r\n503ms A\r\n907ms B\r\n1.501s A"
+    setup = "--rates 0,0,0 --jitter 0s --duration 2s --drain 1s --down C@50ms.. --down B@400ms.. --summary"
+    expect run_recording(recording, "{setup} --commands --leaders") == CommandResult {
+      stdout: """
+        command  submitted  slot  decided  wait     held by
+        A1          0.103s     0     80ms  80ms           -
+        A2          0.211s     3     80ms     -  C's slot 2
+        A3          0.503s     6        -     -           -
+        A4          1.501s     -        -     -           -
+
+        site  submitted  waiting  passed  revoked  median wait  longest  executed
+        A             4        3       0        0         80ms     80ms         1
+        B             0        0       1        0            -        -         1
+        C             0        0       0        0            -        -         0
+
+        leader        A      B      C    all
+        A          80ms  160ms  240ms   80ms
+        B         160ms   80ms  160ms  160ms
+        C         240ms  160ms   80ms  240ms
+        this run   80ms      -      -   80ms
+
+        Down sites turned away 2 of 6 recorded commands.
+        Some sites were still behind at 3.000s. The network lost 163 of 187 packets.
+        held: a slot holds only its owner's command or a blank
+        held: every site agrees on each slot
+        held: nothing executes past an undecided slot
+        held: no command executes twice
+        held: no command is lost
+
+        """,
+    }
+  })
+}
+
+test "recorded and random commands are numbered together" with scenarios {
+  with_tool(() => {
+    recording = "3ms A\n409ms D\n"
+    setup = "--rates 2,0,1,0 --duration 1s --link A:D=12.5ms"
+    expect run_recording(recording, "{setup} --commands --leaders") == CommandResult {
+      stdout: """
+        slot 0  4  8
+        A    A1 A2 ·
+        B    ·  ·  ·
+        C    ·  C1 C2
+        D    ·  D1
+
+        Read down each column, and then across.
+        A1 committed   · passed   ░░░ revoked   A1*░ kept by a revocation   (A1) displaced   ? undecided
+
+        command  submitted  slot  decided   wait     held by
+        A1          0.003s     0     94ms   94ms           -
+        A2          0.159s     4     87ms  147ms  C's slot 2
+        C1          0.294s     6     93ms   93ms           -
+        D1          0.409s     7     94ms   94ms           -
+        C2          0.710s    10     91ms  170ms  A's slot 8
+
+        site  submitted  waiting  passed  revoked  median wait  longest  executed
+        A             2        0       1        0        147ms    147ms         5
+        B             0        0       3        0            -        -         5
+        C             2        0       1        0        170ms    170ms         5
+        D             1        0       1        0         94ms     94ms         5
+
+        leader        A      B      C      D    all
+        A          80ms  160ms  240ms  105ms  149ms
+        B         160ms   80ms  160ms  240ms  176ms
+        C         240ms  160ms   80ms  160ms  160ms
+        D         105ms  240ms  160ms   80ms  122ms
+        this run  121ms      -  131ms   94ms  120ms
+
+        Every site had caught up at 1.000s. The network lost 0 of 325 packets.
+        held: a slot holds only its owner's command or a blank
+        held: every site agrees on each slot
+        held: nothing executes past an undecided slot
+        held: no command executes twice
+        held: no command is lost
+
+        """,
+    }
+  })
+}
+
+test "a run with no commands still has both tables" with scenarios {
+  with_tool(() => {
+    recording = ""
+    setup = "--rates 0"
+    expect run_recording(recording, "{setup} --commands --leaders") == CommandResult {
+      stdout: """
+        The log is empty.
+
+        command  submitted  slot  decided  wait  held by
+
+        site  submitted  waiting  passed  revoked  median wait  longest  executed
+        A             0        0       0        0            -        -         0
+
+        leader      A  all
+        A         0ms    -
+        this run    -    -
+
+        Every site had caught up at 3.000s. The network lost 0 of 0 packets.
+        held: a slot holds only its owner's command or a blank
+        held: every site agrees on each slot
+        held: nothing executes past an undecided slot
+        held: no command executes twice
+        held: no command is lost
+
+        """,
+    }
   })
 }

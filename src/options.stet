@@ -27,6 +27,7 @@ pub data Options {
   range: Range = 8,         // how many turns ahead a silent site is revoked
   seed: Int = 1,            // picks the traffic, and what the network does
   summary: Bool,            // leave out the log and the timeline
+  commands: Bool,           // list each command, with its wait and what held it up
   leaders: Bool,            // compare the waits with those under each single leader
 }
 

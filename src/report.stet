@@ -8,6 +8,7 @@ import ./protocol { SiteCount, SiteId }
 import ./rotation { owner_of, slot_number }
 import ./simulation { Scenario, Simulation }
 import ./site { Incident }
+import ./stories { stories }
 
 // The faults, and what the sites did about them, in order.
 pub fn timeline(simulation: Simulation) -> Text {
@@ -67,6 +68,27 @@ fn describe_incident(site: SiteId, incident: Incident, site_count: SiteCount) ->
     :displaced(command, lost_slot, new_slot) =>
       "{command_name(command)} lost slot {lost_slot}, and is proposed again in slot {new_slot}"
   }
+}
+
+// A row for each command, with what its own site knew of it.
+pub fn command_table(simulation: Simulation) -> Text {
+  var rows: List<List<Text>> = [["command", "submitted", "slot", "decided", "wait", "held by"]]
+  for story in stories(simulation) {
+    rows.push([
+      command_name(story.command),
+      seconds(story.submitted),
+      story.slot.map(slot => "{slot}") else "-",
+      milliseconds(story.decided),
+      milliseconds(story.wait),
+      story.held_by.map(slot => describe_slot(slot, simulation.regions.size)) else "-",
+    ])
+  }
+
+  format_table(rows)
+}
+
+fn describe_slot(slot: Size, site_count: SiteCount) -> Text {
+  "{site_name(owner_of(slot, site_count))}'s slot {slot}"
 }
 
 // A row for each site. A command's wait runs from its submission until its own site executes it.

@@ -1,0 +1,86 @@
+// Why each command waited, as its own site knew it.
+import ./protocol { Command }
+import ./replica { Replica }
+import ./rotation { slot_number }
+import ./simulation { Region, Simulation }
+
+pub data Story {
+  command: Command,
+  submitted: Duration,
+  slot: Size?,         // The latest that it was given.
+  decided: Duration?,  // From submission until that slot was known to hold it.
+  wait: Duration?,     // From submission until it executed.
+  held_by: Size?,      // The earlier slot that kept it from executing once it was decided.
+}
+
+// Every submitted command, by time, then site, then number.
+pub fn stories(simulation: Simulation) -> List<Story> {
+  var all = simulation.regions.flat_map(region => stories_in(region))
+  all.sort_by(story => (story.submitted, story.command.origin, story.command.number))
+  all
+}
+
+fn stories_in(region: Region) -> List<Story> {
+  replica = region.site.replica
+  slots = latest_slots(replica, region.requests.size)
+  times = region.decision_times()
+  held_by = holders(times)
+  var all = List<Story>()
+  for index, request in region.requests {
+    command = Command { origin: replica.site, number: index + 1 }
+    var story = Story {
+      command,
+      submitted: request.submitted,
+      slot: slots[index],
+      decided: none,
+      wait: request.latency,
+      held_by: none,
+    }
+
+    if slots[index] is some(slot) and replica.decision_at(slot)?.entry() == :command(command) {
+      story.decided = (times[slot] else panic("every decision is timed")) - request.submitted
+      story.held_by = held_by[slot]
+    }
+
+    all.push(story)
+  }
+
+  all
+}
+
+// Command n is at index n - 1. A site uses its turns in order, so the last one found is the latest.
+fn latest_slots(replica: Replica, submitted: Size) -> List<Size?> {
+  var slots: List<Size?> = List.filled(submitted, none)
+  for turn in 0..replica.turns_known(replica.site) {
+    command = replica.suggestion(turn) else continue
+    slots[command.number - 1] = slot_number(replica.site, turn, replica.site_count)
+  }
+
+  slots
+}
+
+// Given when a site learned each slot's decision, returns the earlier slot that held each one up.
+// A slot executes as soon as it and all before it are known, so only one learned later can hold it.
+fn holders(times: [Duration?]) -> List<Size?> {
+  var held_by = List<Size?>(), last: Size = 0
+  for slot, time in times {
+    held_by.push(if is_later(times[last], time) { last } else { none })
+    if is_later(time, times[last]) { last = slot }
+  }
+
+  held_by
+}
+
+// A decision that's still unknown counts as later than any that's known.
+fn is_later(one: Duration?, other: Duration?) -> Bool {
+  earlier = other else return false
+  (one else return true) > earlier
+}
+
+test holders {
+  []                   => []
+  [1s, 1s, 2s]         => [none, none, none]
+  [2s, 3s, 3s, 1s]     => [none, none, none, 1]
+  [9s, none, none, 1s] => [none, none, none, 1]
+  [3s, 1s, 2s, 4s, 3s] => [none, 0, 0, none, 3]
+}
