@@ -452,3 +452,23 @@ test "a run with no commands still has both tables" with scenarios {
     }
   })
 }
+
+// The output without the table whose heading starts with this word.
+fn without_table(output: Str, word: Str) -> Text {
+  sections = output.split_text("\n\n")
+  expect sections.count(section => section.starts_with(word)) == 1
+  sections.filter(section => not section.starts_with(word)).join("\n\n")
+}
+
+test "asking for either table changes nothing else" (seed: Int, is_summary: Bool) with scenarios {
+  with_tool(() => {
+    write_file("day.txt", "100ms A\n300ms B\n300ms C\n")
+    weather = "--seed={seed} --duration 1s --loss 10 --link A:C=30ms --down B@200ms..700ms"
+    setup = "{weather} --traffic day.txt{if is_summary { " --summary" } else { "" }}"
+    plain = run_command(setup).stdout
+    expect without_table(run_command("{setup} --commands").stdout, "command") == plain
+    expect without_table(run_command("{setup} --leaders").stdout, "leader") == plain
+    both = run_command("{setup} --commands --leaders").stdout
+    expect without_table(without_table(both, "command"), "leader") == plain
+  })
+}

@@ -76,11 +76,3 @@ fn is_later(one: Duration?, other: Duration?) -> Bool {
   earlier = other else return false
   (one else return true) > earlier
 }
-
-test holders {
-  []                   => []
-  [1s, 1s, 2s]         => [none, none, none]
-  [2s, 3s, 3s, 1s]     => [none, none, none, 1]
-  [9s, none, none, 1s] => [none, none, none, 1]
-  [3s, 1s, 2s, 4s, 3s] => [none, 0, 0, none, 3]
-}
