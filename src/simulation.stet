@@ -25,7 +25,7 @@ pub data Scenario {
     and recorded.all(arrival => arrival.site < rates.size and arrival.at < duration)
 
 // A command's story, as the client that submitted it saw it.
-pub data Request { submitted: Duration, latency: Duration? = none }
+pub data Request { submitted: Duration, is_recorded: Bool, latency: Duration? = none }
 
 // A site, with its clients.
 pub type Region {
@@ -61,6 +61,11 @@ pub spec fn Region.was_submitted(self, command: Command) -> Bool {
   command.origin == @site.replica.site and 1 <= command.number <= @requests.size
 }
 
+// How many recorded commands were submitted here at this time.
+spec fn Region.replayed_at(self, at: Duration) -> Int {
+  @requests.count(request => request.is_recorded and request.submitted == at)
+}
+
 type Event = arrival(SiteId) | recorded(SiteId) | tick(SiteId) | delivery(Packet)
 
 // Events that are due at the same time happen in the order that they were scheduled.
@@ -79,9 +84,12 @@ pub type Simulation {
   // The sites have heard only what was said, so all that's proved of a cluster holds for them.
   claim is_cluster(replicas_in(@regions))
   claim every appointment in @agenda.items() { may_happen(@regions, appointment.event) }
+  claim every appointment in @agenda.items() { appointment.event is not :recorded(_) }
   claim every region in @regions {
     region.reported == region.site.replica.executor.executed.size
   }
+
+  claim every method { identical(@scenario, old @scenario) }
 
   // No site changes its mind about a slot.
   claim every method {
@@ -102,13 +110,58 @@ spec fn is_honest(regions: [Region], packet: Packet) -> Bool {
   every message in packet.messages { is_authentic(replicas_in(regions), message) }
 }
 
+spec fn Scenario.turns_away(self, arrival: Arrival) -> Bool {
+  is_down(@conditions.faults, arrival.site, arrival.at)
+}
+
+// How many recorded commands were submitted at this arrival's site and time.
+spec fn Simulation.replayed(self, arrival: Arrival) -> Int {
+  region = @regions.get(arrival.site) else return 0
+  region.replayed_at(arrival.at)
+}
+
+spec fn Simulation.replays_as(self, before: Simulation) -> Bool {
+  @turned_away == before.turned_away
+    and every arrival: Arrival { @replayed(arrival) == before.replayed(arrival) }
+}
+
+spec fn Simulation.replays_one_more(self, before: Simulation, site: SiteId, at: Duration) -> Bool {
+  is_taken = not is_down(before.scenario.conditions.faults, site, at)
+  @turned_away == before.turned_away + (if is_taken { 0 } else { 1 }) and every arrival: Arrival {
+    @replayed(arrival)
+      == before.replayed(arrival)
+        + if is_taken and arrival.site == site and arrival.at == at { 1 } else { 0 }
+  }
+}
+
 // Runs until the traffic has ended and every site has caught up, or until the time runs out.
 pub fn run(scenario: Scenario) -> Simulation {
+  // Each recorded command is submitted once, at its site and time, or is counted as turned away.
+  claim result.turned_away == scenario.recorded.count(arrival => scenario.turns_away(arrival))
+  claim every arrival: Arrival {
+    result.replayed(arrival)
+      == if scenario.turns_away(arrival) { 0 } else { scenario.recorded.count_of(arrival) }
+  }
+
   var simulation = Simulation(scenario)
-  for arrival in scenario.recorded.sorted() { simulation.replay(arrival) }
+  arrivals = scenario.recorded.sorted()
+  for done, next in arrivals {
+    invariant identical(simulation.scenario, scenario)
+    invariant simulation.turned_away
+      == arrivals[..done].count(arrival => scenario.turns_away(arrival))
+    invariant every arrival: Arrival {
+      simulation.replayed(arrival)
+        == if scenario.turns_away(arrival) { 0 } else { arrivals[..done].count_of(arrival) }
+    }
+
+    simulation.replay(next)
+  }
 
   deadline = scenario.duration + scenario.drain
+  spec after_replay = simulation
   loop {
+    invariant simulation.replays_as(after_replay)
+
     next = simulation.take_next()
     if next.at >= scenario.duration and simulation.is_settled() {
       simulation.now = max(simulation.now, scenario.duration)
@@ -167,7 +220,15 @@ pub fn Simulation.accounts(self) -> List<Account> {
 // Runs up to a recorded command, and submits it. These stay off the agenda, where a long recording
 // would slow every other event.
 fn Simulation.replay(edit self, arrival: Arrival) {
+  claim @replays_one_more(old self, arrival.site, arrival.at)
+
   while @agenda.peek() is some(first) and first.at < arrival.at {
+    invariant @replays_as(old self)
+    invariant @regions.size == old @regions.size
+    invariant every id, before in old @regions {
+      @regions[id].site.replica.keeps(before.site.replica)
+    }
+
     next = @take_next()
     @now = next.at
     @handle(next.event)
@@ -183,6 +244,11 @@ fn Simulation.take_next(edit self) -> Appointment {
 
 fn Simulation.handle(edit self, event: Event) {
   proved require may_happen(@regions, event)
+  claim if event is :recorded(site) {
+    @replays_one_more(old self, site, @now)
+  } else {
+    @replays_as(old self)
+  }
 
   id = match event {
     :arrival(id) => {
@@ -197,6 +263,7 @@ fn Simulation.handle(edit self, event: Event) {
     :delivery(packet) => packet.to
   }
 
+  prove @replays_as(old self)
   if is_down(@scenario.conditions.faults, id, @now) {
     if event is :recorded(_) { @turned_away += 1 }
     return
@@ -205,7 +272,8 @@ fn Simulation.handle(edit self, event: Event) {
   spec before = replicas_in(@regions)
   edit region = @regions[id]
   packets = match event {
-    :arrival(_) | :recorded(_) => region.submit(@now)
+    :arrival(_) => region.submit(@now, is_recorded: false)
+    :recorded(_) => region.submit(@now, is_recorded: true)
     :tick(_) => region.site.tick(@now)
     :delivery(packet) => region.site.receive(packet, @now)
   }
@@ -213,6 +281,13 @@ fn Simulation.handle(edit self, event: Event) {
   proof execution_is_final(before[id], region.site.replica)
   region.learned_at.grow_to(region.site.replica.learned.size, @now)
   region.answer_clients(@now)
+  prove every at: Duration {
+    region.replayed_at(at)
+      == (old @regions)[id].replayed_at(at)
+        + if event is :recorded(_) and at == @now { 1 } else { 0 }
+  }
+
+  prove every site, was in old @regions { site == id or @regions[site].requests == was.requests }
   spec received = if event is :delivery(packet) { packet.messages } else { [] }
   proof stays_a_cluster(before, replicas_in(@regions), id, received)
   prove every packet in packets { @regions[id].site.could_send(packet) }
@@ -221,6 +296,7 @@ fn Simulation.handle(edit self, event: Event) {
 
 fn Simulation.send(edit self, packets: List<Packet>) {
   proved require every packet in packets { is_honest(@regions, packet) }
+  claim identical(@regions, old @regions)
 
   for packet in packets {
     for at in @network.send(packet.from, packet.to, @now) { @schedule(at, :delivery(packet)) }
@@ -228,7 +304,7 @@ fn Simulation.send(edit self, packets: List<Packet>) {
 }
 
 fn Simulation.schedule(edit self, at: Duration, take event: Event) {
-  proved require may_happen(@regions, event)
+  proved require may_happen(@regions, event) and event is not :recorded(_)
 
   @agenda.push(Appointment { at, order: @scheduled, event }, is_sooner)
   @scheduled += 1
@@ -236,6 +312,8 @@ fn Simulation.schedule(edit self, at: Duration, take event: Event) {
 
 // Clients arrive independently of each other, so there are bursts and lulls.
 fn Simulation.schedule_arrival(edit self, id: SiteId) {
+  claim every site, region in old @regions { @regions[site].requests == region.requests }
+
   rate = @scenario.rates[id]
   if rate == 0.0 { return }
 
@@ -262,8 +340,12 @@ pub fn Region.decision_times(self) -> List<Duration?> {
   times
 }
 
-fn Region.submit(edit self, now: Duration) -> List<Packet> {
-  @requests.push(Request { submitted: now })
+fn Region.submit(edit self, now: Duration, is_recorded: Bool) -> List<Packet> {
+  claim every at: Duration {
+    @replayed_at(at) == (old self).replayed_at(at) + if is_recorded and at == now { 1 } else { 0 }
+  }
+
+  @requests.push(Request { submitted: now, is_recorded })
   @waiting += 1
   packets = @site.submit(Command { origin: @site.id(), number: @requests.size }, now)
 
@@ -275,6 +357,7 @@ fn Region.submit(edit self, now: Duration) -> List<Packet> {
 // A client has its answer when its own site executes its command.
 fn Region.answer_clients(edit self, now: Duration) {
   claim identical(@site, old @site) and @reported == @site.replica.executor.executed.size
+  claim every at: Duration { @replayed_at(at) == (old self).replayed_at(at) }
 
   executed = @site.replica.executor.executed
   for index in @reported..executed.size {

@@ -62,8 +62,24 @@ fn latest_slots(replica: Replica, submitted: Size) -> List<Size?> {
 // Given when a site learned each slot's decision, returns the earlier slot that held each one up.
 // A slot executes as soon as it and all before it are known, so only one learned later can hold it.
 fn holders(times: [Duration?]) -> List<Size?> {
+  claim result.size == times.size
+  claim every slot, holder in result { is_holder(times, slot, holder) }
+
+  // No slot is blamed unless it's earlier, and was still missing when the held one was decided.
+  claim every slot, holder in result {
+    if holder is some(blamed) {
+      blamed < slot
+        and times[slot] is some(decided)
+        and not (times[blamed] is some(at) and at <= decided)
+    }
+  }
+
   var held_by = List<Size?>(), last: Size = 0
   for slot, time in times {
+    invariant if slot == 0 { last == 0 } else { is_learned_last(times, slot, last) }
+    invariant held_by.size == slot
+      and every done, holder in held_by { is_holder(times, done, holder) }
+
     held_by.push(if is_later(times[last], time) { last } else { none })
     if is_later(time, times[last]) { last = slot }
   }
@@ -71,8 +87,24 @@ fn holders(times: [Duration?]) -> List<Size?> {
   held_by
 }
 
+spec fn is_holder(times: [Duration?], slot: Int, holder: Size?) -> Bool {
+  0 <= slot < times.size and match holder {
+    some(last) => is_learned_last(times, slot, last) and is_later(times[last], times[slot])
+    none => every earlier in 0..slot { not is_later(times[earlier], times[slot]) }
+  }
+}
+
+// Of the slots before `end`, none was learned after `last`, and no lower one ties with it.
+spec fn is_learned_last(times: [Duration?], end: Int, last: Int) -> Bool {
+  0 <= last < end <= times.size
+    and (every slot in 0..end { not is_later(times[slot], times[last]) })
+    and (every slot in 0..last { is_later(times[last], times[slot]) })
+}
+
 // A decision that's still unknown counts as later than any that's known.
 fn is_later(one: Duration?, other: Duration?) -> Bool {
+  claim result == (other is some(known) and not (one is some(at) and at <= known))
+
   earlier = other else return false
   (one else return true) > earlier
 }
