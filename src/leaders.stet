@@ -17,6 +17,10 @@ pub fn waits_under(
 fn majority_delay(delays: [Duration]) -> Duration {
   require not delays.is_empty()
 
+  // A majority is within this delay, and none is any nearer.
+  claim delays.count(delay => delay <= result) * 2 > delays.size
+  claim delays.count(delay => delay < result) * 2 <= delays.size
+
   delays.sorted()[delays.size / 2]
 }
 

@@ -23,6 +23,10 @@ const spacing = ascii_set(" \t")
 
 // Reads lines such as "1.25s B", and fails at the first that's wrong.
 pub fn parse(contents: [u8], site_count: Size, duration: Duration) -> List<Arrival> {
+  claim if succeeds {
+    every arrival in result { arrival.site < site_count and arrival.at < duration }
+  }
+
   var arrivals = List<Arrival>()
   for index, line in (contents.strip_prefix(byte_order_mark) else contents).lines() {
     text = line.trim_chars(spacing)
