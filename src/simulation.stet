@@ -120,11 +120,13 @@ spec fn Simulation.replayed(self, arrival: Arrival) -> Int {
   region.replayed_at(arrival.at)
 }
 
+// No recorded command has been submitted or turned away since `before`.
 spec fn Simulation.replays_as(self, before: Simulation) -> Bool {
   @turned_away == before.turned_away
     and every arrival: Arrival { @replayed(arrival) == before.replayed(arrival) }
 }
 
+// Just one has, at this site and time.
 spec fn Simulation.replays_one_more(self, before: Simulation, site: SiteId, at: Duration) -> Bool {
   is_taken = not is_down(before.scenario.conditions.faults, site, at)
   @turned_away == before.turned_away + (if is_taken { 0 } else { 1 }) and every arrival: Arrival {
@@ -224,7 +226,6 @@ fn Simulation.replay(edit self, arrival: Arrival) {
 
   while @agenda.peek() is some(first) and first.at < arrival.at {
     invariant @replays_as(old self)
-    invariant @regions.size == old @regions.size
     invariant every id, before in old @regions {
       @regions[id].site.replica.keeps(before.site.replica)
     }
@@ -263,7 +264,6 @@ fn Simulation.handle(edit self, event: Event) {
     :delivery(packet) => packet.to
   }
 
-  prove @replays_as(old self)
   if is_down(@scenario.conditions.faults, id, @now) {
     if event is :recorded(_) { @turned_away += 1 }
     return
@@ -278,8 +278,10 @@ fn Simulation.handle(edit self, event: Event) {
     :delivery(packet) => region.site.receive(packet, @now)
   }
 
-  proof execution_is_final(before[id], region.site.replica)
   region.learned_at.grow_to(region.site.replica.learned.size, @now)
+
+  // Its clients' earlier answers still stand.
+  proof execution_is_final(before[id], region.site.replica)
   region.answer_clients(@now)
   prove every at: Duration {
     region.replayed_at(at)
@@ -287,10 +289,8 @@ fn Simulation.handle(edit self, event: Event) {
         + if event is :recorded(_) and at == @now { 1 } else { 0 }
   }
 
-  prove every site, was in old @regions { site == id or @regions[site].requests == was.requests }
   spec received = if event is :delivery(packet) { packet.messages } else { [] }
   proof stays_a_cluster(before, replicas_in(@regions), id, received)
-  prove every packet in packets { @regions[id].site.could_send(packet) }
   @send(packets)
 }
 

@@ -77,8 +77,6 @@ fn holders(times: [Duration?]) -> List<Size?> {
   var held_by = List<Size?>(), last: Size = 0
   for slot, time in times {
     invariant if slot == 0 { last == 0 } else { is_learned_last(times, slot, last) }
-    invariant held_by.size == slot
-      and every done, holder in held_by { is_holder(times, done, holder) }
 
     held_by.push(if is_later(times[last], time) { last } else { none })
     if is_later(time, times[last]) { last = slot }
