@@ -45,7 +45,9 @@ None.
   A time has no spaces in it. A mistake in the options is reported before one in the file.
 - In `--commands`, a displaced command shows the slot that it lost, as not decided, until it gets
   another. One that executes at the very moment when it's decided is held by nothing.
-- In `--leaders`, a site counts toward `all` once for each of its commands that was answered.
+- The `submitted` column is rounded to the nearest millisecond, like the timeline's times.
+- In `--leaders`, a site counts toward `all` once for each of its commands that was answered. Like
+  any time here, a wait stops at about 36,000 years.
 - There are 1 to 26 sites, since each is named by a letter.
 - A run ends when the traffic is over and every site has caught up, or else `--drain` after the
   traffic. Caught up means that every client has its answer, and every site has executed every slot

@@ -51,12 +51,78 @@ tmp/main --rates 1000,300,10 --duration 1m --summary
 `--help` lists every option. The same options always give the same run. In the table, `waiting`
 counts a site's own commands that it hasn't executed, a wait runs from a command's submission until
 its own site executes it, and `executed` counts everyone's commands. The exit code is 0 if the rules
-held, 1 if one was broken, and 2 for a mistake in the command line.
+held, 1 if one was broken, and 2 for a mistake in the command line or the `--traffic` file.
 
-Every site keeps the whole log in memory, at about 270 bytes a slot. A million slots at three sites
+Every site keeps the whole log in memory, at about 290 bytes a slot. A million slots at three sites
 take about 2 seconds and 900 MB. When a revoked site comes back, the log skips `--range` turns of
-every site, so mind a large range: 1,000,000 at three sites takes 2.3 GB, and 10,000 at 26 sites
-takes 2.6 GB.
+every site, so mind a large range: 1,000,000 at three sites takes 2.4 GB, and 10,000 at 26 sites
+takes 2.8 GB.
+
+## Replaying your own regions
+
+Give the delays that you've measured and the traffic that you've recorded, and see why each command
+waited, and whether one leader would serve you better:
+
+```
+$ cat day.txt
+# A quiet day
+101ms A
+607ms B
+1.203s C
+1.207s B
+2.011s A
+2.011s A
+$ tmp/main --rates 0,0,0 --jitter 0s --link A:B=35ms --link B:C=110ms --link C:A=80ms \
+    --traffic day.txt --commands --leaders --summary
+command  submitted  slot  decided   wait     held by
+A1          0.101s     0     70ms   70ms           -
+B1          0.607s     1     70ms   70ms           -
+C1          1.203s     2    160ms  160ms           -
+B2          1.207s     4     70ms  266ms  C's slot 2
+A2          2.011s     6     70ms  160ms  C's slot 5
+A3          2.011s     9     70ms  160ms  C's slot 5
+
+site  submitted  waiting  passed  revoked  median wait  longest  executed
+A             3        0       1        0        160ms    160ms         6
+B             2        0       1        0        266ms    266ms         6
+C             1        0       2        0        160ms    160ms         6
+
+leader        A      B      C    all
+A          70ms  140ms  230ms  120ms
+B         140ms   70ms  290ms  141ms
+C         320ms  380ms  160ms  313ms
+this run  130ms  168ms  160ms  147ms
+
+Every site had caught up at 3.000s. The network lost 0 of 368 packets.
+...
+```
+
+**`--link A:B=35ms`** sets the one-way delay between two sites, in both directions. It may be zero,
+and jitter is still added. Other pairs keep their `--delay` distances.
+
+**`--traffic FILE`** adds recorded commands to the random ones. `--rates` still sets the sites, so
+`--rates 0,0,0` replays the file alone. Each line has a time, which has to be before `--duration`,
+and a site. Lines come in any order, and a repeated one is another command. Blank lines and those
+that start with `#` are skipped. A site that's down turns its commands away, and the report says how
+many. 300,000 recorded commands take a few seconds, as that many random ones do.
+
+**`--commands`** lists each command that was submitted, with what its own site knew:
+
+- `slot` is the latest slot that it was given.
+- `decided` runs from its submission until the site knew that the slot held it.
+- `wait` runs until the site executed it, which takes every earlier slot's decision too.
+- `held by` explains any gap between those two. It's the earlier slot whose decision the site
+  learned last, or never learned. The lowest wins a tie.
+
+Above, B2 was decided in 70ms, but then had to wait for the news that C1 was decided in slot 2.
+
+**`--leaders`** gives every site's wait if one site alone led, with no jitter, loss or outage. That's
+a round trip to the leader, plus the leader's round trip to the farthest of its nearest majority,
+counting itself, over direct links. `this run` has each site's actual mean wait. In every row, `all`
+is the mean over the commands that were answered in this run. Above, making A the leader would cut
+that mean from 147ms to 120ms, but C would wait 230ms in place of 160ms.
+
+In both tables, `-` means none, and waits are rounded down to milliseconds. `--summary` hides neither.
 
 ## The code
 
@@ -65,7 +131,8 @@ takes 2.6 GB.
 | `slot`, `tally`, `protocol` | Decide one slot: Paxos, with shortcuts for the slot's owner |
 | `replica`, `rotation`, `outbox`, `executor` | Keep one site's log, send messages about ranges, and execute |
 | `site`, `watch` | Choose when to suggest, pass, revoke and retry. A driver calls `Site.submit`, `receive` and `tick` |
-| `simulation`, `network`, `faults` | The clients, the clock and the network |
+| `simulation`, `traffic`, `network`, `faults` | The clients, the clock and the network |
+| `stories`, `leaders` | Why each command waited, and how long it would have under a leader |
 | `history`, `drawing`, `report`, `names`, `options`, `main` | The command |
 | `proofs/`, `journal` | The proofs. Start with `proofs/runs.stet`, and then `proofs/cluster.stet` |
 
@@ -92,6 +159,16 @@ are lost, repeated or reordered.
 - A client has an answer just if its site has executed its command.
 - If a run has caught up, every site has executed every command that was submitted.
 
+Also proved, of a replay and its tables:
+
+- By the end of a run, each command that was read from the file has been submitted once, at its site
+  and time, or is counted as turned away because its site was down.
+- Given when a site learned each decision, the slot that's found to hold up another is the one
+  described above. It's an earlier slot, which the site lacked when the other was decided. Noting
+  those times, and matching commands to their slots, is only tested.
+- Given a leader's delays, the one that's taken for its majority reaches a majority, and no shorter
+  one does. The rest of that table is only tested.
+
 **Where the proofs stop.** They say what can't go wrong, and not that anything happens in time, or
 that the program never panics. A site in the simulation keeps its state, and nobody forges a packet.
 A real driver would have to see to both.
@@ -105,6 +182,9 @@ A real driver would have to see to both.
   wastes no slots.
 - How a site judges that it hears a majority, or that a peer is silent.
 - That a run is said to have caught up whenever it has, and ends then.
+- Reading the `--traffic` file, and that the order of its lines doesn't matter.
+- That no command is shown as decided later than it executed, and that asking for a table changes
+  nothing else.
 - The checks below, the drawing, the timeline, the report, the exit code and the command line.
 
 **Checked at run time:** each run ends by checking the five rules that it prints against every

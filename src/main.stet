@@ -1,4 +1,4 @@
-// Exits with 0 if the rules held, 1 if one was broken, and 2 for a mistake in the command line.
+// Exits with 0 if the rules held, 1 if one was broken, and 2 for a mistake in what it was given.
 import cli
 import io
 import ./drawing
