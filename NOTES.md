@@ -1,7 +1,13 @@
 # Notes
 
 ## Open questions
-None.
+- **Should a command that's already in a slot expire on time?** The ticket says that a command expires
+  once it has waited `--expire`, and also that an expired one never executes. Both can't hold for a
+  command in a slot: peers may have voted for it, or executed it, and rule 3 forbids erasing it. So
+  it counts as waiting until its own site knows what the slot holds. It expires if that's a blank,
+  and is otherwise answered late, so a wait can be longer than `--expire`. A site that's cut off for
+  good never finds out, so its command is still waiting even if the drawing shows it as displaced.
+  Would the owner like such commands counted apart, as "timed out, and may still execute"?
 
 ## Rules that must always hold
 1. A slot holds only a blank, or a command that a client submitted at its owner.
@@ -9,14 +15,17 @@ None.
 3. A revocation takes a majority, and never erases a command that may have been committed.
 4. Nothing executes past an undecided slot, so every site executes in the same order.
 5. No command executes twice.
-6. My command isn't lost: if a revocation displaces it, my site proposes it again. It moves
-   only once its old slot is decided as a blank, so it never ends up in two slots.
+6. My command isn't lost: if a revocation displaces it, my site proposes it again, unless it has
+   expired. It moves only once its old slot is decided as a blank, so it never ends up in two slots.
 7. An idle or silent site doesn't hold up the others, as long as a majority can talk.
 8. Each recorded command is submitted exactly once, at its site and time, or is counted as turned
    away. Reordering the lines of the file never changes a run.
 9. No command is shown as decided later than it executed, or as held by anything but an earlier slot
    that its site lacked when it was decided.
 10. Asking for `--commands` or `--leaders` changes nothing else in the output.
+11. A command that's reported as expired never executes, at any site.
+12. Each submitted command is exactly one of answered, waiting and expired.
+13. No command is given a slot once it has waited `--expire`. Without that option, none expires.
 
 ## Other rules that a user would notice
 - A site keeps its state through an outage, as if every promise and vote were on disk.
@@ -36,7 +45,12 @@ None.
 - A site that's down takes no commands. Recorded ones are counted as turned away, and random ones
   aren't counted. A site that's cut off keeps taking them. Once it notices that it hears no majority,
   it queues them, even if it still reaches a peer, and gives them slots when it hears one again.
-  Until then they count as waiting, and aren't drawn.
+  Until then they aren't drawn, and count as waiting unless they expire.
+- A command's time runs from its submission, and a new slot doesn't restart it. It runs out before
+  any packet or heartbeat of the same moment. `--expire` is rounded down to the microsecond, so it
+  has to be at least 1us.
+- A displaced command can expire as soon as its site knows of the blank. The site needn't have
+  executed the blank, or hear a majority.
 - Clients arrive at random, at each site's average rate. Faults, links and recorded commands don't
   change when.
 - A recorded command is submitted before any packet or heartbeat of the same moment. Those of one
@@ -50,11 +64,11 @@ None.
   any time here, a wait stops at about 36,000 years.
 - There are 1 to 26 sites, since each is named by a letter.
 - A run ends when the traffic is over and every site has caught up, or else `--drain` after the
-  traffic. Caught up means that every client has its answer, and every site has executed every slot
-  that has had a command suggested. Sites that are still behind are reported, but break no rule, so
-  the exit code is 0.
+  traffic. Caught up means that every command is answered or expired, and every site has executed
+  every slot that has had a command suggested. So a run can end at the moment when a command expires.
+  Sites that are still behind are reported, but break no rule, so the exit code is 0.
 - A displaced command isn't reported as lost while its site has yet to execute the blank, or hears
-  no majority. It's counted as waiting.
+  no majority. It's counted as waiting, unless it expires.
 - The timeline tells of a fault's end only as far as something comes back. A cut is "partly" mended
   if another still covers some of its links. It lists each new range that's revoked, but no retry.
 - Of an even number of waits, the median is the longer of the middle two.
