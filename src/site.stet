@@ -1,7 +1,8 @@
 // The rules that each site follows: when to suggest, pass, revoke and try again.
 //
 // A site does no input or output. Its driver calls `submit`, `receive` and `tick`, and sends the
-// packets that they return. Packets may be lost, repeated or reordered.
+// packets that they return. Packets may be lost, repeated or reordered. The driver also calls
+// `abandon` when a client gives up.
 import random
 import ./outbox { Letter, Message }
 import ./protocol { Command, Entry, SiteCount, SiteId }
@@ -63,6 +64,7 @@ pub type Site {
   pub readonly frontier: Size = 0,
   pub readonly incidents: List<(Duration, Incident)> = [],
   pub readonly queue: Deque<Command> = Deque(),  // Submitted, and waiting for a majority.
+  pub readonly abandoned: Set<Command> = Set(),  // Their clients gave up, so they get no new slot.
   policy: Policy,
   watch: Watch,
   coin: random.Rng,
@@ -165,6 +167,22 @@ pub fn Site.submit(edit self, command: Command, now: Duration) -> List<Packet> {
   @submitted = proof_only(@submitted + [command])
   @queue.push_back(command)
   @respond(now)
+}
+
+// Gives a command no slot from now on. One that it already has can't be taken back, since peers may
+// have voted for it, so the command may still execute.
+pub fn Site.abandon(edit self, command: Command) { @abandoned.add(command) }
+
+// The abandoned commands that can never execute: they've had no slot, or only ones that this site
+// knows to be blanks.
+pub fn Site.expired(self) -> Set<Command> {
+  var expired = @abandoned
+  for turn in 0..@replica.turns_known(@id()) {
+    command = @replica.suggestion(turn) else continue
+    if not @is_blank(turn) { _ = expired.swap_remove(command) }
+  }
+
+  expired
 }
 
 pub fn Site.receive(edit self, packet: Packet, now: Duration) -> List<Packet> {
@@ -311,7 +329,7 @@ fn Site.propose(edit self, now: Duration) {
   while @queue.first() is some(command) {
     invariant @replica.learns_only(old @replica, [])
 
-    _ = @suggest(command, :queued)
+    if @abandoned.has(command) { _ = @queue.pop_front() } else { _ = @suggest(command, :queued) }
   }
 
   // A command moves only once its slot is decided as a blank. Before that, a revocation could still
@@ -332,9 +350,13 @@ fn Site.propose(edit self, now: Duration) {
   }
 }
 
+// The command that lost this turn, if its client still wants it.
 fn Site.displaced_command(self, turn: Turn) -> Command? {
-  if @replica.decision(@id(), turn)?.entry() == :blank { @replica.suggestion(turn) } else { none }
+  command = try @replica.suggestion(turn)
+  if @is_blank(turn) and not @abandoned.has(command) { command } else { none }
 }
+
+fn Site.is_blank(self, turn: Turn) -> Bool { @replica.decision(@id(), turn)?.entry() == :blank }
 
 fn Site.executed_turns(self, owner: SiteId) -> Turn {
   turns_before(@replica.next_slot(), owner, @site_count())

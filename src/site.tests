@@ -143,6 +143,61 @@ test "a site with no majority keeps new commands out of the log, and proposes th
   expect bench.incidents(2).is_empty()
 }
 
+test "an abandoned command in the queue expires at once, and gets no slot on its site's return" {
+  var bench = Bench()
+  bench.unplugged = [2]
+  bench.wait(1s)
+  for command in [tea, toast] { bench.submit(2, command) }
+  (stale, fresh) = each((tea, toast), (toast, tea))
+  bench.sites[2].abandon(stale)
+  expect bench.sites[2].expired() == Set.of([stale])
+
+  bench.unplugged = []
+  bench.wait(1s)
+  for site in 0..3 { expect bench.executed(site) == [fresh] }
+  expect bench.sites[2].expired() == Set.of([stale])
+}
+
+test "an abandoned command expires once its site learns that it was displaced" {
+  var bench = Bench()
+  bench.unplugged = [2]
+  bench.submit(2, tea)
+  bench.sites[2].abandon(tea)
+  bench.wait(1s)
+  expect bench.sites[2].expired().is_empty()
+
+  bench.unplugged = []
+  bench.wait(1s)
+  expect bench.sites[2].expired() == Set.of([tea]) and bench.incidents(2).is_empty()
+  for site in 0..3 { expect bench.executed(site).is_empty() }
+}
+
+test "an abandoned command that a peer voted for executes, and never counts as expired" {
+  var bench = Bench()
+  packets = bench.sites[2].submit(tea, 0s)
+  _ = bench.sites[1].receive(packets[1], 0s)
+  bench.unplugged = [2]
+  bench.sites[2].abandon(tea)
+  bench.wait(1s)
+  expect bench.executed(0) == [tea] and bench.sites[2].expired().is_empty()
+
+  bench.unplugged = []
+  bench.wait(1s)
+  expect bench.executed(2) == [tea] and bench.sites[2].expired().is_empty()
+}
+
+test "a displaced command can expire before its site has executed the blank" {
+  var bench = Bench()
+  bench.unplugged = [2]
+  bench.submit(2, tea)
+  bench.wait(1s)
+  decision = bench.sites[0].replica.decision(2, 0) else panic("it has been revoked")
+  note = Note { author: 0, step: :announce(decision) }
+  bench.sites[2].replica.receive(Message { turns: Turns { owner: 2, start: 0, end: 1 }, note })
+  bench.sites[2].abandon(tea)
+  expect bench.sites[2].replica.next_slot() == 0 and bench.sites[2].expired() == Set.of([tea])
+}
+
 // A site starts to revoke site 2's first turn. Site 1 promises, and the revoker then goes silent.
 fn Bench.abandon_revocation(edit self, revoker: SiteId) {
   note = Note { author: revoker, step: :prepare(Ballot { round: 1, leader: revoker }) }
