@@ -47,6 +47,7 @@ pub fn accounts_of(replicas: [Replica]) -> List<Account> {
     executed: replica.executor.executed,
     submitted: last_number(replica),
     queued: [],
+    expired: [],
     hears_majority: false,
   })
 }

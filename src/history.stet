@@ -47,6 +47,7 @@ pub data Account {
   executed: [Command],
   submitted: Size,        // Its clients' commands are numbered from 1 to this.
   queued: List<Command>,  // Those that it has yet to put in a slot.
+  expired: List<Command>,
   hears_majority: Bool,
 }
 
@@ -78,8 +79,8 @@ fn holds(rule: Rule, accounts: [Account]) -> Bool {
   }
 }
 
-// Each command that was submitted at this site is in one of its slots. Its queue, or a slot where
-// it has executed a blank, only counts while it has no majority to propose the command to.
+// Each command that was submitted at this site has expired, or is in one of its slots. Its queue,
+// or a slot where it has executed a blank, only counts while it has no majority to propose to.
 fn keeps_every_command(account: Account) -> Bool {
   replica = account.replica
   var is_kept = List.filled(account.submitted, false)
@@ -94,6 +95,10 @@ fn keeps_every_command(account: Account) -> Bool {
     if account.was_submitted(command) and not account.hears_majority {
       is_kept[command.number - 1] = true
     }
+  }
+
+  for command in account.expired {
+    if account.was_submitted(command) { is_kept[command.number - 1] = true }
   }
 
   not is_kept.has(false)

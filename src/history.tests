@@ -141,6 +141,18 @@ test "a command may wait in its site's queue, but only while that site hears no 
   expect broken_rules(accounts) == [Rule.retention]
 }
 
+test "an expired command isn't lost, but doesn't stand in for another" {
+  replicas = log_with_a_gap()
+  var accounts = accounts_of(replicas)
+  accounts[1].hears_majority = each(true, false)
+  accounts[1].submitted = 1
+  accounts[1].expired = [Command { origin: 1, number: 1 }]
+  expect broken_rules(accounts) == []
+
+  accounts[1].expired = [each(tea, Command { origin: 1, number: 2 })]
+  expect broken_rules(accounts) == [Rule.retention]
+}
+
 fn broken_with_a_majority(replicas: [Replica]) -> List<Rule> {
   broken_rules(accounts_of(replicas).map(account => Account { ..account, hears_majority: true }))
 }

@@ -12,6 +12,8 @@ import ./traffic { Arrival }
 // Commands per second. The clock counts microseconds.
 pub type Rate = F64 where 0.0 <= it <= 1_000_000.0, "has to be from 0 to 1,000,000"
 
+pub type Timeout = Duration where it > 0s, "has to be more than zero"
+
 pub data Scenario {
   rates: List<Rate>,  // One for each site.
   duration: Span,     // How long clients submit commands.
@@ -20,12 +22,20 @@ pub data Scenario {
   range: RangeSize,
   seed: Int,
   recorded: List<Arrival> = [],  // Commands besides the random ones, in any order.
+  timeout: Timeout? = none,      // How long a client waits for its answer.
 }
   where not rates.is_empty()
     and recorded.all(arrival => arrival.site < rates.size and arrival.at < duration)
 
 // A command's story, as the client that submitted it saw it.
-pub data Request { submitted: Duration, is_recorded: Bool, latency: Duration? = none }
+pub data Request {
+  submitted: Duration,
+  is_recorded: Bool,
+  latency: Duration? = none,
+  is_abandoned: Bool = false,  // Its time ran out with no answer. One may still come.
+}
+
+fn Request.is_awaited(self) -> Bool { @latency is none and not @is_abandoned }
 
 // A site, with its clients.
 pub type Region {
@@ -34,7 +44,7 @@ pub type Region {
   traffic: random.Rng,
   next_arrival: F64 = 0.0,          // In seconds, so that rounding doesn't add up.
   reported: Size = 0,               // How many executed commands its clients have been told of.
-  waiting: Size = 0,                // How many requests have no answer yet.
+  awaited: Size = 0,                // How many of its clients still expect an answer.
   learned_at: List<Duration> = [],  // A time for each slot in its replica's `learned`.
 }
   // The site has been given each of its clients' commands once, and no others.
@@ -50,7 +60,7 @@ pub type Region {
       @site.replica.executor.executed[..@reported].has(command) == is_answered(@requests, command)
     }
   }
-  claim @waiting == @requests.count(request => request.latency is none)
+  claim @awaited == @requests.count(request => request.is_awaited())
 
 spec fn is_answered(requests: [Request], command: Command) -> Bool {
   requests.get(command.number - 1)?.latency is not none
@@ -66,9 +76,10 @@ spec fn Region.replayed_at(self, at: Duration) -> Int {
   @requests.count(request => request.is_recorded and request.submitted == at)
 }
 
-type Event = arrival(SiteId) | recorded(SiteId) | tick(SiteId) | delivery(Packet)
+type Event = arrival(SiteId) | recorded(SiteId) | tick(SiteId) | delivery(Packet) | timeout(Command)
 
-// Events that are due at the same time happen in the order that they were scheduled.
+// Of the events that are due at the same time, timeouts come first. The rest happen in the order
+// that they were scheduled.
 data Appointment { at: Duration, order: Size, event: Event }
 
 pub type Simulation {
@@ -171,7 +182,9 @@ pub fn run(scenario: Scenario) -> Simulation {
     }
 
     simulation.now = min(next.at, deadline)
-    if next.at >= deadline { break }
+
+    // Time can still run out at the last moment, when nothing else happens.
+    if next.at > deadline or (next.at == deadline and next.event is not :timeout(_)) { break }
     simulation.handle(next.event)
   }
 
@@ -198,11 +211,11 @@ fn Simulation.new(scenario: Scenario) -> Simulation {
   simulation
 }
 
-// True if every client has its answer, and every site has executed every slot that any site is
-// waiting for. It asks the clients, since a site that lost a command wouldn't know.
+// True if every client has its answer or has given up, and every site has executed every slot that
+// any site is waiting for. It asks the clients, since a site that lost a command wouldn't know.
 pub fn Simulation.is_settled(self) -> Bool {
   frontier = @regions.map(region => region.site.frontier).max() else panic("there's a site")
-  @regions.all(region => region.waiting == 0 and region.site.replica.next_slot() >= frontier)
+  @regions.all(region => region.awaited == 0 and region.site.replica.next_slot() >= frontier)
 }
 
 pub fn Simulation.replicas(self) -> List<read Replica> {
@@ -215,6 +228,7 @@ pub fn Simulation.accounts(self) -> List<Account> {
     executed: region.site.replica.executor.executed,
     submitted: region.requests.size,
     queued: region.site.queue.map(command => command),
+    expired: region.site.expired().keys(),
     hears_majority: region.site.hears_majority(),
   })
 }
@@ -262,9 +276,11 @@ fn Simulation.handle(edit self, event: Event) {
       id
     }
     :delivery(packet) => packet.to
+    :timeout(command) => command.origin
   }
 
-  if is_down(@scenario.conditions.faults, id, @now) {
+  // A client's time runs at a down site too.
+  if event is not :timeout(_) and is_down(@scenario.conditions.faults, id, @now) {
     if event is :recorded(_) { @turned_away += 1 }
     return
   }
@@ -276,6 +292,10 @@ fn Simulation.handle(edit self, event: Event) {
     :recorded(_) => region.submit(@now, is_recorded: true)
     :tick(_) => region.site.tick(@now)
     :delivery(packet) => region.site.receive(packet, @now)
+    :timeout(command) => {
+      region.give_up(command)
+      []
+    }
   }
 
   region.learned_at.grow_to(region.site.replica.learned.size, @now)
@@ -292,6 +312,7 @@ fn Simulation.handle(edit self, event: Event) {
   spec received = if event is :delivery(packet) { packet.messages } else { [] }
   proof stays_a_cluster(before, replicas_in(@regions), id, received)
   @send(packets)
+  if event is :arrival(_) | :recorded(_) { @schedule_timeout(id) }
 }
 
 fn Simulation.send(edit self, packets: List<Packet>) {
@@ -306,7 +327,8 @@ fn Simulation.send(edit self, packets: List<Packet>) {
 fn Simulation.schedule(edit self, at: Duration, take event: Event) {
   proved require may_happen(@regions, event) and event is not :recorded(_)
 
-  @agenda.push(Appointment { at, order: @scheduled, event }, is_sooner)
+  order = if event is :timeout(_) { 0 } else { @scheduled }
+  @agenda.push(Appointment { at, order, event }, is_sooner)
   @scheduled += 1
 }
 
@@ -322,6 +344,12 @@ fn Simulation.schedule_arrival(edit self, id: SiteId) {
   if Duration.from_float_seconds(region.next_arrival) is some(at) and at < @scenario.duration {
     @schedule(at, :arrival(id))
   }
+}
+
+// Starts the time of the command that was just submitted at this site.
+fn Simulation.schedule_timeout(edit self, id: SiteId) {
+  timeout = @scenario.timeout else return
+  @schedule(@now + timeout, :timeout(Command { origin: id, number: @regions[id].requests.size }))
 }
 
 fn is_sooner(a: Appointment, b: Appointment) -> Bool { (a.at, a.order) < (b.at, b.order) }
@@ -346,12 +374,22 @@ fn Region.submit(edit self, now: Duration, is_recorded: Bool) -> List<Packet> {
   }
 
   @requests.push(Request { submitted: now, is_recorded })
-  @waiting += 1
+  @awaited += 1
   packets = @site.submit(Command { origin: @site.id(), number: @requests.size }, now)
 
   // What has been reported is still the start of what has executed.
   proof execution_is_final(old @site.replica, @site.replica)
   packets
+}
+
+// A client's time has run out, unless it has its answer.
+fn Region.give_up(edit self, command: Command) {
+  edit request = @requests[command.number - 1]
+  if not request.is_awaited() { return }
+
+  request.is_abandoned = true
+  @awaited -= 1
+  @site.abandon(command)
 }
 
 // A client has its answer when its own site executes its command.
@@ -362,7 +400,7 @@ fn Region.answer_clients(edit self, now: Duration) {
   executed = @site.replica.executor.executed
   for index in @reported..executed.size {
     invariant @requests.size == old @requests.size
-    invariant @waiting == @requests.count(request => request.latency is none)
+    invariant @awaited == @requests.count(request => request.is_awaited())
     invariant every command: Command {
       if command.origin == @site.replica.site {
         executed[..index].has(command) == is_answered(@requests, command)
@@ -373,8 +411,8 @@ fn Region.answer_clients(edit self, now: Duration) {
     prove not executed[..index].has(command)
     if command.origin != @site.id() { continue }
     edit request = @requests[command.number - 1]
+    if request.is_awaited() { @awaited -= 1 }
     request.latency = now - request.submitted
-    @waiting -= 1
   }
 
   @reported = executed.size

@@ -422,3 +422,116 @@ test "a decision is timed by the event after which its site first knew it" (
   (simulation, times) = watch_decisions(scenario, 1s + seed.floor_mod(20) * 100ms)
   expect simulation.regions.map(region => region.decision_times()) == times
 }
+
+// Site 1 is cut off for good, and has noticed by the time that its one command comes.
+fn stranded(timeout: Timeout, drain: Span, faults: List<Fault> = []) -> Scenario {
+  conditions = Conditions { ..calm.conditions, faults: faults + [for_good(:isolated([1]))] }
+  recorded = [Arrival { at: 1003ms, site: 1 }]
+  Scenario { ..calm, rates: [0.0, 0.0, 0.0], conditions, recorded, timeout, drain }
+}
+
+test "a run ends at the very moment when its last command expires, even at a down site" {
+  faults: List<Fault> = if each(true, false) { [during(:down([1]), 1500ms, none)] } else { [] }
+  simulation = run(stranded(2s, each(1003ms, 10s), faults))
+  expect simulation.is_settled() and simulation.now == 3003ms
+  expect simulation.regions[1].site.expired().size == 1
+}
+
+test "a command that's a moment short of its time when the run ends is still waiting" {
+  simulation = run(stranded(2s, 1003ms - 1us))
+  expect not simulation.is_settled() and simulation.regions[1].site.expired().is_empty()
+}
+
+// The packet that brings the majority back was sent before the command was submitted.
+test "a command's time runs out before a packet of the same moment can get it a slot" {
+  conditions = Conditions { ..calm.conditions, faults: [during(:isolated([1]), 0s, 1s)] }
+  recorded = [Arrival { at: 1039ms, site: 1 }]
+  quiet = Scenario { ..calm, rates: [0.0, 0.0, 0.0], conditions, recorded }
+  expect run(Scenario { ..quiet, timeout: 1ms }).regions[1].site.expired().size == 1
+  expect run(Scenario { ..quiet, timeout: 1001us }).regions[1].is_served()
+}
+
+test "a command that's in a slot when its time runs out is answered late" {
+  simulation = run(Scenario { ..calm, timeout: 1us })
+  expect_one_complete_log(simulation)
+  expect simulation.regions.all(region => region.site.expired().is_empty())
+}
+
+// The timeouts run from less than a round trip to more than most outages.
+fn impatient(sites: Several, seed: Int) -> Scenario {
+  stormy = with_faults(List.filled(sites, Rate(4.0)), random_faults(sites, seed), seed)
+  var rng = random.stream(seed, 102)
+  Scenario { ..stormy.with_random_recording(), timeout: rng.between(1, 60) * 20ms }
+}
+
+// A slow model of the ticket's words, and of the exception for a slot that may hold the command.
+fn Region.should_have_expired(self, now: Duration, timeout: Duration) -> Set<Command> {
+  replica = @site.replica
+  var expired = Set<Command>()
+  for index, request in @requests {
+    command = Command { origin: replica.site, number: index + 1 }
+    may_execute = any turn in 0..replica.turns_known(replica.site) {
+      replica.suggestion(turn) == command
+        and replica.decision(replica.site, turn)?.entry() != :blank
+    }
+
+    if request.latency is none and now - request.submitted >= timeout and not may_execute {
+      expired.add(command)
+    }
+  }
+
+  expired
+}
+
+test "wherever a run stops, just the stale commands have expired, and none executes later" (
+  sites: Several,
+  seed: Int,
+) {
+  scenario = impatient(sites, seed)
+  timeout = scenario.timeout else panic("it has one")
+  stopped = run(Scenario { ..scenario, drain: seed.floor_mod(20) * 100ms })
+  finished = run(scenario)
+  expect finished.is_settled()
+  for simulation in [stopped, finished] {
+    expect broken_rules(simulation.accounts()) == []
+    for region in simulation.regions {
+      expired = region.site.expired()
+      expect expired == region.should_have_expired(simulation.now, timeout)
+      expect finished.replicas()
+        .all(replica => replica.executor.executed.all(command => not expired.has(command)))
+    }
+  }
+
+  wanted = finished.regions.sum(region => region.requests.size - region.site.expired().size)
+  expect finished.replicas().all(replica => replica.executor.executed.size == wanted)
+}
+
+test "no command is given a slot once its time has run out" (sites: Several, seed: Int) {
+  scenario = Scenario { ..impatient(sites, seed), recorded: [] }
+  timeout = scenario.timeout else panic("it has one")
+  var simulation = Simulation(scenario)
+  while simulation.now < 5s {
+    known = simulation.replicas().map(replica => replica.turns_known(replica.site))
+    next = simulation.take_next()
+    simulation.now = next.at
+    simulation.handle(next.event)
+    for id, region in simulation.regions {
+      for turn in known[id]..region.site.replica.turns_known(id) {
+        command = region.site.replica.suggestion(turn) else continue
+        expect next.at - region.requests[command.number - 1].submitted < timeout
+      }
+    }
+  }
+}
+
+test "a timeout that expires nothing changes nothing" (sites: Several, seed: Int) {
+  scenario = impatient(sites, seed)
+  (timed, patient) = (run(scenario), run(Scenario { ..scenario, timeout: none }))
+  expect timed.regions.map(region => region.submission_times())
+    == patient.regions.map(region => region.submission_times())
+  if timed.regions.all(region => region.site.expired().is_empty()) {
+    expect timed.now == patient.now and timed.network.sent == patient.network.sent
+    expect timed.regions.map(region => region.waits())
+      == patient.regions.map(region => region.waits())
+  }
+}
