@@ -47,8 +47,8 @@
   it queues them, even if it still reaches a peer, and gives them slots when it hears one again.
   Until then they aren't drawn, and count as waiting unless they expire.
 - A command's time runs from its submission, and a new slot doesn't restart it. It runs out before
-  any packet or heartbeat of the same moment. `--expire` is rounded down to the microsecond, so it
-  has to be at least 1us.
+  any packet or heartbeat of the same moment. Like `--duration`, `--expire` has to be a whole
+  number of microseconds.
 - A displaced command can expire as soon as its site knows of the blank. The site needn't have
   executed the blank, or hear a majority.
 - Clients arrive at random, at each site's average rate. Faults, links and recorded commands don't

@@ -101,6 +101,7 @@ fn run_and_lie(lie: fn(edit Account)) -> u8 {
     cut: [],
     link: [],
     traffic: none,
+    expire: none,
     summary: true,
     commands: false,
     leaders: false,
@@ -470,5 +471,216 @@ test "asking for either table changes nothing else" (seed: Int, is_summary: Bool
     expect without_table(run_command("{setup} --leaders").stdout, "leader") == plain
     both = run_command("{setup} --commands --leaders").stdout
     expect without_table(without_table(both, "command"), "leader") == plain
+  })
+}
+
+test "commands that expire in the queue keep their numbers, and are left out of the waits"
+    with scenarios {
+  with_tool(() => {
+    recording = "101ms A\n1.003s B\n1.207s A\n1.501s B\n2.903s B\n3.607s C\n"
+    setup = "--rates 0,0,0 --jitter 0s --duration 4s --cut B@300ms..3s"
+    expect run_recording(recording, "{setup} --expire 1s --commands --leaders") == CommandResult {
+      stdout: """
+        slot 0  3  6  9  12 15 18 21 24
+        A    A1 A2 ·  ·  ·  ·  ·  ·  ·
+        B    ░░░░░░░░░░░░░░░░░░░░░░░░B3
+        C    ·  ·  ·  ·  ·  ·  ·  ·  C1
+
+        Read down each column, and then across.
+        A1 committed   · passed   ░░░ revoked   A1*░ kept by a revocation   (A1) displaced   ? undecided
+
+          0.300s  cut off: B
+          0.707s  A moves to revoke B's slots from 1 to 22
+          3.000s  reconnected: B
+
+        command  submitted  slot  decided     wait     held by
+        A1          0.101s     0     80ms     80ms           -
+        B1          1.003s     -        -  expired           -
+        A2          1.207s     3    160ms    160ms           -
+        B2          1.501s     -        -  expired           -
+        B3          2.903s    25    217ms    430ms  C's slot 2
+        C1          3.607s    26     80ms     80ms           -
+
+        site  submitted  waiting  expired  passed  revoked  median wait  longest  executed
+        A             2        0        0       7        0        160ms    160ms         4
+        B             3        0        2       0        8        430ms    430ms         4
+        C             1        0        0       8        0         80ms     80ms         4
+
+        leader        A      B      C    all
+        A          80ms  160ms  240ms  140ms
+        B         160ms   80ms  160ms  140ms
+        C         240ms  160ms   80ms  180ms
+        this run  120ms  430ms   80ms  187ms
+
+        Every site had caught up at 4.000s. The network lost 279 of 638 packets.
+        held: a slot holds only its owner's command or a blank
+        held: every site agrees on each slot
+        held: nothing executes past an undecided slot
+        held: no command executes twice
+        held: no command is lost
+
+        """,
+    }
+  })
+}
+
+test "a displaced command that has expired isn't proposed again" with scenarios {
+  with_tool(() => {
+    recording = "351ms B\n403ms A\n457ms A\n1.709s B\n"
+    setup = "--rates 0,0,0 --jitter 0s --duration 3s --range 2 --cut B@300ms..2s"
+    expect run_recording(recording, "{setup} --expire 1.5s --commands") == CommandResult {
+      stdout: """
+        slot 0    3    6    9
+        A    A1   A2   ·    ·
+        B    (B1)░░░░░░░░░░░B2
+        C    ·    ·    ·
+
+        Read down each column, and then across.
+        A1 committed   · passed   ░░░ revoked   A1*░ kept by a revocation   (A1) displaced   ? undecided
+
+          0.300s  cut off: B
+          0.707s  A moves to revoke B's slots from 1 to 7
+          2.000s  reconnected: B
+
+        command  submitted  slot  decided     wait     held by
+        B1          0.351s     1        -  expired           -
+        A1          0.403s     0    160ms    160ms           -
+        A2          0.457s     3    160ms    569ms  B's slot 1
+        B2          1.709s    10    411ms    624ms  C's slot 2
+
+        site  submitted  waiting  expired  passed  revoked  median wait  longest  executed
+        A             2        0        0       2        0        569ms    569ms         3
+        B             2        0        1       0        3        624ms    624ms         3
+        C             0        0        0       3        0            -        -         3
+
+        Every site had caught up at 3.000s. The network lost 183 of 486 packets.
+        held: a slot holds only its owner's command or a blank
+        held: every site agrees on each slot
+        held: nothing executes past an undecided slot
+        held: no command executes twice
+        held: no command is lost
+
+        """,
+    }
+  })
+}
+
+test "a run catches up without answering the clients whose commands expired" with scenarios {
+  with_tool(() => {
+    recording = "1.003s B\n1.201s B\n"
+    setup = "--rates 0,0,0 --jitter 0s --duration 3s --cut B@300ms.."
+    expect run_recording(recording, "{setup} --expire 500ms --commands --summary")
+      == CommandResult {
+        stdout: """
+          command  submitted  slot  decided     wait  held by
+          B1          1.003s     -        -  expired        -
+          B2          1.201s     -        -  expired        -
+
+          site  submitted  waiting  expired  passed  revoked  median wait  longest  executed
+          A             0        0        0       0        0            -        -         0
+          B             2        0        2       0        8            -        -         0
+          C             0        0        0       0        0            -        -         0
+
+          Every site had caught up at 3.000s. The network lost 276 of 460 packets.
+          held: a slot holds only its owner's command or a blank
+          held: every site agrees on each slot
+          held: nothing executes past an undecided slot
+          held: no command executes twice
+          held: no command is lost
+
+          """,
+      }
+  })
+}
+
+test "the time runs at a down site, and up to the last moment of the run" with scenarios {
+  with_tool(() => {
+    recording = "1.003s B\n1.207s A\n2s B\n2.001s B\n2.8s B\n"
+    setup = "--rates 0,0,0 --jitter 0s --duration 3s --drain 1s --cut B@300ms.. --down B@2.6s.."
+    expect run_recording(recording, "{setup} --expire 2s --commands --summary") == CommandResult {
+      stdout: """
+        command  submitted  slot  decided     wait  held by
+        B1          1.003s     -        -  expired        -
+        A1          1.207s     0    160ms    160ms        -
+        B2          2.000s     -        -  expired        -
+        B3          2.001s     -        -        -        -
+
+        site  submitted  waiting  expired  passed  revoked  median wait  longest  executed
+        A             1        0        0       0        0        160ms    160ms         1
+        B             3        1        2       0        8            -        -         0
+        C             0        0        0       0        0            -        -         1
+
+        Down sites turned away 1 of 5 recorded commands.
+        Some sites were still behind at 4.000s. The network lost 308 of 545 packets.
+        held: a slot holds only its owner's command or a blank
+        held: every site agrees on each slot
+        held: nothing executes past an undecided slot
+        held: no command executes twice
+        held: no command is lost
+
+        """,
+    }
+  })
+}
+
+test "the expired column is there even if it's all zeros" with scenarios {
+  with_tool(() => {
+    setup = "--rates 6,4,1 --duration 1.5s --cut B@500ms..1.3s --seed 40"
+    expect run_command("{setup} --expire 2s --summary") == CommandResult {
+      stdout: """
+        site  submitted  waiting  expired  passed  revoked  median wait  longest  executed
+        A            11        0        0       5        0        454ms    871ms        14
+        B             2        0        0       1       13       1212ms   1212ms        14
+        C             1        0        0      14        0        211ms    211ms        14
+
+        Every site had caught up at 1.679s. The network lost 104 of 326 packets.
+        held: a slot holds only its owner's command or a blank
+        held: every site agrees on each slot
+        held: nothing executes past an undecided slot
+        held: no command executes twice
+        held: no command is lost
+
+        """,
+    }
+  })
+}
+
+// B1's proposal gets out just before the cut, and B2's doesn't. B can't tell until it's back.
+test "a command in a slot doesn't expire until its site knows that the slot is a blank"
+    with scenarios {
+  with_tool(() => {
+    recording = "251ms B\n351ms B\n"
+    setup = "--rates 0,0,0 --jitter 0s --drain 1s --expire 500ms --commands --summary"
+    expect run_recording(recording, "{setup} --cut B@300ms..").stdout.lines().first_items(8) == [
+      "command  submitted  slot  decided  wait  held by",
+      "B1          0.251s     1        -     -        -",
+      "B2          0.351s     4        -     -        -",
+      "",
+      "site  submitted  waiting  expired  passed  revoked  median wait  longest  executed",
+      "A             0        0        0       1        0            -        -         1",
+      "B             2        2        0       0        8            -        -         0",
+      "C             0        0        0       0        0            -        -         1",
+    ]
+
+    expect run_recording(recording, "{setup} --cut B@300ms..2s").stdout.lines().first_items(8) == [
+      "command  submitted  slot  decided     wait  held by",
+      "B1          0.251s     1   1882ms   1882ms        -",
+      "B2          0.351s     4        -  expired        -",
+      "",
+      "site  submitted  waiting  expired  passed  revoked  median wait  longest  executed",
+      "A             0        0        0       2        0            -        -         1",
+      "B             2        0        1       0        8       1882ms   1882ms         1",
+      "C             0        0        0       1        0            -        -         1",
+    ]
+  })
+}
+
+test "--expire takes only a time that's more than zero, and is in the help" with scenarios {
+  with_tool(() => {
+    for time in ["0s", "soon", "-1s", "5", "0.1us", ""] {
+      expect_mistake(run_command("--expire {time}"), "--expire")
+    }
+
+    expect run_command("--help").stdout.contains("--expire TIME")
   })
 }

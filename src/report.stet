@@ -79,7 +79,7 @@ pub fn command_table(simulation: Simulation) -> Text {
       seconds(story.submitted),
       story.slot.map(slot => "{slot}") else "-",
       milliseconds(story.decided),
-      milliseconds(story.wait),
+      if story.is_expired { "expired" } else { milliseconds(story.wait) },
       story.held_by.map(slot => describe_slot(slot, simulation.regions.size)) else "-",
     ])
   }
@@ -93,10 +93,12 @@ fn describe_slot(slot: Size, site_count: SiteCount) -> Text {
 
 // A row for each site. A command's wait runs from its submission until its own site executes it.
 pub fn site_table(simulation: Simulation, fates: [Fate]) -> Text {
-  var rows: List<List<Text>> = [
-    ["site", "submitted", "waiting", "passed", "revoked", "median wait", "longest", "executed"],
-  ]
+  can_expire = simulation.scenario.timeout is not none
+  var heading: List<Text> = ["site", "submitted", "waiting"]
+  if can_expire { heading.push("expired") }
+  heading.append(["passed", "revoked", "median wait", "longest", "executed"])
 
+  var rows: List<List<Text>> = [heading]
   for id, region in simulation.regions {
     var passed = 0, revoked = 0
     for slot in id..fates.size by simulation.regions.size {
@@ -108,16 +110,19 @@ pub fn site_table(simulation: Simulation, fates: [Fate]) -> Text {
     }
 
     waits = region.waits().sorted()
-    rows.push([
-      site_name(id),
-      "{region.requests.size}",
-      "{region.requests.size - waits.size}",
+    submitted = region.requests.size
+    expired = region.site.expired().size
+    var row: List<Text> = [site_name(id), "{submitted}", "{submitted - waits.size - expired}"]
+    if can_expire { row.push("{expired}") }
+    row.append([
       "{passed}",
       "{revoked}",
       milliseconds(waits.get(waits.size / 2)),
       milliseconds(waits.last()),
       "{region.site.replica.executor.executed.size}",
     ])
+
+    rows.push(row)
   }
 
   format_table(rows)

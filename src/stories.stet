@@ -11,6 +11,7 @@ pub data Story {
   decided: Duration?,  // From submission until that slot was known to hold it.
   wait: Duration?,     // From submission until it executed.
   held_by: Size?,      // The earlier slot that kept it from executing once it was decided.
+  is_expired: Bool,
 }
 
 // Every submitted command, by time, then site, then number.
@@ -25,6 +26,7 @@ fn stories_in(region: Region) -> List<Story> {
   slots = latest_slots(replica, region.requests.size)
   times = region.decision_times()
   held_by = holders(times)
+  expired = region.site.expired()
   var all = List<Story>()
   for index, request in region.requests {
     command = Command { origin: replica.site, number: index + 1 }
@@ -35,6 +37,7 @@ fn stories_in(region: Region) -> List<Story> {
       decided: none,
       wait: request.latency,
       held_by: none,
+      is_expired: expired.has(command),
     }
 
     if slots[index] is some(slot) and replica.decision_at(slot)?.entry() == :command(command) {
