@@ -6,7 +6,7 @@ import ./network { Conditions, Network, Span }
 import ./proofs/cluster { is_authentic, is_cluster, stays_a_cluster }
 import ./protocol { Command, SiteId }
 import ./replica { Replica, execution_is_final }
-import ./site { Packet, Policy, RangeSize, Site }
+import ./site { Packet, Policy, RangeSize, Site, leaving_is_transitive }
 import ./traffic { Arrival }
 
 // Commands per second. The clock counts microseconds.
@@ -62,6 +62,12 @@ pub type Region {
   }
   claim @awaited == @requests.count(request => request.is_awaited())
 
+  // The site has abandoned just the commands whose clients gave up.
+  claim every command: Command {
+    @site.abandoned.has(command)
+      == (@was_submitted(command) and @requests[command.number - 1].is_abandoned)
+  }
+
 spec fn is_answered(requests: [Request], command: Command) -> Bool {
   requests.get(command.number - 1)?.latency is not none
 }
@@ -101,6 +107,18 @@ pub type Simulation {
   }
 
   claim every method { identical(@scenario, old @scenario) }
+
+  // With no timeout, no command is abandoned.
+  claim if @scenario.timeout is none {
+    (every appointment in @agenda.items() { appointment.event is not :timeout(_) })
+      and every region in @regions { region.site.abandoned.is_empty() }
+  }
+
+  // An abandoned command never gets another slot.
+  claim every method {
+    @regions.size == old @regions.size
+      and every id, before in old @regions { @regions[id].site.leaves_abandoned(before.site) }
+  }
 
   // No site changes its mind about a slot.
   claim every method {
@@ -244,13 +262,19 @@ fn Simulation.replay(edit self, arrival: Arrival) {
       @regions[id].site.replica.keeps(before.site.replica)
     }
 
+    invariant every id, before in old @regions { @regions[id].site.leaves_abandoned(before.site) }
+
     next = @take_next()
     @now = next.at
     @handle(next.event)
   }
 
   @now = arrival.at
+  spec just_before = @regions
   @handle(:recorded(arrival.site))
+  prove every id, before in old @regions { @regions[id].site.leaves_abandoned(before.site) } by {
+    leaving_is_transitive(before.site, just_before[id].site, @regions[id].site)
+  }
 }
 
 fn Simulation.take_next(edit self) -> Appointment {
@@ -259,6 +283,7 @@ fn Simulation.take_next(edit self) -> Appointment {
 
 fn Simulation.handle(edit self, event: Event) {
   proved require may_happen(@regions, event)
+  proved require if event is :timeout(_) { @scenario.timeout is not none }
   claim if event is :recorded(site) {
     @replays_one_more(old self, site, @now)
   } else {
@@ -303,6 +328,7 @@ fn Simulation.handle(edit self, event: Event) {
   // Its clients' earlier answers still stand.
   proof execution_is_final(before[id], region.site.replica)
   region.answer_clients(@now)
+  prove region.site.leaves_abandoned((old @regions)[id].site)
   prove every at: Duration {
     region.replayed_at(at)
       == (old @regions)[id].replayed_at(at)
@@ -326,6 +352,7 @@ fn Simulation.send(edit self, packets: List<Packet>) {
 
 fn Simulation.schedule(edit self, at: Duration, take event: Event) {
   proved require may_happen(@regions, event) and event is not :recorded(_)
+  proved require if event is :timeout(_) { @scenario.timeout is not none }
 
   order = if event is :timeout(_) { 0 } else { @scheduled }
   @agenda.push(Appointment { at, order, event }, is_sooner)
@@ -384,6 +411,9 @@ fn Region.submit(edit self, now: Duration, is_recorded: Bool) -> List<Packet> {
 
 // A client's time has run out, unless it has its answer.
 fn Region.give_up(edit self, command: Command) {
+  proved require command.origin == @site.replica.site
+  claim every at: Duration { @replayed_at(at) == (old self).replayed_at(at) }
+
   edit request = @requests[command.number - 1]
   if not request.is_awaited() { return }
 
@@ -400,6 +430,10 @@ fn Region.answer_clients(edit self, now: Duration) {
   executed = @site.replica.executor.executed
   for index in @reported..executed.size {
     invariant @requests.size == old @requests.size
+    invariant every at, request in @requests {
+      request.is_abandoned == (old @requests)[at].is_abandoned
+    }
+
     invariant @awaited == @requests.count(request => request.is_awaited())
     invariant every command: Command {
       if command.origin == @site.replica.site {

@@ -99,13 +99,17 @@ pub type Site {
       <= @submitted.count_of(command)
   }
 
-  // No command is lost. It's in the queue, or its latest turn is decided as a command, or is still
-  // to be checked.
+  // No command is lost, unless it's abandoned. It's in the queue, or its latest turn is decided as
+  // a command, or is still to be checked.
   claim @checked_turns <= @used_turns
-  claim every command in @submitted { @queue.items().has(command) or @latest_turns.has(command) }
+  claim every command in @submitted {
+    @queue.items().has(command) or @latest_turns.has(command) or @abandoned.has(command)
+  }
   claim every command, turn in @latest_turns {
     @replica.suggestion(turn) == command
-      and (turn >= @checked_turns or own_entry(@replica, turn) is some(:command(_)))
+      and (turn >= @checked_turns
+        or own_entry(@replica, turn) is some(:command(_))
+        or @abandoned.has(command))
   }
 
   // A command leaves only a turn that's decided as a blank, unless it was submitted again.
@@ -116,6 +120,34 @@ pub type Site {
       turn < @checked_turns and own_entry(@replica, turn) == :blank
     }
   }
+
+  // Only the driver abandons a command, and that command never gets another slot.
+  claim every method except [abandon] { identical(@abandoned, old @abandoned) }
+  claim every method { @leaves_abandoned(old self) }
+
+// Each command that was abandoned still is, and has been suggested in no new turn.
+pub spec fn Site.leaves_abandoned(self, before: Site) -> Bool {
+  (every command: Command {
+    if before.abandoned.has(command) { @abandoned.has(command) }
+  })
+    and every turn: Turn {
+      if @replica.suggestion(turn) is some(command) and before.abandoned.has(command) {
+        before.replica.suggestion(turn) == command
+      }
+    }
+}
+
+pub proof fn leaving_is_transitive(first: Site, second: Site, third: Site) {
+  require second.leaves_abandoned(first), third.leaves_abandoned(second)
+  claim third.leaves_abandoned(first)
+}
+
+// The command is abandoned, and this site knows that any turn that it had is a blank.
+pub spec fn Site.has_expired(self, command: Command) -> Bool {
+  @abandoned.has(command) and every turn: Turn {
+    if @replica.suggestion(turn) == command { own_entry(@replica, turn) == :blank }
+  }
+}
 
 // The number of the slot that's this turn of the replica's own.
 pub spec fn own_slot(replica: Replica, turn: Int) -> Int {
@@ -176,8 +208,19 @@ pub fn Site.abandon(edit self, command: Command) { @abandoned.add(command) }
 // The abandoned commands that can never execute: they've had no slot, or only ones that this site
 // knows to be blanks.
 pub fn Site.expired(self) -> Set<Command> {
+  claim every command: Command { result.has(command) == @has_expired(command) }
+
   var expired = @abandoned
   for turn in 0..@replica.turns_known(@id()) {
+    invariant every each: Command {
+      expired.has(each)
+        == (@abandoned.has(each) and every earlier: Turn {
+          if earlier < turn and @replica.suggestion(earlier) == each {
+            own_entry(@replica, earlier) == :blank
+          }
+        })
+    }
+
     command = @replica.suggestion(turn) else continue
     if not @is_blank(turn) { _ = expired.swap_remove(command) }
   }
@@ -239,6 +282,7 @@ fn Site.suggest(edit self, command: Command, cause: Cause) -> Size {
       and @replica.suggestion(@checked_turns) == command
   }
 
+  proved require not @abandoned.has(command)
   claim @replica.suggestion(old @used_turns) == command
 
   match cause {
@@ -327,7 +371,7 @@ fn Site.propose(edit self, now: Duration) {
   if not @watch.hears_majority() { return }
 
   while @queue.first() is some(command) {
-    invariant @replica.learns_only(old @replica, [])
+    invariant @replica.learns_only(old @replica, []) and @leaves_abandoned(old self)
 
     if @abandoned.has(command) { _ = @queue.pop_front() } else { _ = @suggest(command, :queued) }
   }
@@ -336,6 +380,7 @@ fn Site.propose(edit self, now: Duration) {
   // keep it, and it would end up in two slots.
   while @checked_turns < @executed_turns(@id()) {
     invariant @replica.learns_only(old @replica, []) and @queue.is_empty()
+    invariant @leaves_abandoned(old self)
 
     turn = @checked_turns
     proof executed_is_decided(@replica, @replica.site, turn)
@@ -372,11 +417,13 @@ fn Site.respond(edit self, now: Duration, is_heartbeat: Bool = false) -> List<Pa
   loop {
     // The replica only ever knows more, so the mail that's already written stays true.
     invariant @replica.learns_only(old @replica, []) and @knows_mail(mail)
+    invariant @leaves_abandoned(old self)
 
     @propose(now)
     for owner in 0..@site_count() {
       // Starting a revocation decides nothing, so no more commands are displaced.
       invariant @replica.learns_only(old @replica, []) and @knows_mail(mail) and @has_proposed_all()
+      invariant @leaves_abandoned(old self)
 
       if owner != @id() and @watch.should_revoke(owner) { @revoke_ahead(owner, now) }
     }
@@ -387,6 +434,7 @@ fn Site.respond(edit self, now: Duration, is_heartbeat: Bool = false) -> List<Pa
     for letter in letters {
       invariant @replica.learns_only(old @replica, []) and @knows_mail(mail)
       invariant every each in letters { @replica.knows_all(each.message) }
+      invariant @leaves_abandoned(old self)
 
       @post(letter, edit mail)
     }

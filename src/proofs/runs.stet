@@ -4,7 +4,7 @@ import /src/protocol { Command, SiteId }
 import /src/replica { executed_is_decided }
 import /src/rotation { Turn, slot_is_dealt_back }
 import /src/simulation { Region, Simulation, replicas_in }
-import /src/site { own_slot }
+import /src/site { Site, own_slot }
 
 // A run's sites are a cluster, so every proof in cluster.stet is about them too.
 spec fn cluster_of(run: Simulation) -> Cluster {
@@ -62,12 +62,13 @@ proof fn slot_holds_suggestion(run: Simulation, site: SiteId, slot: Size) {
 }
 
 // No command is lost. Its site has executed it, or else it's in a slot that its site has yet to
-// execute, or else its site hears no majority and still has it.
+// execute, or else its site hears no majority and still has it, or else it has expired.
 pub proof fn command_is_kept(run: Simulation, site: SiteId, command: Command) {
   require site < run.regions.size, run.regions[site].was_submitted(command)
 
   spec home = run.regions[site].site
-  claim (home.queue.items().has(command) and not home.hears_majority())
+  claim home.has_expired(command)
+    or (home.queue.items().has(command) and not home.hears_majority())
     or (home.latest_turns.get(command) is some(turn)
       and home.replica.suggestion(turn) == command
       and (home.replica.executor.executed.has(command)
@@ -126,7 +127,48 @@ pub proof fn answer_means_executed(run: Simulation, site: SiteId, command: Comma
     == region.site.replica.executor.executed.has(command)
 }
 
-// When a run is said to have caught up, every site has executed every client's command once.
+// An expired command hasn't executed at any site.
+pub proof fn expired_is_not_executed(
+  run: Simulation,
+  site: SiteId,
+  home: SiteId,
+  command: Command,
+) {
+  require site < run.regions.size, home < run.regions.size
+  require run.regions[home].site.expired().has(command)
+
+  spec executor = run.regions[site].site.replica.executor
+  claim not executor.executed.has(command)
+
+  if executor.entries.find(:command(command)) is some(slot) {
+    prove holds(run, site, slot, command)
+    slot_holds_clients_command(run, site, slot)
+    slot_holds_suggestion(run, site, slot)
+    run_agrees(run, site, home, slot)
+  }
+}
+
+// An expired command stays expired, so it would never execute however long the run went on. Every
+// step of a Simulation is proved to meet this `require`.
+pub proof fn expiry_is_final(before: Site, after: Site, command: Command) {
+  require after.replica.keeps(before.replica), after.leaves_abandoned(before)
+  claim if before.has_expired(command) { after.has_expired(command) }
+}
+
+// An expired command was submitted and has no answer, so the rest of those with none are waiting.
+pub proof fn expired_is_unanswered(run: Simulation, site: SiteId, command: Command) {
+  require site < run.regions.size, run.regions[site].site.expired().has(command)
+
+  spec region = run.regions[site]
+  claim region.was_submitted(command) and region.requests[command.number - 1].latency is none
+  claim run.scenario.timeout is not none
+
+  expired_is_not_executed(run, site, site, command)
+  answer_means_executed(run, site, command)
+}
+
+// When a run is said to have caught up, every site has executed every client's command once, unless
+// it has expired.
 pub proof fn caught_up_means_executed(
   run: Simulation,
   site: SiteId,
@@ -134,11 +176,19 @@ pub proof fn caught_up_means_executed(
   command: Command,
 ) {
   require site < run.regions.size, home < run.regions.size, run.regions[home].was_submitted(command)
-  claim if run.is_settled() {
+  claim if run.is_settled() and not run.regions[home].site.has_expired(command) {
     run.regions[site].site.replica.executor.executed.count_of(command) == 1
   }
 
   answer_means_executed(run, home, command)
+  command_is_kept(run, home, command)
+  if run.is_settled() and run.regions[home].site.latest_turns.get(command) is some(turn) {
+    // A command whose client gave up may be in a slot, but its site has executed that slot.
+    slot_is_dealt_back(home, turn, run.regions.size)
+    executed_is_decided(run.regions[home].site.replica, home, turn)
+    slot_holds_suggestion(run, home, own_slot(run.regions[home].site.replica, turn))
+  }
+
   if run.is_settled()
       and run.regions[home].site.replica.executor.entries.find(:command(command)) is some(slot) {
     prove holds(run, home, slot, command)
