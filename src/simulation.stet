@@ -6,7 +6,7 @@ import ./network { Conditions, Network, Span }
 import ./proofs/cluster { is_authentic, is_cluster, stays_a_cluster }
 import ./protocol { Command, SiteId }
 import ./replica { Replica, execution_is_final }
-import ./site { Packet, Policy, RangeSize, Site, leaving_is_transitive }
+import ./site { Packet, Policy, RangeSize, Site }
 import ./traffic { Arrival }
 
 // Commands per second. The clock counts microseconds.
@@ -270,11 +270,8 @@ fn Simulation.replay(edit self, arrival: Arrival) {
   }
 
   @now = arrival.at
-  spec just_before = @regions
   @handle(:recorded(arrival.site))
-  prove every id, before in old @regions { @regions[id].site.leaves_abandoned(before.site) } by {
-    leaving_is_transitive(before.site, just_before[id].site, @regions[id].site)
-  }
+  prove every id, before in old @regions { @regions[id].site.leaves_abandoned(before.site) }
 }
 
 fn Simulation.take_next(edit self) -> Appointment {

@@ -380,7 +380,6 @@ fn Site.propose(edit self, now: Duration) {
   // keep it, and it would end up in two slots.
   while @checked_turns < @executed_turns(@id()) {
     invariant @replica.learns_only(old @replica, []) and @queue.is_empty()
-    invariant @leaves_abandoned(old self)
 
     turn = @checked_turns
     proof executed_is_decided(@replica, @replica.site, turn)
@@ -423,7 +422,6 @@ fn Site.respond(edit self, now: Duration, is_heartbeat: Bool = false) -> List<Pa
     for owner in 0..@site_count() {
       // Starting a revocation decides nothing, so no more commands are displaced.
       invariant @replica.learns_only(old @replica, []) and @knows_mail(mail) and @has_proposed_all()
-      invariant @leaves_abandoned(old self)
 
       if owner != @id() and @watch.should_revoke(owner) { @revoke_ahead(owner, now) }
     }

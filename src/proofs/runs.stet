@@ -164,7 +164,6 @@ pub proof fn expired_is_unanswered(run: Simulation, site: SiteId, command: Comma
   claim run.scenario.timeout is not none
 
   expired_is_not_executed(run, site, site, command)
-  answer_means_executed(run, site, command)
 }
 
 // When a run is said to have caught up, every site has executed every client's command once, unless
