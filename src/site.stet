@@ -137,11 +137,6 @@ pub spec fn Site.leaves_abandoned(self, before: Site) -> Bool {
     }
 }
 
-pub proof fn leaving_is_transitive(first: Site, second: Site, third: Site) {
-  require second.leaves_abandoned(first), third.leaves_abandoned(second)
-  claim third.leaves_abandoned(first)
-}
-
 // The command is abandoned, and this site knows that any turn that it had is a blank.
 pub spec fn Site.has_expired(self, command: Command) -> Bool {
   @abandoned.has(command) and every turn: Turn {
