@@ -49,9 +49,10 @@ tmp/main --rates 1000,300,10 --duration 1m --summary
 ```
 
 `--help` lists every option. The same options always give the same run. In the table, `waiting`
-counts a site's own commands that it hasn't executed, a wait runs from a command's submission until
-its own site executes it, and `executed` counts everyone's commands. The exit code is 0 if the rules
-held, 1 if one was broken, and 2 for a mistake in the command line or the `--traffic` file.
+counts a site's own commands that it hasn't executed and that haven't expired, a wait runs from a
+command's submission until its own site executes it, and `executed` counts everyone's commands. The
+exit code is 0 if the rules held, 1 if one was broken, and 2 for a mistake in the command line or
+the `--traffic` file.
 
 Every site keeps the whole log in memory, at about 290 bytes a slot. A million slots at three sites
 take about 2 seconds and 900 MB. When a revoked site comes back, the log skips `--range` turns of
@@ -124,13 +125,40 @@ that mean from 147ms to 120ms, but C would wait 230ms in place of 160ms.
 
 In both tables, `-` means none, and waits are rounded down to milliseconds. `--summary` hides neither.
 
+## Letting stale commands expire
+
+A site that's cut off keeps its clients' commands, and runs them all when it's back. With
+**`--expire TIME`**, it drops a command that has waited that long with no answer, whether random or
+recorded. TIME has to be more than zero. It runs at a down site too, and up to the run's last moment.
+
+```
+$ tmp/main --rates 200,50,5 --duration 30s --cut B@10s..20s --expire 1s --summary
+site  submitted  waiting  expired  passed  revoked  median wait  longest  executed
+A          5941        0        0      40        0        198ms    960ms      7059
+B          1414        0      447    3094     1919         95ms  10284ms      7059
+C           151        0        0    5829        0         97ms    965ms      7059
+
+Every site had caught up at 30.177s. The network lost 6851 of 54075 packets.
+...
+```
+
+An expired command gets no new slot, and never executes anywhere. It keeps its number and counts as
+submitted, but not as waiting or lost, and is left out of every median, longest and mean. In
+`--commands` its `wait` reads `expired`, and its `slot` is the latest that it was given. A run can
+catch up without answering it.
+
+**A wait can still be longer than TIME.** A command that's already in a slot can't be taken back,
+since other sites may have executed it. So it counts as waiting until its own site knows what the
+slot holds. If that's a blank it expires, and otherwise it's answered late. Above, B's longest wait
+is for a command that was committed just before the cut.
+
 ## The code
 
 | In src/ | What it does |
 |-|-|
 | `slot`, `tally`, `protocol` | Decide one slot: Paxos, with shortcuts for the slot's owner |
 | `replica`, `rotation`, `outbox`, `executor` | Keep one site's log, send messages about ranges, and execute |
-| `site`, `watch` | Choose when to suggest, pass, revoke and retry. A driver calls `Site.submit`, `receive` and `tick` |
+| `site`, `watch` | Choose when to suggest, pass, revoke and retry. A driver calls `Site.submit`, `abandon`, `receive` and `tick` |
 | `simulation`, `traffic`, `network`, `faults` | The clients, the clock and the network |
 | `stories`, `leaders` | Why each command waited, and how long it would have under a leader |
 | `history`, `drawing`, `report`, `names`, `options`, `main` | The command |
@@ -151,13 +179,19 @@ are lost, repeated or reordered.
 - No command executes twice, even if it's submitted twice.
 - Everything that a site hears about a slot was really said by its author, about that slot.
 - A slot's command is one that a client submitted at the slot's owner.
-- No command is lost. Its site has executed it, or has it in a slot that it has yet to execute, or
-  hears no majority and still has it. So a site that hears a majority has put every new command in a
-  slot, and puts a displaced one in a new slot as soon as it has executed the blank.
+- No command is lost. Unless it has expired, its site has executed it, or has it in a slot that it
+  has yet to execute, or hears no majority and still has it. So until a client gives up, a site that
+  hears a majority has put its command in a slot, and moves it to a new one as soon as it has
+  executed a blank there.
 - A command moves only once its site knows that its old slot is a blank, and no command is decided
   in two slots.
 - A client has an answer just if its site has executed its command.
-- If a run has caught up, every site has executed every command that was submitted.
+- If a run has caught up, every site has executed every command that was submitted and hasn't
+  expired.
+- No site has executed an expired command, and it stays expired however long the run goes on. It was
+  submitted, and has no answer.
+- A command gets no new slot once its client has given up. Without `--expire`, none gives up. That a
+  client gives up at just the right time is only tested.
 
 Also proved, of a replay and its tables:
 
@@ -181,6 +215,8 @@ A real driver would have to see to both.
 - That a silent site holds up nobody once its turns are revoked, and that one with no majority
   wastes no slots.
 - How a site judges that it hears a majority, or that a peer is silent.
+- That just the commands that have waited `--expire`, and that no slot may hold, are shown as
+  expired, and that the tables count each command as one of answered, waiting and expired.
 - That a run is said to have caught up whenever it has, and ends then.
 - Reading the `--traffic` file, and that the order of its lines doesn't matter.
 - That no command is shown as decided later than it executed, and that asking for a table changes
@@ -189,4 +225,4 @@ A real driver would have to see to both.
 
 **Checked at run time:** each run ends by checking the five rules that it prints against every
 site's final state and what its clients submitted. The check for a lost command takes a site's word
-for whether it hears a majority.
+for whether it hears a majority, and for which commands have expired.
