@@ -166,57 +166,59 @@ is for a command that was committed just before the cut.
 
 ## How sure it is
 
-**Proved,** for the sites that the command runs, after every event of any scenario. The first five
-also hold for bare replicas, whenever they choose to suggest, pass or revoke, and however messages
-are lost, repeated or reordered.
+**Proved,** at every step of every run. The first five rules don't depend on when a site chooses to
+suggest, pass or revoke, or on how messages are lost, repeated or reordered.
 
 - A slot holds only a blank or the command that its owner suggested there.
 - No two sites disagree about a slot, and no site changes its mind.
 - A slot is decided only by its owner's pass or by a majority's votes. Once a majority has voted
-  for an entry in one ballot, no revocation replaces it.
+  for the same proposal, no revocation replaces it.
 - A site executes just the commands in the slots before its first undecided one, in slot order. So
   of any two sites, one has executed the start of what the other has.
 - No command executes twice, even if it's submitted twice.
-- Everything that a site hears about a slot was really said by its author, about that slot.
+- Whatever a site hears that another said about a slot, that site really did say.
 - A slot's command is one that a client submitted at the slot's owner.
 - No command is lost. Unless it has expired, its site has executed it, or has it in a slot that it
-  has yet to execute, or hears no majority and still has it. So until a client gives up, a site that
-  hears a majority has put its command in a slot, and moves it to a new one as soon as it has
-  executed a blank there.
-- A command moves only once its site knows that its old slot is a blank, and no command is decided
-  in two slots.
+  has yet to execute, or is keeping it until it hears a majority.
+- A command moves to a new slot only once its site knows that the old one is a blank, and no command
+  is decided in two slots.
 - A client has an answer just if its site has executed its command.
 - If a run has caught up, every site has executed every command that was submitted and hasn't
   expired.
-- No site has executed an expired command, and it stays expired however long the run goes on. It was
-  submitted, and has no answer.
-- A command gets no new slot once its client has given up. Without `--expire`, none gives up. That a
-  client gives up at just the right time is only tested.
+
+Also proved, of `--expire`. A client *gives up* when its time runs out. Its command has *expired*
+once its site also knows that no slot holds it. Until then it may still execute, however late.
+
+- An expired command never executes at any site, has no answer, and stays expired.
+- A command gets no new slot once its client has given up.
+- Without `--expire`, no client gives up.
 
 Also proved, of a replay and its tables:
 
 - By the end of a run, each command that was read from the file has been submitted once, at its site
-  and time, or is counted as turned away because its site was down.
-- Given when a site learned each decision, the slot that's found to hold up another is the one
-  described above. It's an earlier slot, which the site lacked when the other was decided. Noting
-  those times, and matching commands to their slots, is only tested.
-- Given a leader's delays, the one that's taken for its majority reaches a majority, and no shorter
-  one does. The rest of that table is only tested.
+  and time, or is counted as turned away. Telling whether its site was down then is only tested.
+- `held by` picks the earlier slot that the site learned last, and only if the site still lacked it
+  when the command was decided. Noting when each slot was learned, and matching commands to their
+  slots, is only tested.
+- From a leader's delays to each site, `--leaders` picks the shortest that reaches a majority. The
+  rest of that table is only tested.
 
 **Where the proofs stop.** They say what can't go wrong, and not that anything happens in time, or
 that the program never panics. A site in the simulation keeps its state, and nobody forges a packet.
-A real driver would have to see to both.
+A real deployment would have to see to both.
 
 **Only tested,** by examples and by random runs with outages:
 
 - That anything gets decided: packets go to the right peers, idle sites pass, silent ones are
   revoked, and a site that can reach a majority gets its commands executed. That includes a command
-  that's proposed again.
+  that's proposed again. One failure is known: a site that keeps dropping out briefly can stall the
+  others for tens of seconds, as REVIEWS.md shows.
 - That a silent site holds up nobody once its turns are revoked, and that one with no majority
   wastes no slots.
 - How a site judges that it hears a majority, or that a peer is silent.
-- That just the commands that have waited `--expire`, and that no slot may hold, are shown as
-  expired, and that the tables count each command as one of answered, waiting and expired.
+- That a client gives up just when it has waited `--expire`, and that the tables show each command
+  rightly as answered, waiting or expired.
+- That outages, delays and losses happen as the options say, and that waits are measured rightly.
 - That a run is said to have caught up whenever it has, and ends then.
 - Reading the `--traffic` file, and that the order of its lines doesn't matter.
 - That no command is shown as decided later than it executed, and that asking for a table changes
