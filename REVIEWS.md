@@ -62,3 +62,67 @@ says that a command expires once it has waited `--expire` with no answer.
 4. **Is a long recording fast enough?** README.md says that 300,000 recorded commands take a few
    seconds, but the time also grows with `--duration`. Spread over 24 hours, they took 9 seconds at
    three sites, and 89 seconds at five with `--delay 2ms --jitter 1ms`.
+
+## 2027-01-08, at 79bc5a9
+
+A second look at the same code, where the review above didn't go. One more bug was found, and it's
+another stall. No run broke a printed rule or panicked.
+
+**Tried,** on the built program:
+- 4,000 runs of 3 to 9 sites in which links and sites fail for good, checking how long each site with
+  a majority waited. The worst was 38 heartbeats. Also 54 runs with 1% to 50% loss, most with such faults.
+- 900 runs with up to 3,000 commands a second at a site, overlapping outages, repeated packets and
+  ranges up to 20,000. Each caught up within 35 heartbeats of the traffic's end.
+- 240 runs of five sites with links that keep dropping out, half of them with another site down.
+- 2,000 runs without `--expire`, which printed just what the build before that ticket does. An
+  `--expire` too long to be reached left their drawings, timelines and command tables the same.
+- A rate of 1,000,000, 300,000 recorded commands at one moment, and a day with 1,000 outages.
+- Delays and timeouts of thousands of years, extreme seeds, and odd times and line ends in `--traffic`.
+
+### Bug: a site that's down for good is never revoked while A has bad links
+
+There are five sites, and E goes down for good. B, C and D are a majority, and can always talk. A
+always reaches B, but its links to C and D are cut for 800ms in every second.
+
+```
+tmp/main --rates 0,10,4,1,0 --duration 60s --summary --down E@1s.. \
+    $(for t in $(seq 1 59); do echo --cut A:CD@${t}s..$t.8s; done)
+```
+
+**Right answer:** E is revoked, and B, C and D keep executing, with waits of a second or two at most.
+SPEC.md says that a site has "its turns revoked by a majority when it goes silent", and rule 7 in
+NOTES.md that a silent site doesn't hold up the others. Worse faults do no such harm: B's longest
+wait is 1649ms if A's two links are cut for good, and 1239ms if A is down too. With the same bad
+links and E up, it's 259ms.
+
+**What it did:** the log stopped at every site for as long as A's links kept dropping out. Nobody
+moved to revoke E until 60.615s, after the last cut had ended.
+
+```
+site  submitted  waiting  passed  revoked  median wait  longest  executed
+A             0        0     608        0            -        -       862
+B           563        0      45        0      30140ms  60117ms       862
+C           234        0     373        0      30735ms  59770ms       862
+D            65        0     542        0      27570ms  60022ms       862
+E             0        0      10      605            -        -        12
+```
+
+With `--commands`, B12 is decided in 94ms and then waits 60117ms, held by E's slot 54. With
+`--drain 0s`, the run ends with 847 of 862 commands waiting and none of E's turns revoked. Kept up for
+ten minutes, the cuts give a wait of ten minutes. Seeds 2 to 10, `--jitter 0s`, `--range 1000` and
+`--cut E@1s..` all stall for the whole minute, and so do cuts of 700ms or 1s with 200ms or 300ms between.
+The mirror image, with A down and E's links to B and C dropping out, waits at most 1069ms.
+
+The earlier bug is still there too, so a fix should be tried on both. In that one, the site that holds
+up the log keeps coming back. Here it never does. README.md names only the earlier one.
+
+### For the owner to decide
+
+5. **Should a `--traffic` file with carriage returns alone be refused?** If it starts with a comment,
+   as from `printf '# day\r1s A\r2s B\r'`, nothing is replayed, with no warning, and the exit code is 0.
+   Without the comment, it's a mistake in line 1.
+6. **Should a cut that names every site be a mistake?** `--cut ABC@1s..2s` at three sites cuts nothing,
+   since a group still talks within itself. The timeline says "cut off: A, B, C", and no packet is
+   lost. Someone who meant a total blackout would see a log that survives one.
+7. **Is a long list of outages fast enough?** A day at `--rates 1,0.5,0.1` took 5 seconds with no
+   outage, 18 with 300 cuts of up to 20s each, and 55 with 1,000.
