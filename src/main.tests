@@ -684,3 +684,12 @@ test "--expire takes only a time that's more than zero, and is in the help" with
     expect run_command("--help").stdout.contains("--expire TIME")
   })
 }
+
+test "a second --traffic is a mistake, even with the same file" with scenarios {
+  with_tool(() => {
+    write_file("east.txt", "1s A\n")
+    write_file("west.txt", "2s B\n")
+    expect_mistake(run_command("--rates 0,0,0 --traffic east.txt --traffic west.txt"), "--traffic")
+    expect_mistake(run_command("--traffic=east.txt --summary --traffic east.txt"), "--traffic")
+  })
+}
