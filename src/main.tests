@@ -693,3 +693,34 @@ test "a second --traffic is a mistake, even with the same file" with scenarios {
     expect_mistake(run_command("--traffic=east.txt --summary --traffic east.txt"), "--traffic")
   })
 }
+
+type Few = Int where 0 <= it <= 3
+
+// How many commands a report with --commands lists, or says were turned away.
+fn commands_accounted_for(report: Str) -> Int {
+  table = report.split_text("\n\n")[0]
+  (_, rest) = report.cut_text("turned away ")
+  turned_away = (rest else "0").words().first()?.to_int() else panic("a number comes next")
+  table.lines().size - 1 + turned_away
+}
+
+test "every command in a file that's named is submitted or turned away, or the run is refused" (
+  files: List<(Few, Bool)>,
+) with scenarios {
+  with_tool(() => {
+    var arguments = "--rates 0,0 --down B@1s..2s --commands --summary", written = 0
+    for index, (repeats, is_joined) in files.first_items(3) {
+      write_file("{index}.txt", "# Day {index}\n1s A\n1s B\n".repeat(repeats))
+      written += 2 * repeats
+      arguments.add(" --traffic{if is_joined { "=" } else { " " }}{index}.txt")
+    }
+
+    outcome = run_command(arguments)
+    if outcome.exit_code == 0 {
+      expect commands_accounted_for(outcome.stdout) == written
+    } else {
+      expect files.size > 1
+      expect_mistake(outcome, "--traffic")
+    }
+  })
+}
