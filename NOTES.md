@@ -19,7 +19,7 @@
    expired. It moves only once its old slot is decided as a blank, so it never ends up in two slots.
 7. An idle or silent site doesn't hold up the others, as long as a majority can talk.
 8. Each recorded command is submitted exactly once, at its site and time, or is counted as turned
-   away. Reordering the lines of the file never changes a run.
+   away, or else the run is refused. Reordering the lines of the file never changes a run.
 9. No command is shown as decided later than it executed, or as held by anything but an earlier slot
    that its site lacked when it was decided.
 10. Asking for `--commands` or `--leaders` changes nothing else in the output.
@@ -57,6 +57,7 @@
   moment go in the order of their sites. Times are rounded down to the microsecond.
 - In a `--traffic` file, a comment may be indented, and needn't be UTF-8, but can't follow a command.
   A time has no spaces in it. A mistake in the options is reported before one in the file.
+- Of an option that takes one value, other than `--traffic`, the last use counts.
 - In `--commands`, a displaced command shows the slot that it lost, as not decided, until it gets
   another. One that executes at the very moment when it's decided is held by nothing.
 - The `submitted` column is rounded to the nearest millisecond, like the timeline's times.

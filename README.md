@@ -101,11 +101,12 @@ Every site had caught up at 3.000s. The network lost 0 of 368 packets.
 **`--link A:B=35ms`** sets the one-way delay between two sites, in both directions. It may be zero,
 and jitter is still added. Other pairs keep their `--delay` distances.
 
-**`--traffic FILE`** adds recorded commands to the random ones. `--rates` still sets the sites, so
-`--rates 0,0,0` replays the file alone. Each line has a time, which has to be before `--duration`,
-and a site. Lines come in any order, and a repeated one is another command. Blank lines and those
-that start with `#` are skipped. A site that's down turns its commands away, and the report says how
-many. 300,000 recorded commands take a few seconds, as that many random ones do.
+**`--traffic FILE`** adds recorded commands to the random ones, and can be given only once. `--rates`
+still sets the sites, so `--rates 0,0,0` replays the file alone. Each line has a time, which has to
+be before `--duration`, and a site. Lines come in any order, and a repeated one is another command.
+Blank lines and those that start with `#` are skipped.
+A site that's down turns its commands away, and the report says how many. 300,000 recorded commands
+take a few seconds, as that many random ones do.
 
 **`--commands`** lists each command that was submitted, with what its own site knew:
 

@@ -3,13 +3,13 @@ import cli
 import io
 import ./drawing
 import ./history { Account }
-import ./options { Mistake, Options }
+import ./options { Mistake, Options, read_options }
 import ./report
 import ./simulation { Simulation }
 import ./traffic { BadLine }
 
 fn main() -> u8 {
-  chosen = cli.read<Options>("mencius") catch e { return cli.report(e) }
+  chosen = read_options() catch e { return cli.report(e) }
   scenario = chosen.scenario() catch e {
     return match e {
       Mistake(mistake) => io.report(2, "mencius: {mistake.message}")

@@ -59,6 +59,18 @@ pub table Mistake | message: LogLine {
   repeated_link   | "--link is given twice for the same two sites"
 }
 
+// cli keeps the last value of a repeated option, which would drop a whole recording. A List would
+// have --help say that it can be repeated. No option's value can pass for another --traffic, since
+// one that starts with a dash has to be joined to its name.
+pub fn read_options() -> Options {
+  options = cli.read<Options>("mencius")
+  if Env.args().count(word => word.cut('=').0 == "--traffic") > 1 {
+    fail cli.invalid("mencius", "--traffic can be given only once")
+  }
+
+  options
+}
+
 pub fn Options.scenario(self) -> Scenario {
   rates = parse_rates(@rates)
   var faults = List<Fault>()
