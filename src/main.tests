@@ -724,3 +724,39 @@ test "every command in a file that's named is submitted or turned away, or the r
     }
   })
 }
+
+test "a recording's lines may end in carriage returns alone" with scenarios {
+  with_tool(() => {
+    recording = "# day\r1.003s A\r2.003s B\r"
+    expect run_recording(recording, "--rates 0,0,0 --jitter 0s --commands") == CommandResult {
+      stdout: """
+        slot 0
+        A    A1
+        B    B1
+        C
+
+        Read down each column, and then across.
+        A1 committed   · passed   ░░░ revoked   A1*░ kept by a revocation   (A1) displaced   ? undecided
+
+        command  submitted  slot  decided  wait  held by
+        A1          1.003s     0     80ms  80ms        -
+        B1          2.003s     1     80ms  80ms        -
+
+        site  submitted  waiting  passed  revoked  median wait  longest  executed
+        A             1        0       0        0         80ms     80ms         2
+        B             1        0       0        0         80ms     80ms         2
+        C             0        0       0        0            -        -         2
+
+        Every site had caught up at 3.000s. The network lost 0 of 462 packets.
+        held: a slot holds only its owner's command or a blank
+        held: every site agrees on each slot
+        held: nothing executes past an undecided slot
+        held: no command executes twice
+        held: no command is lost
+
+        """,
+    }
+
+    expect_mistake(run_recording("# day\r1s A\r\n\r2s B\n\r9s C\n", ""), "line 6")
+  })
+}
