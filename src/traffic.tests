@@ -20,6 +20,42 @@ test "a recording reads back as it was written" (lines: List<(Micros, Site, Layo
   expect parse(text, 26, 3s) == lines.map(((micros, site, _)) => Arrival { at: micros * 1us, site })
 }
 
+type Line = command | comment | blank
+
+table Ending | text: Str {
+  feed       | "\n"
+  carriage   | "\r"
+  both       | "\r\n"
+}
+
+test "however its lines end, each command is read and each line is counted" (
+  lines: List<(Line, Ending)>,
+) {
+  var text = "", commands = List<Arrival>()
+  for index, (line, ending) in lines {
+    match line {
+      :command => {
+        text.add("{index}us A")
+        commands.push(Arrival { at: index * 1us, site: 0 })
+      }
+      :comment => text.add("# 1s A")
+
+      // With nothing between them, these two endings would be one.
+      :blank => if text.ends_with("\r") and ending == :feed { text.add(" ") }
+    }
+
+    text.add(ending.text)
+  }
+
+  expect parse(text, 1, 1s) == commands
+  _ = parse("{text}wrong", 1, 1s) catch bad {
+    expect bad == BadLine { number: lines.size + 1, problem: :malformed }
+    return
+  }
+
+  panic("the last line was accepted")
+}
+
 test "a byte-order mark, a comment that isn't UTF-8 and a last line with no end are fine" {
   latin: List<u8> = [0xe9]
   expect parse(concat(["\u{feff}# caf", latin, "\n0s B"]), 2, 1s) == [Arrival { at: 0s, site: 1 }]
