@@ -104,9 +104,10 @@ and jitter is still added. Other pairs keep their `--delay` distances.
 **`--traffic FILE`** adds recorded commands to the random ones, and can be given only once. `--rates`
 still sets the sites, so `--rates 0,0,0` replays the file alone. Each line has a time, which has to
 be before `--duration`, and a site. Lines come in any order, and a repeated one is another command.
-Blank lines and those that start with `#` are skipped.
-A site that's down turns its commands away, and the report says how many. 300,000 recorded commands
-take a few seconds, as that many random ones do.
+Blank lines and those that start with `#` are skipped. A line ends at a line feed, a carriage return,
+or a carriage return and then a line feed, and a file may mix them. A site that's down turns its
+commands away, and the report says how many. 300,000 recorded commands take a few seconds, as that
+many random ones do.
 
 **`--commands`** lists each command that was submitted, with what its own site knew:
 

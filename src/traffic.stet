@@ -27,8 +27,12 @@ pub fn parse(contents: [u8], site_count: Size, duration: Duration) -> List<Arriv
     every arrival in result { arrival.site < site_count and arrival.at < duration }
   }
 
+  // `lines` splits at LF and CR LF, but not at a CR alone.
+  body = contents.strip_prefix(byte_order_mark) else contents
+  with_feeds = body.replace("\r\n", "\n").replace("\r", "\n")
+
   var arrivals = List<Arrival>()
-  for index, line in (contents.strip_prefix(byte_order_mark) else contents).lines() {
+  for index, line in with_feeds.lines() {
     text = line.trim_chars(spacing)
     if text.is_empty() or text.starts_with("#") { continue }
     arrival = parse_arrival(text, site_count, duration) catch problem {
