@@ -161,6 +161,9 @@ table Wrong     | arguments: Str                    | complaint: Str {
   link_down     | "--down A:B@1s..2s"               | "capital letters"
   fourth_site   | "--cut A:D@1s..2s"                | "has no number for"
   both_sides    | "--cut AB:BC@1s..2s"              | "both sides"
+  cut_all       | "--cut ABC@1s..2s"                | "--cut"
+  cut_all_mixed | "--rates 1,1 --cut BAB@1s.."      | "--cut"
+  cut_only_site | "--rates 5 --cut A@1s..2s"        | "--cut"
   too_lossy     | "--loss 101"                      | "from 0 to 100"
   no_range      | "--range 0"                       | "from 1 to 1,000,000"
   huge_range    | "--range 1000001"                 | "from 1 to 1,000,000"
@@ -758,5 +761,48 @@ test "a recording's lines may end in carriage returns alone" with scenarios {
     }
 
     expect_mistake(run_recording("# day\r1s A\r\n\r2s B\n\r9s C\n", ""), "line 6")
+  })
+}
+
+test "--cut may name all but one site, and --down may name them all" with scenarios {
+  with_tool(() => {
+    recording = "101ms A\n# quiet\r1.55s B\r\n2.203s D"
+    setup = "--rates 0,0,0,0 --jitter 0s --cut ABC@1s..1.1s --down ABCD@1.5s..1.6s"
+    expect run_recording(recording, "{setup} --commands") == CommandResult {
+      stdout: """
+        slot 0
+        A    A1
+        B    ·
+        C    ·
+        D    D1
+
+        Read down each column, and then across.
+        A1 committed   · passed   ░░░ revoked   A1*░ kept by a revocation   (A1) displaced   ? undecided
+
+          1.000s  cut off: A, B, C
+          1.100s  reconnected: A, B, C
+          1.500s  down: A, B, C, D
+          1.600s  up again: A, B, C, D
+
+        command  submitted  slot  decided   wait  held by
+        A1          0.101s     0    160ms  160ms        -
+        D1          2.203s     3    160ms  160ms        -
+
+        site  submitted  waiting  passed  revoked  median wait  longest  executed
+        A             1        0       0        0        160ms    160ms         2
+        B             0        0       1        0            -        -         2
+        C             0        0       1        0            -        -         2
+        D             1        0       0        0        160ms    160ms         2
+
+        Down sites turned away 1 of 3 recorded commands.
+        Every site had caught up at 3.000s. The network lost 29 of 601 packets.
+        held: a slot holds only its owner's command or a blank
+        held: every site agrees on each slot
+        held: nothing executes past an undecided slot
+        held: no command executes twice
+        held: no command is lost
+
+        """,
+    }
   })
 }
