@@ -48,6 +48,9 @@ tmp/main --down BC@1s..                              # with no majority, the log
 tmp/main --rates 1000,300,10 --duration 1m --summary
 ```
 
+The sites in a `--cut` with no colon still reach each other, so naming every site is a mistake. To
+stop them all, use `--down`.
+
 `--help` lists every option. The same options always give the same run. In the table, `waiting`
 counts a site's own commands that it hasn't executed and that haven't expired, a wait runs from a
 command's submission until its own site executes it, and `executed` counts everyone's commands. The

@@ -52,6 +52,7 @@ pub table Mistake | message: LogLine {
   bad_sites       | "a fault names its sites by capital letters, as in BC@1s..2s"
   unknown_site    | "a fault names a site that --rates has no number for"
   both_sides      | "a site can't be on both sides of a cut"
+  empty_cut       | "--cut has to leave out a site, since the sites that it names still reach each other"
   bad_link        | "--link takes two sites and a time, as in A:C=95ms"
   unknown_link    | "--link names a site that --rates has no number for"
   link_to_itself  | "--link needs two different sites"
@@ -156,6 +157,7 @@ fn parse_time(text: Str) -> Duration { time.parse_duration(text) else fail Mista
 fn parse_cut(text: Str, site_count: Size) -> Failure {
   (first, second) = text.cut(':')
   near = parse_group(first, site_count)
+  if second is none and near.size == site_count { fail Mistake.empty_cut }
   far = parse_group(second else return :isolated(near), site_count)
   if near.any(site => far.has(site)) { fail Mistake.both_sides }
   :cut(near, far)
