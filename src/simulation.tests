@@ -318,6 +318,37 @@ test "a site with no majority costs the others no time and no slots, whoever sti
   expect simulation.regions.all(region => region.site.frontier <= submitted * 5)
 }
 
+// The failure comes once in each period, from the first second up to `end`.
+fn flapping(failure: Failure, length: Duration, period: Duration, end: Duration) -> List<Fault> {
+  List.filled_by((end - 1s + period - 1us) / period, index => {
+    start = 1s + period * index
+    during(failure, start, start + length)
+  })
+}
+
+// A minute's run, with the command line's defaults.
+fn one_minute(rates: List<Rate>, faults: List<Fault>) -> Scenario {
+  conditions = Conditions { ..calm.conditions, jitter: 10ms, faults }
+  Scenario { ..calm, rates, duration: 1m, drain: 30s, conditions }
+}
+
+test "a site that keeps dropping out doesn't stall the others" {
+  (last_rate, dropping, length, period) =
+    each((0.0, 2, 150ms, 450ms), (0.0, 2, 100ms, 200ms), (1.0, 1, 300ms, 400ms))
+
+  faults = flapping(:isolated([dropping]), length, period, end: 1m)
+  simulation = run(one_minute([10.0, 4.0, last_rate], faults))
+  expect simulation.longest_wait([0, 3 - dropping], since: 0s) <= 2700ms
+  expect_one_complete_log(simulation)
+}
+
+test "a dead site is revoked while the lowest site has bad links" {
+  faults = [during(:down([4]), 1s, none)] + flapping(:cut([0], [2, 3]), 800ms, 1s, end: 1m)
+  simulation = run(one_minute([0.0, 10.0, 4.0, 1.0, 0.0], faults))
+  expect simulation.longest_wait([1, 2, 3], since: 0s) <= 5100ms
+  expect broken_rules(simulation.accounts()) == []
+}
+
 test "a run that has caught up by the end of its traffic ends then" {
   conditions = Conditions { ..calm.conditions, delay: 1m }
   expect run(Scenario { ..calm, rates: [0.0, 0.0, 0.0], conditions }).now == calm.duration
