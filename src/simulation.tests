@@ -349,6 +349,85 @@ test "a dead site is revoked while the lowest site has bad links" {
   expect broken_rules(simulation.accounts()) == []
 }
 
+// Faults that each strike one of these sites or some of its links, for good or again and again.
+fn harass(outsiders: [SiteId], site_count: Int, end: Duration, seed: Int) -> List<Fault> {
+  var rng = random.stream(seed, 103), faults = List<Fault>()
+  for outsider in outsiders {
+    peers = List.filled_by(site_count, id => SiteId(id)).filter(id => id != outsider)
+    for _ in 0..rng.between(1, 2) {
+      failure: Failure = match rng.below(4) {
+        0 => :down([outsider])
+        1 => :isolated([outsider])
+        else => :cut([outsider], rng.sample(peers, rng.between(1, peers.size)))
+      }
+
+      // Periods that are whole heartbeats can keep in step with a site's timers.
+      period = rng.between(2, 14) * 50ms + if rng.chance(0.5) { 0s } else { 7ms }
+      faults.append(
+        if rng.chance(0.25) {
+          [during(failure, rng.below(3000) * 1ms, none)]
+        } else {
+          flapping(failure, period * rng.between(1, 9) / 10, period, end)
+        }
+      )
+    }
+  }
+
+  faults
+}
+
+type UpToSeven = Int where 3 <= it <= 7
+
+// Returns a run whose heartbeat is 50ms, and a bare majority that its faults never touch.
+fn harassed(site_count: UpToSeven, seed: Int) -> (Scenario, List<SiteId>) {
+  var rng = random.new(seed), sites = List.filled_by(site_count, id => SiteId(id))
+  rng.shuffle(edit sites)
+  majority = copy sites[..site_count / 2 + 1]
+
+  // Many links are as slow as the heartbeat allows, whether by delay or by jitter.
+  jitter = rng.below(3) * 50ms
+  var links = Map<network.Pair, Span>()
+  for to in 0..site_count {
+    for from in 0..to {
+      links[(from, to)] = if rng.chance(0.7) { 100ms - jitter } else { 0s }
+    }
+  }
+
+  links[(0, 1)] = 100ms - jitter
+  faults = harass(sites[majority.size..], site_count, end: 7s, seed)
+  scenario = Scenario {
+    rates: List.filled_by(site_count, id => if majority.has(id) or rng.chance(0.5) {
+      3.0
+    } else {
+      0.0
+    }),
+    duration: 7s,
+    drain: 0s,
+    conditions: Conditions { delay: 0s, jitter, loss: 0, duplicates: 10, faults, links },
+    range: rng.between(1, 20),
+    seed,
+  }
+
+  (scenario, majority)
+}
+
+test "a majority that can always talk waits at most 60 heartbeats, whatever the rest do" (
+  sites: UpToSeven,
+  seed: Int,
+) {
+  set_time_limit(120s)
+  (scenario, majority) = harassed(sites, seed)
+  simulation = run(scenario)
+  expect simulation.policy.heartbeat == 50ms
+  expect simulation.longest_wait(majority, since: 0s) <= 50ms * 60
+  expect broken_rules(simulation.accounts()) == []
+
+  // None of its commands is displaced either.
+  for id in majority {
+    expect simulation.regions[id].site.incidents.all(((_, each)) => each is not :displaced(..))
+  }
+}
+
 test "a run that has caught up by the end of its traffic ends then" {
   conditions = Conditions { ..calm.conditions, delay: 1m }
   expect run(Scenario { ..calm, rates: [0.0, 0.0, 0.0], conditions }).now == calm.duration
