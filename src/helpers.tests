@@ -4,9 +4,11 @@ import ./outbox { Letter, Message }
 import ./protocol { Command, SiteId }
 import ./replica { Replica }
 import ./rotation { Turn, Turns }
+import ./slot { Rounds }
 
 pub const tea = Command { origin: 0, number: 1 }
 pub const toast = Command { origin: 2, number: 1 }
+pub const any_round = Rounds { first: 0, last: 1 << 56 }
 
 pub fn three_replicas() -> List<Replica> { List.filled_by(3, site => Replica(site, 3)) }
 

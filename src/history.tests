@@ -1,4 +1,4 @@
-import ./helpers { accounts_of, one_turn, talk, tea, three_replicas, toast }
+import ./helpers { any_round, accounts_of, one_turn, talk, tea, three_replicas, toast }
 import ./rotation { Turns }
 
 const jam = Command { origin: 0, number: 2 }
@@ -15,7 +15,7 @@ test "each way that a slot can end is told apart" {
   replicas[0].act(one_turn(0, 0), :suggest(tea))
   for letter in replicas[0].take_letters() { replicas[2].receive(letter.message) }
   replicas[0].act(one_turn(0, 1), :suggest(jam))
-  replicas[1].act(Turns { owner: 0, start: 0, end: 3 }, :revoke)
+  replicas[1].act(Turns { owner: 0, start: 0, end: 3 }, :revoke(any_round))
   _ = talk(edit replicas, [1, 2])
 
   expected: List<Fate> = [
@@ -161,7 +161,7 @@ test "a displaced command is lost if its site could have proposed it again, and 
   var replicas = three_replicas()
   replicas[2].act(one_turn(2, 0), :suggest(toast))
   _ = replicas[2].take_letters()
-  replicas[0].act(one_turn(2, 0), :revoke)
+  replicas[0].act(one_turn(2, 0), :revoke(any_round))
   _ = talk(edit replicas, [0, 1, 2])
 
   // Its site hasn't executed the blank yet.

@@ -155,7 +155,7 @@ pub fn Replica.act(edit self, turns: Turns, action: Action) {
   claim @follows(old self, none) and @is_up_to_date()
   claim @suggests_only(old self, if action is :suggest(command) { command } else { none })
   claim @reaches_only(old self, turns)
-  claim if action == :revoke and (old self).is_up_to_date() {
+  claim if action is :revoke(_) and (old self).is_up_to_date() {
     @next_slot() == (old self).next_slot()
   }
 
@@ -176,7 +176,7 @@ pub fn Replica.act(edit self, turns: Turns, action: Action) {
       if @suggestion(other) != (old self).suggestion(other) { turns.start <= other < turn }
     }
 
-    invariant if action == :revoke and (old self).is_up_to_date() { @is_up_to_date() }
+    invariant if action is :revoke(_) and (old self).is_up_to_date() { @is_up_to_date() }
     invariant if turn == turns.start { identical(self, old self) }
     invariant if action is :suggest(command)
         and turns.owner == @site

@@ -1,4 +1,4 @@
-import ./helpers { one_turn, talk, tea, three_replicas, toast }
+import ./helpers { any_round, one_turn, talk, tea, three_replicas, toast }
 
 test "a decided command waits for the slots before it" {
   var replicas = three_replicas()
@@ -24,7 +24,7 @@ test "a thousand turns are passed by one message" {
 test "a thousand turns are revoked by seven messages" {
   var replicas = three_replicas()
   turns = Turns { owner: 0, start: 0, end: 1000 }
-  replicas[1].act(turns, :revoke)
+  replicas[1].act(turns, :revoke(any_round))
 
   // A prepare, two promises, a proposal, two votes and an announcement.
   expect talk(edit replicas, [1, 2]).map(message => message.turns) == List.filled(7, turns)
@@ -35,7 +35,7 @@ test "a revoked range keeps the command in its middle" {
   var replicas = three_replicas()
   replicas[0].act(one_turn(0, 2), :suggest(tea))
   _ = talk(edit replicas, [0, 2])
-  replicas[1].act(Turns { owner: 0, start: 0, end: 5 }, :revoke)
+  replicas[1].act(Turns { owner: 0, start: 0, end: 5 }, :revoke(any_round))
   _ = talk(edit replicas, [1, 2])
 
   for turn in 0..5 {

@@ -8,6 +8,7 @@ import ./outbox { Letter, Message }
 import ./protocol { Command, Entry, SiteCount, SiteId }
 import ./replica { Replica, executed_is_decided }
 import ./rotation { Turn, Turns, slot_number, turns_before }
+import ./slot { Rounds }
 import ./watch { Sightings, Watch }
 
 pub type RangeSize = Size where it >= 1
@@ -314,7 +315,7 @@ fn Site.chase_overdue_slots(edit self) {
     @replica.act(turns, :ask)
     prove @replica.learns_only(old @replica, []) and @replica.suggests_only(old @replica, none)
     if may_overtake and (owner == @id() or @watch.should_revoke(owner)) {
-      @replica.act(turns, :revoke)
+      @replica.act(turns, :revoke(Rounds {}))
     }
 
     prove @replica.learns_only(old @replica, []) and @replica.suggests_only(old @replica, none)
@@ -353,7 +354,7 @@ fn Site.revoke_ahead(edit self, owner: SiteId, now: Duration) {
   if start > needed + @policy.range / 2 { return }
 
   turns = Turns { owner, start, end: needed + @policy.range }
-  @replica.act(turns, :revoke)
+  @replica.act(turns, :revoke(Rounds {}))
   @progress[owner].revoked = turns.end
   @incidents.push((now, :revoking(turns)))
 }

@@ -19,8 +19,11 @@ data Attempt { ballot: Ballot, phase: Phase, tally: Tally }
 
 pub data Announcement { author: SiteId, decision: Decision }
 
+// The rounds in which a site may lead a revocation, from `first` to `last` inclusive.
+pub data Rounds { first: Size = 0, last: Size = 1 << 56 }
+
 // What a site can do without being asked.
-pub type Action = suggest(Command) | pass | revoke | repeat | ask
+pub type Action = suggest(Command) | pass | revoke(Rounds) | repeat | ask
 
 pub type Slot {
   pub readonly site: SiteId,
@@ -169,7 +172,7 @@ pub fn Slot.act(edit self, action: Action) -> Note? {
   match action {
     :suggest(command) => @suggest(command)
     :pass => @pass()
-    :revoke => @revoke()
+    :revoke(rounds) => @revoke(rounds)
     :repeat => @repeat()
     :ask => @ask()
   }
@@ -192,11 +195,18 @@ fn Slot.pass(edit self) -> Note? {
   @journal.say(@site, :announce(:passed))
 }
 
-// Starts a ballot that's later than any this site has seen, unless the slot is decided, or this
-// site already leads the latest one.
-fn Slot.revoke(edit self) -> Note? {
-  if @announcement is not none or @is_leading() { return none }
-  ballot = Ballot { round: @promised.round + 1, leader: @site }
+// Starts a ballot in one of these rounds that's later than any this site has seen, unless the slot
+// is decided, or this site already leads the latest ballot and that's in one of them.
+fn Slot.revoke(edit self, rounds: Rounds) -> Note? {
+  claim if result?.step is some(:prepare(ballot)) { rounds.first <= ballot.round <= rounds.last }
+
+  if @announcement is not none { return none }
+  if @is_leading() and @promised.round >= rounds.first { return none }
+
+  round = max(@promised.round + 1, rounds.first)
+  if round > rounds.last { return none }
+
+  ballot = Ballot { round, leader: @site }
   @promised = ballot
   @attempt = Attempt { ballot, phase: :preparing(none), tally: Tally(@site_count) }
   @journal.say(@site, :prepare(ballot))

@@ -1,3 +1,5 @@
+import ./helpers { any_round }
+
 const tea = Command { origin: 0, number: 1 }
 
 // One slot at each of three sites. Site 0 owns it.
@@ -18,7 +20,7 @@ fn exchange(edit sites: List<Slot>, request: Note?, reached: [SiteId]) -> Note? 
 
 // Runs both phases of a revocation among some sites.
 fn revoke_among(edit sites: List<Slot>, leader: SiteId, reached: [SiteId]) {
-  prepare = sites[leader].revoke()
+  prepare = sites[leader].revoke(any_round)
   proposal = exchange(edit sites, prepare, reached)
   _ = exchange(edit sites, proposal, reached)
 }
@@ -58,7 +60,7 @@ test "a pass needs no votes, and any site that knows of it can tell another" {
 
 test "one site can't revoke a slot by itself" {
   var sites = three_sites()
-  prepare = sites[1].revoke()
+  prepare = sites[1].revoke(any_round)
   expect exchange(edit sites, prepare, [1, 1]) is none
 }
 
@@ -86,10 +88,28 @@ test "a revocation displaces a command that only its owner voted for" {
 
 test "a request is repeated until the slot is decided" {
   var sites = three_sites()
-  prepare = sites[1].revoke()
-  expect sites[1].repeat() == prepare and sites[1].revoke() is none
+  prepare = sites[1].revoke(any_round)
+  expect sites[1].repeat() == prepare and sites[1].revoke(any_round) is none
   proposal = exchange(edit sites, prepare, [1, 2])
   expect sites[1].repeat() == proposal
   _ = exchange(edit sites, proposal, [1, 2])
-  expect sites[1].repeat() is none and sites[1].revoke() is none and sites[1].ask() is none
+  expect sites[1].repeat() is none and sites[1].revoke(any_round) is none and sites[1].ask() is none
+}
+
+fn prepare_in(round: Size, leader: SiteId) -> Note {
+  Note { author: leader, step: :prepare(Ballot { round, leader }) }
+}
+
+test "a revocation keeps to the rounds that it's given" {
+  var sites = three_sites()
+  (early, reserved, late) =
+    (Rounds { first: 0, last: 9 }, Rounds { first: 10, last: 10 }, Rounds { first: 0, last: 19 })
+  expect sites[1].revoke(early) == prepare_in(1, 1)
+
+  // A site overtakes even its own ballot to reach them, but only once.
+  expect sites[1].revoke(reserved) == prepare_in(10, 1) and sites[1].revoke(reserved) is none
+
+  _ = sites[2].receive(prepare_in(10, 1))
+  expect sites[2].revoke(early) is none and sites[2].revoke(reserved) is none
+  expect sites[2].revoke(late) == prepare_in(11, 2)
 }

@@ -3,6 +3,7 @@
 import random
 import /src/helpers { accounts_of, last_number }
 import /src/history { Fate, broken_rules, fates }
+import /src/slot { Rounds }
 
 fn chaotic_run(site_count: SiteCount, seed: Int) -> List<Fate> {
   var cluster = Cluster(site_count), rng = random.new(seed)
@@ -10,7 +11,15 @@ fn chaotic_run(site_count: SiteCount, seed: Int) -> List<Fate> {
     site = rng.below(site_count)
     if cluster.sent.is_empty() or rng.chance(0.1) {
       command = Command { origin: site, number: last_number(cluster.replicas[site]) + 1 }
-      actions: List<Action> = [:suggest(command), :suggest(command), :pass, :revoke, :repeat, :ask]
+      rounds = Rounds { first: rng.below(4), last: if rng.chance(0.8) { 1000 } else { 3 } }
+      actions: List<Action> = [
+        :suggest(command),
+        :suggest(command),
+        :pass,
+        :revoke(rounds),
+        :repeat,
+        :ask,
+      ]
       start = rng.below(2)
       turns = Turns { owner: rng.below(site_count), start, end: start + 1 + rng.below(2) }
       cluster.act(site, turns, actions[rng.below(actions.size)])
