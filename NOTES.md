@@ -17,7 +17,8 @@
 5. No command executes twice.
 6. My command isn't lost: if a revocation displaces it, my site proposes it again, unless it has
    expired. It moves only once its old slot is decided as a blank, so it never ends up in two slots.
-7. An idle or silent site doesn't hold up the others, as long as a majority can talk.
+7. A majority that can always talk keeps executing its commands, however the other sites and links
+   come and go. With no loss and up to seven sites, none of them waits more than 60 heartbeats.
 8. Each recorded command is submitted exactly once, at its site and time, or is counted as turned
    away, or else the run is refused. Reordering the lines of the file never changes a run.
 9. No command is shown as decided later than it executed, or as held by anything but an earlier slot
@@ -38,6 +39,10 @@
   the latest command, and extends that when half are used up. A range that lost packets interrupt is
   finished as a whole. `--range` is at most 1,000,000 for any number of sites, since every revoked
   turn is stored.
+- A site is held up when a slot has taken 30 heartbeats, all while the site heard a majority. That's
+  23 with five or six sites, and 16 with more. Once a majority is held up, the overdue turns are
+  revoked whether or not their owner is silent, and `--range` doesn't apply. The owner's peers take
+  that job in turn, for seven heartbeats each.
 - A site that comes back passes any turn that a peer has begun to revoke. If its pass arrives first,
   the turn is drawn as passed, although the timeline has the move to revoke it.
 - A displaced command is proposed again once its site has executed the blank and hears a majority.

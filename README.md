@@ -62,6 +62,20 @@ take about 2 seconds and 900 MB. When a revoked site comes back, the log skips `
 every site, so mind a large range: 1,000,000 at three sites takes 2.4 GB, and 10,000 at 26 sites
 takes 2.8 GB.
 
+## How long a healthy majority waits
+
+If a majority of the sites stay up and can always talk to one another, their waits don't grow with
+how long the other faults go on. **With no `--loss` and up to seven sites, none of their commands
+waits more than 60 heartbeats,** whatever the other sites and links do. A heartbeat is a quarter of
+the slowest round trip, jitter included, and at least 10ms. With the default delays, the limit is
+2700ms at three sites and 5100ms at five. With loss or more sites, waits can be longer.
+
+A site that goes silent is revoked ahead of the traffic, so it holds up the others only once. One
+that keeps dropping out may never count as silent, and the site that should revoke may have bad links
+itself. So when a majority has waited too long for some turns, the sites take it in shifts to revoke
+those, even if their owner is heard now and then. While that goes on, most commands may wait for over
+half of the limit.
+
 ## Replaying your own regions
 
 Give the delays that you've measured and the traffic that you've recorded, and see why each command
@@ -163,7 +177,7 @@ is for a command that was committed just before the cut.
 |-|-|
 | `slot`, `tally`, `protocol` | Decide one slot: Paxos, with shortcuts for the slot's owner |
 | `replica`, `rotation`, `outbox`, `executor` | Keep one site's log, send messages about ranges, and execute |
-| `site`, `watch` | Choose when to suggest, pass, revoke and retry. A driver calls `Site.submit`, `abandon`, `receive` and `tick` |
+| `site`, `watch`, `shifts` | Choose when to suggest, pass, revoke and retry. A driver calls `Site.submit`, `abandon`, `receive` and `tick` |
 | `simulation`, `traffic`, `network`, `faults` | The clients, the clock and the network |
 | `stories`, `leaders` | Why each command waited, and how long it would have under a leader |
 | `history`, `drawing`, `report`, `names`, `options`, `main` | The command |
@@ -216,11 +230,11 @@ A real deployment would have to see to both.
 
 - That anything gets decided: packets go to the right peers, idle sites pass, silent ones are
   revoked, and a site that can reach a majority gets its commands executed. That includes a command
-  that's proposed again. One failure is known: a site that keeps dropping out briefly can stall the
-  others for tens of seconds, as REVIEWS.md shows.
+  that's proposed again.
+- The limit of 60 heartbeats. `shifts.stet` adds it up, but that argument isn't a checked proof.
 - That a silent site holds up nobody once its turns are revoked, and that one with no majority
   wastes no slots.
-- How a site judges that it hears a majority, or that a peer is silent.
+- How a site judges that it hears a majority, that a peer is silent, or that it's held up.
 - That a client gives up just when it has waited `--expire`, and that the tables show each command
   rightly as answered, waiting or expired.
 - That outages, delays and losses happen as the options say, and that waits are measured rightly.

@@ -8,7 +8,7 @@ import ./outbox { Letter, Message }
 import ./protocol { Command, Entry, SiteCount, SiteId }
 import ./replica { Replica, executed_is_decided }
 import ./rotation { Turn, Turns, slot_number, turns_before }
-import ./slot { Rounds }
+import ./shifts { Duty, Pulse, Shifts }
 import ./watch { Sightings, Watch }
 
 pub type RangeSize = Size where it >= 1
@@ -26,13 +26,14 @@ pub fn Policy.new(round_trip: Duration, range: RangeSize) -> Policy {
   Policy { heartbeat, retry: heartbeat * 5, patience: heartbeat * 8, range }
 }
 
-// A packet with no messages is a heartbeat.
+// A packet with a pulse is a heartbeat, and may have no messages.
 pub type Packet {
   pub readonly from: SiteId,
   pub readonly to: SiteId,
   pub readonly messages: List<Message>,
   frontier: Size,  // The sender's.
   sightings: Sightings,
+  pulse: Pulse?,
   spent_turns: List<Turn>,  // Each owner's turns before this are used, or are being revoked.
 }
   claim @to < @spent_turns.size
@@ -68,6 +69,7 @@ pub type Site {
   pub readonly abandoned: Set<Command> = Set(),  // Their clients gave up, so they get no new slot.
   policy: Policy,
   watch: Watch,
+  shifts: Shifts,
   coin: random.Rng,
   used_turns: Turn = 0,  // It has suggested in, or given up, all of its turns before this.
   // Any command displaced from a turn before this has been proposed again.
@@ -173,6 +175,7 @@ pub fn Site.new(id: SiteId, site_count: SiteCount, policy: Policy) -> Site {
     replica: Replica(id, site_count),
     policy,
     watch: Watch(id, site_count, policy.patience),
+    shifts: Shifts(id, site_count, policy.heartbeat),
     coin: random.new(id),
     progress: List.filled(site_count, Progress {}),
   }
@@ -232,6 +235,7 @@ pub fn Site.receive(edit self, packet: Packet, now: Duration) -> List<Packet> {
 
   @watch.advance(now)
   @watch.hear(packet.from, packet.sightings)
+  if packet.pulse is some(pulse) { @shifts.hear(packet.from, pulse, now) }
   for message in packet.messages {
     invariant @replica.learns_only(old @replica, packet.messages)
     invariant @replica.suggests_only(old @replica, none)
@@ -261,6 +265,7 @@ pub fn Site.tick(edit self, now: Duration) -> List<Packet> {
   claim @has_proposed_all()
 
   @watch.advance(now)
+  @work_shift(now)
   if now >= @next_retry and @watch.is_in_touch() {
     @chase_overdue_slots()
     @next_retry = now + @policy.retry
@@ -315,7 +320,7 @@ fn Site.chase_overdue_slots(edit self) {
     @replica.act(turns, :ask)
     prove @replica.learns_only(old @replica, []) and @replica.suggests_only(old @replica, none)
     if may_overtake and (owner == @id() or @watch.should_revoke(owner)) {
-      @replica.act(turns, :revoke(Rounds {}))
+      @replica.act(turns, :revoke(@shifts.ordinary_rounds()))
     }
 
     prove @replica.learns_only(old @replica, []) and @replica.suggests_only(old @replica, none)
@@ -329,9 +334,14 @@ fn Site.chase_overdue_slots(edit self) {
 // Returns the turns to chase now, and notes those to chase next time.
 fn Site.take_overdue_turns(edit self, owner: SiteId) -> Turns {
   in_play = @turns_in_play(owner)
+  start = @first_undecided_turn(owner)
+  Turns { owner, start, end: replace(edit @progress[owner].overdue, in_play) }
+}
+
+fn Site.first_undecided_turn(edit self, owner: SiteId) -> Turn {
   edit progress = @progress[owner]
   while @replica.decision(owner, progress.decided) is not none { progress.decided += 1 }
-  Turns { owner, start: progress.decided, end: replace(edit progress.overdue, in_play) }
+  progress.decided
 }
 
 // How many of an owner's turns have to be decided. That includes a range that's being revoked
@@ -354,9 +364,38 @@ fn Site.revoke_ahead(edit self, owner: SiteId, now: Duration) {
   if start > needed + @policy.range / 2 { return }
 
   turns = Turns { owner, start, end: needed + @policy.range }
-  @replica.act(turns, :revoke(Rounds {}))
+  @replica.act(turns, :revoke(@shifts.ordinary_rounds()))
   @progress[owner].revoked = turns.end
   @incidents.push((now, :revoking(turns)))
+}
+
+// Notes whether this site is held up, and does any duty that it has.
+fn Site.work_shift(edit self, now: Duration) {
+  duty = @shifts.advance(now)
+  if not @watch.hears_majority() {
+    @shifts.forget_progress()
+    return
+  }
+
+  @shifts.note_progress(@frontier, @replica.next_slot())
+  if duty is some(due) { @revoke_on_duty(due, now) }
+}
+
+// Revokes just the turns that hold up a majority. Their owner may not be silent, so it keeps the
+// ones ahead.
+fn Site.revoke_on_duty(edit self, duty: Duty, now: Duration) {
+  require duty.owner != @id()
+
+  owner = duty.owner
+  start = @first_undecided_turn(owner)
+  end = turns_before(duty.end_slot, owner, @site_count())
+  @replica.act(Turns { owner, start, end }, :revoke(duty.rounds))
+
+  first_new = max(start, @progress[owner].revoked)
+  if first_new < end {
+    @progress[owner].revoked = end
+    @incidents.push((now, :revoking(Turns { owner, start: first_new, end })))
+  }
 }
 
 // Gives a turn to each command that needs one. A site with no majority waits, since it would only
@@ -434,13 +473,14 @@ fn Site.respond(edit self, now: Duration, is_heartbeat: Bool = false) -> List<Pa
     }
   }
 
+  pulse: Pulse? = if is_heartbeat { @shifts.pulse(now) } else { none }
   var packets = List<Packet>()
   for to, messages in take mail {
     // Each packet holds only mail.
     invariant every sent in packets { @could_send(sent) }
 
     if to != @id() and (is_heartbeat or not messages.is_empty()) {
-      packets.push(@packet_for(to, messages))
+      packets.push(@packet_for(to, messages, pulse))
     }
   }
 
@@ -471,7 +511,7 @@ spec fn Site.knows_mail(self, mail: [List<Message>]) -> Bool {
   }
 }
 
-fn Site.packet_for(self, to: SiteId, take messages: List<Message>) -> Packet {
+fn Site.packet_for(self, to: SiteId, take messages: List<Message>, pulse: Pulse?) -> Packet {
   proved require to < @site_count() and every message in messages { @replica.knows_all(message) }
 
   prove every message in messages { stops_before(message.turns, to, @replica.turns_known(to)) } by {
@@ -485,6 +525,7 @@ fn Site.packet_for(self, to: SiteId, take messages: List<Message>) -> Packet {
     to,
     frontier: @frontier,
     sightings: @watch.sightings(),
+    pulse,
     spent_turns: List.filled_by(@site_count(), owner => @replica.turns_known(owner)),
     messages,
   }

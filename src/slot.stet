@@ -20,7 +20,7 @@ data Attempt { ballot: Ballot, phase: Phase, tally: Tally }
 pub data Announcement { author: SiteId, decision: Decision }
 
 // The rounds in which a site may lead a revocation, from `first` to `last` inclusive.
-pub data Rounds { first: Size = 0, last: Size = 1 << 56 }
+pub data Rounds { first: Size, last: Size }
 
 // What a site can do without being asked.
 pub type Action = suggest(Command) | pass | revoke(Rounds) | repeat | ask
