@@ -42,7 +42,8 @@
 - A site is held up when a slot has taken 30 heartbeats, all while the site heard a majority. That's
   23 with five or six sites, and 16 with more. Once a majority is held up, the overdue turns are
   revoked whether or not their owner is silent, and `--range` doesn't apply. The owner's peers take
-  that job in turn, for seven heartbeats each.
+  that job in turn, for seven heartbeats each. The more packets a site loses, the more of its
+  shifts it skips.
 - A site that comes back passes any turn that a peer has begun to revoke. If its pass arrives first,
   the turn is drawn as passed, although the timeline has the move to revoke it.
 - A displaced command is proposed again once its site has executed the blank and hears a majority.

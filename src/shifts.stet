@@ -24,6 +24,9 @@ const beats_per_shift = 7
 // Each shift has this many rounds. Its last is for the sites on duty.
 const rounds_per_shift = 1000
 
+// Loss is measured over this many heartbeats.
+const sample_size = 16
+
 // What a site says with each heartbeat.
 pub data Pulse {
   clock: Duration,
@@ -33,7 +36,15 @@ pub data Pulse {
 // This site has to revoke that owner's undecided slots before `end_slot`.
 pub data Duty { owner: SiteId, end_slot: Size, rounds: Rounds }
 
-data Peer { held_before: Size = 0 }
+data Peer {
+  held_before: Size = 0,
+  beats: [Size; sample_size] = [0; sample_size],  // Its latest heartbeats to arrive, as a ring.
+}
+
+// How many of its last `sample_size` heartbeats arrived. Newer ones may still be on their way.
+fn Peer.beats_heard(self, beat: Size) -> Size {
+  @beats.count(each => beat - each <= sample_size + 2)
+}
 
 pub type Shifts {
   site: SiteId,
@@ -56,6 +67,8 @@ pub fn Shifts.hear(edit self, from: SiteId, pulse: Pulse, now: Duration) {
   @lead = max(@lead, pulse.clock - now)
   edit peer = @peers[from]
   peer.held_before = max(peer.held_before, pulse.held_before)
+  beat = pulse.clock / @heartbeat
+  peer.beats[beat % sample_size] = max(peer.beats[beat % sample_size], beat)
 }
 
 // Call this or `forget_progress` at each heartbeat, with how far the site has got.
@@ -71,7 +84,7 @@ pub fn Shifts.forget_progress(edit self) { @frontiers.clear() }
 
 // Call this at each heartbeat. It returns a duty only at the first of a shift.
 pub fn Shifts.advance(edit self, now: Duration) -> Duty? {
-  shift = (now + @lead) / @heartbeat / beats_per_shift
+  shift = @beat(now) / beats_per_shift
   if replace(edit @current, shift) == shift or @peers.size == 1 { return none }
 
   Duty {
@@ -83,8 +96,19 @@ pub fn Shifts.advance(edit self, now: Duration) -> Duty? {
   }
 }
 
+// Roughly how likely a duty is to finish in one shift, which takes four trips. With no loss it's 1.
+// A site does its duty only this often, or on a lossy network each ballot would be overtaken before
+// its retries got through.
+pub fn Shifts.chance_to_finish(self, now: Duration) -> F64 {
+  var heard = @peers.map(peer => peer.beats_heard(@beat(now)))
+  heard[@site] = sample_size
+  (F64(reached_by_majority(heard)) / F64(sample_size)).powi(4)
+}
+
 // For any revocation but a duty.
 pub fn Shifts.ordinary_rounds(self) -> Rounds { Rounds { first: 0, last: @duty_round() - 1 } }
+
+fn Shifts.beat(self, now: Duration) -> Size { (now + @lead) / @heartbeat }
 
 fn Shifts.duty_round(self) -> Size { (@current + 1) * rounds_per_shift }
 

@@ -77,3 +77,24 @@ test "sites whose clocks disagree keep the shifts of the fastest" {
   _ = fast.advance(1h + 1s)
   expect slow.ordinary_rounds() == fast.ordinary_rounds()
 }
+
+// Site 0 of three, at its 40th heartbeat. It has heard these heartbeats of site 1's, and no others.
+fn chance_after(beats: [Int]) -> F64 {
+  var shifts = Shifts(0, 3, heartbeat)
+  for beat in beats {
+    shifts.hear(1, Pulse { clock: heartbeat * beat, held_before: 0 }, 400ms)
+  }
+
+  shifts.chance_to_finish(400ms)
+}
+
+test "a duty is certain if a majority's heartbeats all arrive, however late or out of order" {
+  beats = List.filled_by(each(38, 39, 40, 41), beat => beat)
+  expect chance_after(beats) == 1.0 and chance_after(beats.reversed()) == 1.0
+}
+
+test "a duty is rare if heartbeats are lost, however often the rest are repeated" {
+  odd = List.filled_by(20, index => index * 2 + 1)
+  expect chance_after(odd) == 1.0 / 16.0 and chance_after(odd + odd) == 1.0 / 16.0
+  expect chance_after(List.filled_by(22, beat => beat)) == 0.0
+}

@@ -379,7 +379,7 @@ fn harass(outsiders: [SiteId], site_count: Int, end: Duration, seed: Int) -> Lis
 type UpToSeven = Int where 3 <= it <= 7
 
 // Returns a run whose heartbeat is 50ms, and a bare majority that its faults never touch.
-fn harassed(site_count: UpToSeven, seed: Int) -> (Scenario, List<SiteId>) {
+fn harassed(site_count: UpToSeven, seed: Int, end: Duration) -> (Scenario, List<SiteId>) {
   var rng = random.new(seed), sites = List.filled_by(site_count, id => SiteId(id))
   rng.shuffle(edit sites)
   majority = copy sites[..site_count / 2 + 1]
@@ -394,14 +394,14 @@ fn harassed(site_count: UpToSeven, seed: Int) -> (Scenario, List<SiteId>) {
   }
 
   links[(0, 1)] = 100ms - jitter
-  faults = harass(sites[majority.size..], site_count, end: 7s, seed)
+  faults = harass(sites[majority.size..], site_count, end, seed)
   scenario = Scenario {
     rates: List.filled_by(site_count, id => if majority.has(id) or rng.chance(0.5) {
       3.0
     } else {
       0.0
     }),
-    duration: 7s,
+    duration: end,
     drain: 0s,
     conditions: Conditions { delay: 0s, jitter, loss: 0, duplicates: 10, faults, links },
     range: rng.between(1, 20),
@@ -416,7 +416,7 @@ test "a majority that can always talk waits at most 60 heartbeats, whatever the 
   seed: Int,
 ) {
   set_time_limit(120s)
-  (scenario, majority) = harassed(sites, seed)
+  (scenario, majority) = harassed(sites, seed, end: 7s)
   simulation = run(scenario)
   expect simulation.policy.heartbeat == 50ms
   expect simulation.longest_wait(majority, since: 0s) <= 50ms * 60
@@ -426,6 +426,22 @@ test "a majority that can always talk waits at most 60 heartbeats, whatever the 
   for id in majority {
     expect simulation.regions[id].site.incidents.all(((_, each)) => each is not :displaced(..))
   }
+}
+
+// A ballot needs many retries here, so one that's overtaken in every shift would never finish.
+test "sites on a very lossy network don't keep overtaking each other's ballots" {
+  conditions = Conditions { ..calm.conditions, loss: 80 }
+  scenario = Scenario { ..calm, rates: List.filled(7, Rate(1.0)), drain: 5m, conditions }
+  expect_one_complete_log(run(Scenario { ..scenario, seed: each(1..=3) }))
+}
+
+test "a majority is served during the faults on a lossy network too" (sites: UpToSeven, seed: Int) {
+  set_time_limit(120s)
+  (scenario, majority) = harassed(sites, seed, end: 20s)
+  conditions = Conditions { ..scenario.conditions, loss: 10 }
+  simulation = run(Scenario { ..scenario, duration: 3s, drain: 17s, conditions })
+  expect majority.all(id => simulation.regions[id].is_served())
+  expect broken_rules(simulation.accounts()) == []
 }
 
 test "a run that has caught up by the end of its traffic ends then" {

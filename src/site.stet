@@ -389,6 +389,8 @@ fn Site.revoke_on_duty(edit self, duty: Duty, now: Duration) {
   owner = duty.owner
   start = @first_undecided_turn(owner)
   end = turns_before(duty.end_slot, owner, @site_count())
+  if start >= end or not @coin.chance(@shifts.chance_to_finish(now)) { return }
+
   @replica.act(Turns { owner, start, end }, :revoke(duty.rounds))
 
   first_new = max(start, @progress[owner].revoked)
