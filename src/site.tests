@@ -228,3 +228,56 @@ test "a heartbeat is a quarter of the round trip, and at least 10ms" {
   expect Policy(200ms, 1) == Policy { heartbeat: 50ms, retry: 250ms, patience: 400ms, range: 1 }
   expect Policy(each(0s, 39ms), 1).heartbeat == 10ms
 }
+
+// Site 2 hears its peers and they hear it, so it's never silent, but it gets no news of the log.
+fn Bench.wait_with_one_deaf(edit self, time: Duration) {
+  end = @now + time
+  while @now < end {
+    @now += 10ms
+    for site in 0..3 {
+      var packets = @sites[site].tick(@now)
+      while packets.pop() is some(packet) {
+        if packet.to == 2 {
+          _ = @sites[2].receive(@sites[site].empty_packet_for(2), @now)
+        } else {
+          packets.append(@sites[packet.to].receive(packet, @now))
+        }
+      }
+    }
+  }
+}
+
+// It shows that this site is there, and tells nothing of the log.
+fn Site.empty_packet_for(self, to: SiteId) -> Packet {
+  Packet { ..@packet_for(to, [], none), frontier: 0, spent_turns: [0, 0, 0] }
+}
+
+test "a site that's heard but holds up the rest loses just the turns that they're waiting for" {
+  var bench = Bench()
+  commands = List.filled_by(3, index => Command { origin: 0, number: index + 1 })
+  bench.unplugged = [2]
+  for command in commands { bench.submit(0, command) }
+  bench.wait_with_one_deaf(340ms)
+  expect bench.executed(0) == [jam]
+
+  bench.wait_with_one_deaf(10ms)
+  expect bench.executed(0) == commands and bench.executed(1) == commands
+  bench.wait_with_one_deaf(1s)
+  expect bench.incidents(0) + bench.incidents(1)
+    == [Incident.revoking(Turns { owner: 2, start: 0, end: 2 })]
+}
+
+test "an owner doesn't overtake a ballot of the site on duty until that shift is over" {
+  var bench = Bench()
+
+  // This is the round for duties in the eleventh shift, which ends at 770ms.
+  ballot = Ballot { round: 11 * 1000, leader: 0 }
+  note = Note { author: 0, step: :prepare(ballot) }
+  bench.sites[1].replica.receive(Message { turns: Turns { owner: 2, start: 0, end: 1 }, note })
+  bench.unplugged = [0]
+  bench.submit(2, tea)
+  bench.wait(760ms)
+  expect bench.executed(2).is_empty()
+  bench.wait(200ms)
+  expect bench.executed(2) == [tea]
+}
