@@ -1,13 +1,7 @@
 # Notes
 
 ## Open questions
-- **Should a command that's already in a slot expire on time?** The ticket says that a command expires
-  once it has waited `--expire`, and also that an expired one never executes. Both can't hold for a
-  command in a slot: peers may have voted for it, or executed it, and rule 3 forbids erasing it. So
-  it counts as waiting until its own site knows what the slot holds. It expires if that's a blank,
-  and is otherwise answered late, so a wait can be longer than `--expire`. A site that's cut off for
-  good never finds out, so its command is still waiting even if the drawing shows it as displaced.
-  Would the owner like such commands counted apart, as "timed out, and may still execute"?
+None.
 
 ## Rules that must always hold
 1. A slot holds only a blank, or a command that a client submitted at its owner.
@@ -35,8 +29,8 @@
   a quarter of the slowest round trip, and at least 10ms. One broken link isn't silence.
 - `--link` replaces one pair's `--delay` distance in both directions, so that distance no longer
   counts toward the slowest round trip. A pair can be given only once, even with the same time.
-- The lowest-lettered site that isn't silent does the revoking. It revokes `--range` turns beyond
-  the latest command, and extends that when half are used up. A range that lost packets interrupt is
+- A silent site is revoked by the lowest-lettered one that isn't. That revokes `--range` turns beyond
+  the latest command, and extends them when half are used up. A range that lost packets interrupt is
   finished as a whole. `--range` is at most 1,000,000 for any number of sites, since every revoked
   turn is stored.
 - A site is held up when a slot has taken 30 heartbeats, all while the site heard a majority. That's
@@ -55,6 +49,8 @@
 - A command's time runs from its submission, and a new slot doesn't restart it. It runs out before
   any packet or heartbeat of the same moment. Like `--duration`, `--expire` has to be a whole
   number of microseconds.
+- A command in a slot counts as waiting until its own site knows what the slot holds, even if the
+  drawing shows it as displaced. It may be answered late, and gets no count of its own.
 - A displaced command can expire as soon as its site knows of the blank. The site needn't have
   executed the blank, or hear a majority.
 - Clients arrive at random, at each site's average rate. Faults, links and recorded commands don't

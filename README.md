@@ -70,11 +70,10 @@ waits more than 60 heartbeats,** whatever the other sites and links do. A heartb
 the slowest round trip, jitter included, and at least 10ms. With the default delays, the limit is
 2700ms at three sites and 5100ms at five. With loss or more sites, waits can be longer.
 
-A site that goes silent is revoked ahead of the traffic, so it holds up the others only once. One
-that keeps dropping out may never count as silent, and the site that should revoke may have bad links
-itself. So when a majority has waited too long for some turns, the sites take it in shifts to revoke
-those, even if their owner is heard now and then. While that goes on, most commands may wait for over
-half of the limit.
+A site that goes silent is revoked ahead of the traffic. But one that keeps dropping out may never
+count as silent, and the site that should revoke may have bad links itself. So when a majority has
+waited too long for some turns, the sites take it in shifts to revoke those, even if their owner is
+heard now and then. While that goes on, most commands may wait for over half of the limit.
 
 ## Replaying your own regions
 
@@ -239,7 +238,8 @@ A real deployment would have to see to both.
   rightly as answered, waiting or expired.
 - That outages, delays and losses happen as the options say, and that waits are measured rightly.
 - That a run is said to have caught up whenever it has, and ends then.
-- Reading the `--traffic` file, and that the order of its lines doesn't matter.
+- Reading the `--traffic` file, that no command in it is skipped, and that the order of its lines
+  doesn't matter.
 - That no command is shown as decided later than it executed, and that asking for a table changes
   nothing else.
 - The checks below, the drawing, the timeline, the report, the exit code and the command line.
