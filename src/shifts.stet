@@ -2,12 +2,13 @@
 // or may be left to do the revoking and never do it. So this asks only whether the log is moving.
 //
 // Time is cut into shifts. In each, every site is on duty for a different peer, and revokes any of
-// its turns that a majority has waited too long for. A shift's ballots outrank all earlier ones,
-// and nobody may overtake them until it's over. So a site that can talk to a majority finishes the
-// job in its shift, and one that can't wastes only that shift.
+// that peer's turns that a majority has waited too long for. A shift's ballots outrank all earlier
+// ones, and nobody may overtake them until it's over. So a site that can talk to a majority
+// finishes the job in its shift, and one that can't wastes only that shift. All follow the fastest
+// clock.
 //
-// If a majority can always talk, none of its commands waits more than this many heartbeats. A
-// packet takes at most 2.
+// If a majority can always talk, none of its commands waits more than this many heartbeats, given
+// that no packet is lost, that each takes at most 2, and that the clocks agree.
 // -  5 for the others to hear of the command, and later to say that they're held up.
 // - 37 for the grace, and then a shift for each site outside that majority. One shift may just
 //      have begun, and each outsider but the slot's owner may waste another.
