@@ -2,6 +2,15 @@ import server/scenarios { CommandResult, run_command, write_file }
 import ./helpers { tea }
 import ./protocol { Command }
 
+// How the output ends when no rule was broken.
+const all_held = """
+  held: a slot holds only its owner's command or a blank
+  held: every site agrees on each slot
+  held: nothing executes past an undecided slot
+  held: no command executes twice
+  held: no command is lost
+  """
+
 fn with_tool(scene: fn()) { scenarios.run(main, autostart: false, scene) }
 
 test "a run with an outage is drawn and explained" with scenarios {
@@ -36,11 +45,7 @@ test "a run with an outage is drawn and explained" with scenarios {
         C             3        0      20        0         91ms    737ms        22
 
         Every site had caught up at 2.122s. The network lost 107 of 448 packets.
-        held: a slot holds only its owner's command or a blank
-        held: every site agrees on each slot
-        held: nothing executes past an undecided slot
-        held: no command executes twice
-        held: no command is lost
+        {all_held}
 
         """,
     }
@@ -283,11 +288,7 @@ test "a team's own links and traffic are replayed, with both tables" with scenar
         this run  130ms  168ms  160ms  147ms
 
         Every site had caught up at 3.000s. The network lost 0 of 368 packets.
-        held: a slot holds only its owner's command or a blank
-        held: every site agrees on each slot
-        held: nothing executes past an undecided slot
-        held: no command executes twice
-        held: no command is lost
+        {all_held}
 
         """,
     }
@@ -334,11 +335,7 @@ test "a displaced command is listed with its latest slot" with scenarios {
         this run  424ms  1178ms      -  876ms
 
         Every site had caught up at 2.000s. The network lost 97 of 269 packets.
-        held: a slot holds only its owner's command or a blank
-        held: every site agrees on each slot
-        held: nothing executes past an undecided slot
-        held: no command executes twice
-        held: no command is lost
+        {all_held}
 
         """,
     }
@@ -370,11 +367,7 @@ test "the tables show commands that were never executed, decided or given a slot
 
         Down sites turned away 2 of 6 recorded commands.
         Some sites were still behind at 3.000s. The network lost 163 of 187 packets.
-        held: a slot holds only its owner's command or a blank
-        held: every site agrees on each slot
-        held: nothing executes past an undecided slot
-        held: no command executes twice
-        held: no command is lost
+        {all_held}
 
         """,
     }
@@ -417,11 +410,7 @@ test "recorded and random commands are numbered together" with scenarios {
         this run  121ms      -  131ms   94ms  120ms
 
         Every site had caught up at 1.000s. The network lost 0 of 325 packets.
-        held: a slot holds only its owner's command or a blank
-        held: every site agrees on each slot
-        held: nothing executes past an undecided slot
-        held: no command executes twice
-        held: no command is lost
+        {all_held}
 
         """,
     }
@@ -446,11 +435,7 @@ test "a run with no commands still has both tables" with scenarios {
         this run    -    -
 
         Every site had caught up at 3.000s. The network lost 0 of 0 packets.
-        held: a slot holds only its owner's command or a blank
-        held: every site agrees on each slot
-        held: nothing executes past an undecided slot
-        held: no command executes twice
-        held: no command is lost
+        {all_held}
 
         """,
     }
@@ -516,11 +501,7 @@ test "commands that expire in the queue keep their numbers, and are left out of 
         this run  120ms  430ms   80ms  187ms
 
         Every site had caught up at 4.000s. The network lost 279 of 638 packets.
-        held: a slot holds only its owner's command or a blank
-        held: every site agrees on each slot
-        held: nothing executes past an undecided slot
-        held: no command executes twice
-        held: no command is lost
+        {all_held}
 
         """,
     }
@@ -557,11 +538,7 @@ test "a displaced command that has expired isn't proposed again" with scenarios 
         C             0        0        0       3        0            -        -         3
 
         Every site had caught up at 3.000s. The network lost 183 of 486 packets.
-        held: a slot holds only its owner's command or a blank
-        held: every site agrees on each slot
-        held: nothing executes past an undecided slot
-        held: no command executes twice
-        held: no command is lost
+        {all_held}
 
         """,
     }
@@ -585,11 +562,7 @@ test "a run catches up without answering the clients whose commands expired" wit
           C             0        0        0       0        0            -        -         0
 
           Every site had caught up at 3.000s. The network lost 276 of 460 packets.
-          held: a slot holds only its owner's command or a blank
-          held: every site agrees on each slot
-          held: nothing executes past an undecided slot
-          held: no command executes twice
-          held: no command is lost
+          {all_held}
 
           """,
       }
@@ -615,11 +588,7 @@ test "the time runs at a down site, and up to the last moment of the run" with s
 
         Down sites turned away 1 of 5 recorded commands.
         Some sites were still behind at 4.000s. The network lost 308 of 545 packets.
-        held: a slot holds only its owner's command or a blank
-        held: every site agrees on each slot
-        held: nothing executes past an undecided slot
-        held: no command executes twice
-        held: no command is lost
+        {all_held}
 
         """,
     }
@@ -637,11 +606,7 @@ test "the expired column is there even if it's all zeros" with scenarios {
         C             1        0        0      14        0        211ms    211ms        14
 
         Every site had caught up at 1.679s. The network lost 104 of 326 packets.
-        held: a slot holds only its owner's command or a blank
-        held: every site agrees on each slot
-        held: nothing executes past an undecided slot
-        held: no command executes twice
-        held: no command is lost
+        {all_held}
 
         """,
     }
@@ -751,11 +716,7 @@ test "a recording's lines may end in carriage returns alone" with scenarios {
         C             0        0       0        0            -        -         2
 
         Every site had caught up at 3.000s. The network lost 0 of 462 packets.
-        held: a slot holds only its owner's command or a blank
-        held: every site agrees on each slot
-        held: nothing executes past an undecided slot
-        held: no command executes twice
-        held: no command is lost
+        {all_held}
 
         """,
     }
@@ -796,11 +757,7 @@ test "--cut may name all but one site, and --down may name them all" with scenar
 
         Down sites turned away 1 of 3 recorded commands.
         Every site had caught up at 3.000s. The network lost 29 of 601 packets.
-        held: a slot holds only its owner's command or a blank
-        held: every site agrees on each slot
-        held: nothing executes past an undecided slot
-        held: no command executes twice
-        held: no command is lost
+        {all_held}
 
         """,
     }
