@@ -763,3 +763,228 @@ test "--cut may name all but one site, and --down may name them all" with scenar
     }
   })
 }
+
+test "a shift revokes just the overdue turn of a site that keeps dropping out" with scenarios {
+  with_tool(() => {
+    cuts = List.filled_by(7, index => "--cut C@{320 + index * 450}ms..{470 + index * 450}ms")
+    expect run_command("--rates 3,1,0 --duration 3s --seed 1 {cuts.join(" ")}") == CommandResult {
+      stdout: """
+        slot 0   3   6   9   12  15  18  21  24  27
+        A    A1  A2  A3  A4  A5  A6  A7  A8  A9  A10
+        B    B1  B2  ·   ·   ·   ·   B3  ·   ·
+        C    ░░░░·   ·   ·   ·   ·   ·   ·   ·
+
+        Read down each column, and then across.
+        A1 committed   · passed   ░░░ revoked   A1*░ kept by a revocation   (A1) displaced   ? undecided
+
+          0.320s  cut off: C
+          0.470s  reconnected: C
+          0.770s  cut off: C
+          0.920s  reconnected: C
+          1.220s  cut off: C
+          1.370s  reconnected: C
+          1.670s  cut off: C
+          1.820s  reconnected: C
+          2.120s  cut off: C
+          2.205s  A moves to revoke C's slot 2
+          2.270s  reconnected: C
+          2.570s  cut off: C
+          2.720s  reconnected: C
+          3.020s  cut off: C
+          3.170s  reconnected: C
+
+        site  submitted  waiting  passed  revoked  median wait  longest  executed
+        A            10        0       0        0        402ms   1704ms        13
+        B             3        0       6        0         85ms   1276ms        13
+        C             0        0       8        1            -        -        13
+
+        Every site had caught up at 3.714s. The network lost 159 of 618 packets.
+        {all_held}
+
+        """,
+    }
+  })
+}
+
+test "on a lossy network, the timeline has moves to revoke that came to nothing" with scenarios {
+  with_tool(() => {
+    arguments = "--rates 4,2,1 --duration 2s --loss 50 --duplicates 20 --seed 20"
+    expect run_command(arguments) == CommandResult {
+      stdout: """
+        slot 0  3  6  9  12 15
+        A    ·  A1 A2 ·  A3 A4
+        B    B1 ·  B2 B3 ·  B4
+        C    C1 ·  ·  ·  ·
+
+        Read down each column, and then across.
+        A1 committed   · passed   ░░░ revoked   A1*░ kept by a revocation   (A1) displaced   ? undecided
+
+          2.235s  C moves to revoke B's slots from 4 to 7
+          2.520s  A moves to revoke B's slots from 4 to 13
+
+        site  submitted  waiting  passed  revoked  median wait  longest  executed
+        A             4        0       2        0       1630ms   2201ms         9
+        B             4        0       2        0        718ms    861ms         9
+        C             1        0       4        0        577ms    577ms         9
+
+        Every site had caught up at 3.488s. The network lost 279 of 563 packets.
+        {all_held}
+
+        """,
+    }
+  })
+}
+
+test "a site that's only partly reconnected proposes its displaced command again" with scenarios {
+  with_tool(() => {
+    arguments = "--rates 4,2,2 --duration 2.5s --cut B@500ms..1.4s --cut A:B@1s.."
+    expect run_command(arguments) == CommandResult {
+      stdout: """
+        slot 0    3    6    9    12   15   18   21   24   27   30   33   36   39   42   45   48   51
+        A    A1   ·    A2   A3   A4   A5   ·    ·    ·    ·    ·    ·    A6   A7   A8   A9   A10  ·
+        B    ·    B1   (B2)░░░░░░░░░░░░░░░░░░░░░░░░░░░░░░░░░░░░B3   B2   ·    ·    ·    ·    B4   B5
+        C    C1   C2   C3   ·    ·    ·    ·    ·    ·    ·    ·    ·    ·    ·    ·    ·    ·
+
+        Read down each column, and then across.
+        A1 committed   · passed   ░░░ revoked   A1*░ kept by a revocation   (A1) displaced   ? undecided
+
+          0.500s  cut off: B
+          0.923s  A moves to revoke B's slots from 7 to 28
+          1.000s  link cut: A to B
+          1.400s  partly reconnected: B
+          1.594s  B2 lost slot 7, and is proposed again in slot 34
+
+        site  submitted  waiting  passed  revoked  median wait  longest  executed
+        A            10        0       8        0        406ms    481ms        18
+        B             5        0       5        8        492ms   1465ms        18
+        C             3        0      14        0        115ms    372ms        18
+
+        Every site had caught up at 3.098s. The network lost 201 of 554 packets.
+        {all_held}
+
+        """,
+    }
+  })
+}
+
+test "two sites are revoked at once, until their revoker loses its majority" with scenarios {
+  with_tool(() => {
+    arguments =
+      "--rates 3,3,2,2,0 --duration 2s --drain 1s --range 2 --cut AB@400ms.. --down E@1.6s.."
+    expect run_command(arguments) == CommandResult {
+      stdout: """
+        slot 0    5    10   15   20
+        A    A1   ░░░░░(A2)░░░░░░░░░░░
+        B    B1   (B2)░(B3)░░░░░░░░░░░
+        C    C1   C2   C3   ?
+        D    D1   D2   ?    ?
+        E    ·    ·    ?    ?
+
+        Read down each column, and then across.
+        A1 committed   · passed   ░░░ revoked   A1*░ kept by a revocation   (A1) displaced   ? undecided
+
+          0.400s  cut off: A, B
+          1.170s  C moves to revoke A's slots from 5 to 20
+          1.170s  C moves to revoke B's slots from 6 to 21
+          1.600s  down: E
+
+        site  submitted  waiting  passed  revoked  median wait  longest  executed
+        A             5        4       0        4        170ms    170ms         3
+        B             6        5       0        4        139ms    139ms         3
+        C             3        0       0        0        527ms   1144ms         7
+        D             2        0       0        0       1019ms   1019ms         7
+        E             0        0       2        0            -        -         7
+
+        Some sites were still behind at 3.000s. The network lost 430 of 771 packets.
+        {all_held}
+
+        """,
+    }
+  })
+}
+
+test "the last use of a repeated option counts" with scenarios {
+  with_tool(() => {
+    arguments = "--rates 9,9,9,9 --seed 3 --rates 2,1 --seed 7 --duration 2s"
+    expect run_command(arguments) == CommandResult {
+      stdout: """
+        slot 0  2  4  6  8
+        A    A1 A2 A3 A4 A5
+        B    ·  B1 B2 B3
+
+        Read down each column, and then across.
+        A1 committed   · passed   ░░░ revoked   A1*░ kept by a revocation   (A1) displaced   ? undecided
+
+        site  submitted  waiting  passed  revoked  median wait  longest  executed
+        A             5        0       0        0         89ms     95ms         8
+        B             3        0       1        0         90ms     90ms         8
+
+        Every site had caught up at 2.133s. The network lost 0 of 196 packets.
+        {all_held}
+
+        """,
+    }
+  })
+}
+
+test "of two stale commands in slots, the kept one is answered and the other expires"
+    with scenarios {
+  with_tool(() => {
+    setup = "--rates 0,0,0 --jitter 0s --cut B@300ms..2s --expire 500ms --commands"
+    expect run_recording("251ms B\n351ms B\n", setup) == CommandResult {
+      stdout: """
+        slot 0    3    6    9    12   15   18   21   24
+        A    ·    ·    ?    ?    ?    ?    ?    ?    ?
+        B    B1*░░(B2)░░░░░░░░░░░░░░░░░░░░░░░░░░░░░░░░░░░░
+        C    ·    ?    ?    ?    ?    ?    ?    ?
+
+        Read down each column, and then across.
+        A1 committed   · passed   ░░░ revoked   A1*░ kept by a revocation   (A1) displaced   ? undecided
+
+          0.300s  cut off: B
+          0.707s  A moves to revoke B's slots from 1 to 25
+          2.000s  reconnected: B
+
+        command  submitted  slot  decided     wait  held by
+        B1          0.251s     1   1882ms   1882ms        -
+        B2          0.351s     4        -  expired        -
+
+        site  submitted  waiting  expired  passed  revoked  median wait  longest  executed
+        A             0        0        0       2        0            -        -         1
+        B             2        0        1       0        8       1882ms   1882ms         1
+        C             0        0        0       1        0            -        -         1
+
+        Every site had caught up at 3.000s. The network lost 180 of 476 packets.
+        {all_held}
+
+        """,
+    }
+  })
+}
+
+test "a run ends at the moment when its last command expires" with scenarios {
+  with_tool(() => {
+    setup = "--rates 0,0,0 --jitter 0s --duration 2s --cut B@300ms.. --expire 2s"
+    expect run_recording("1.003s B\n", "{setup} --commands --summary") == CommandResult {
+      stdout: """
+        command  submitted  slot  decided     wait  held by
+        B1          1.003s     -        -  expired        -
+
+        site  submitted  waiting  expired  passed  revoked  median wait  longest  executed
+        A             0        0        0       0        0            -        -         0
+        B             1        0        1       0        8            -        -         0
+        C             0        0        0       0        0            -        -         0
+
+        Every site had caught up at 3.003s. The network lost 277 of 462 packets.
+        {all_held}
+
+        """,
+    }
+  })
+}
+
+test "a mistake in the options is named before one in the recording" with scenarios {
+  with_tool(() => {
+    expect_mistake(run_recording("soon A\n", "--down D@1s..2s"), "a fault names a site")
+  })
+}
