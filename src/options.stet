@@ -6,7 +6,7 @@ import ./faults { Failure, Fault, Period }
 import ./names { max_sites, parse_site, parse_sites }
 import ./network { Conditions, Pair, Percent, Span, pair_of }
 import ./protocol { SiteId }
-import ./simulation { Rate, Scenario, Timeout }
+import ./scenario { Rate, Scenario, Timeout }
 import ./traffic { Arrival }
 
 // Simulates sites that take turns at one log under the Mencius protocol, and draws the log.

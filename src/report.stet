@@ -6,7 +6,8 @@ import ./leaders { mean, waits_under }
 import ./names { command_name, site_name }
 import ./protocol { SiteCount, SiteId }
 import ./rotation { owner_of, slot_number }
-import ./simulation { Scenario, Simulation }
+import ./scenario { Scenario }
+import ./simulation { Simulation }
 import ./site { Incident }
 import ./stories { stories }
 

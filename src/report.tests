@@ -2,6 +2,7 @@ import random
 import ./faults { Fault, Period }
 import ./names { parse_sites }
 import ./network { Conditions }
+import ./scenario { Rate }
 
 const sites: List<SiteId> = [0, 1, 2, 3]
 
@@ -43,7 +44,7 @@ test "the timeline says that a site or a link is back just when it is" (seed: In
   all = crowded_faults(seed)
   cuts = all.filter(fault => fault.failure is not :down(_))
   conditions = Conditions { delay: 200ms, jitter: 0s, loss: 0, duplicates: 0, faults: all }
-  rates = List.filled(4, simulation.Rate(0.0))
+  rates = List.filled(4, Rate(0.0))
   scenario = Scenario { rates, duration: 6s, drain: 0s, conditions, range: 1, seed }
   lines = timeline(simulation.run(scenario)).lines().map(line => "{line.trim()}")
 

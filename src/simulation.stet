@@ -2,30 +2,13 @@
 import random
 import ./faults { is_down }
 import ./history { Account }
-import ./network { Conditions, Network, Span }
+import ./network { Network }
 import ./proofs/cluster { is_authentic, is_cluster, stays_a_cluster }
 import ./protocol { Command, SiteId }
 import ./replica { Replica, execution_is_final }
-import ./site { Packet, Policy, RangeSize, Site }
+import ./scenario { Scenario }
+import ./site { Packet, Policy, Site }
 import ./traffic { Arrival }
-
-// Commands per second. The clock counts microseconds.
-pub type Rate = F64 where 0.0 <= it <= 1_000_000.0, "has to be from 0 to 1,000,000"
-
-pub type Timeout = Duration where it > 0s, "has to be more than zero"
-
-pub data Scenario {
-  rates: List<Rate>,  // One for each site.
-  duration: Span,     // How long clients submit commands.
-  drain: Span,        // How much longer the sites then get to finish.
-  conditions: Conditions,
-  range: RangeSize,
-  seed: Int,
-  recorded: List<Arrival> = [],  // Commands besides the random ones, in any order.
-  timeout: Timeout? = none,      // How long a client waits for its answer.
-}
-  where not rates.is_empty()
-    and recorded.all(arrival => arrival.site < rates.size and arrival.at < duration)
 
 // A command's story, as the client that submitted it saw it.
 pub data Request {
@@ -139,8 +122,8 @@ spec fn is_honest(regions: [Region], packet: Packet) -> Bool {
   every message in packet.messages { is_authentic(replicas_in(regions), message) }
 }
 
-spec fn Scenario.turns_away(self, arrival: Arrival) -> Bool {
-  is_down(@conditions.faults, arrival.site, arrival.at)
+spec fn turns_away(scenario: Scenario, arrival: Arrival) -> Bool {
+  is_down(scenario.conditions.faults, arrival.site, arrival.at)
 }
 
 // How many recorded commands were submitted at this arrival's site and time.
@@ -168,10 +151,10 @@ spec fn Simulation.replays_one_more(self, before: Simulation, site: SiteId, at: 
 // Runs until the traffic has ended and every site has caught up, or until the time runs out.
 pub fn run(scenario: Scenario) -> Simulation {
   // Each recorded command is submitted once, at its site and time, or is counted as turned away.
-  claim result.turned_away == scenario.recorded.count(arrival => scenario.turns_away(arrival))
+  claim result.turned_away == scenario.recorded.count(arrival => turns_away(scenario, arrival))
   claim every arrival: Arrival {
     result.replayed(arrival)
-      == if scenario.turns_away(arrival) { 0 } else { scenario.recorded.count_of(arrival) }
+      == if turns_away(scenario, arrival) { 0 } else { scenario.recorded.count_of(arrival) }
   }
 
   var simulation = Simulation(scenario)
@@ -179,10 +162,10 @@ pub fn run(scenario: Scenario) -> Simulation {
   for done, next in arrivals {
     invariant identical(simulation.scenario, scenario)
     invariant simulation.turned_away
-      == arrivals[..done].count(arrival => scenario.turns_away(arrival))
+      == arrivals[..done].count(arrival => turns_away(scenario, arrival))
     invariant every arrival: Arrival {
       simulation.replayed(arrival)
-        == if scenario.turns_away(arrival) { 0 } else { arrivals[..done].count_of(arrival) }
+        == if turns_away(scenario, arrival) { 0 } else { arrivals[..done].count_of(arrival) }
     }
 
     simulation.replay(next)

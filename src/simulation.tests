@@ -1,15 +1,8 @@
 import ./faults { Failure, Fault, Period }
 import ./history { broken_rules }
+import ./network { Conditions, Span }
 import ./protocol { Entry }
-
-const calm = Scenario {
-  rates: [10.0, 3.0, 0.0],
-  duration: 2s,
-  drain: 60s,
-  conditions: Conditions { delay: 40ms, jitter: 0s, loss: 0, duplicates: 0 },
-  range: 8,
-  seed: 1,
-}
+import ./scenario { Rate, Timeout, calm, with_random_links, with_random_recording }
 
 // Each command that was submitted is in exactly one of its own site's slots, at every site.
 fn expect_one_complete_log(simulation: Simulation) {
@@ -114,21 +107,9 @@ test "every command executes once, whatever outages come and go" (
   }))
 }
 
-// Most pairs get their own delay, which may be zero, or longer than a detour through a third site.
-fn Scenario.with_random_links(self) -> Scenario {
-  var rng = random.stream(@seed, 100), links = Map<network.Pair, Span>()
-  for to in 0..@rates.size {
-    for from in 0..to {
-      if rng.chance(0.7) { links[(from, to)] = rng.below(5) * 30ms }
-    }
-  }
-
-  Scenario { ..self, conditions: Conditions { ..@conditions, links } }
-}
-
 test "every command executes once, however uneven the links are" (sites: Several, seed: Int) {
   stormy = with_faults(List.filled(sites, Rate(4.0)), random_faults(sites, seed), seed)
-  expect_one_complete_log(run(stormy.with_random_links()))
+  expect_one_complete_log(run(with_random_links(stormy)))
 }
 
 test "a run that's stopped in a storm breaks no rule, and has caught up only if all is executed" (
@@ -251,7 +232,9 @@ test "a moment's outage during a revocation doesn't slow the rest of the run" {
 
 // A command waits at most for a peer that suggests just before hearing of it: one trip there, a
 // round trip for that peer's votes, and one trip back.
-fn Scenario.longest_fair_wait(self) -> Duration { @conditions.slowest_round_trip(@rates.size) * 2 }
+fn longest_fair_wait(scenario: Scenario) -> Duration {
+  scenario.conditions.slowest_round_trip(scenario.rates.size) * 2
+}
 
 test "a site that missed all of a revocation learns the whole range from its peers" {
   faults = [during(:down([1]), 1s, none), during(:cut([0], [4]), 1s, 3s)]
@@ -282,7 +265,7 @@ test "once the outages are over, a site that's gone for good holds up nobody" (
   gone = seed.floor_mod(sites)
   scenario = steady(sites, random_faults(sites, seed) + [for_good(:down([gone]))], seed)
   others = List.filled_by(sites, id => SiteId(id)).filter(id => id != gone)
-  expect run(scenario).longest_wait(others, since: 7s) <= scenario.longest_fair_wait()
+  expect run(scenario).longest_wait(others, since: 7s) <= longest_fair_wait(scenario)
 }
 
 test "a busy site that reaches only one peer doesn't use up range after range" {
@@ -311,7 +294,7 @@ test "a site with no majority costs the others no time and no slots, whoever sti
   simulation = run(scenario)
   expect simulation.accounts().map(account => account.hears_majority)
     == List.filled_by(5, id => majority.has(id))
-  expect simulation.longest_wait(majority, since: 6s) <= scenario.longest_fair_wait()
+  expect simulation.longest_wait(majority, since: 6s) <= longest_fair_wait(scenario)
 
   // Each command takes one round of slots at most.
   submitted = simulation.regions.sum(region => region.requests.size)
@@ -459,22 +442,6 @@ test "a run ends at the first moment when its traffic is over and it has caught 
   }
 }
 
-// The times are coarse and unsorted, so commands often share one, or meet the edge of a fault.
-fn Scenario.with_random_recording(self) -> Scenario {
-  var rng = random.stream(@seed, 101), times: List<Duration> = [0s, 1s, @duration - 1us]
-  for fault in @conditions.faults {
-    times.push(fault.period.start)
-    if fault.period.end is some(end) and end < @duration { times.push(end) }
-  }
-
-  recorded = List.filled_by(rng.below(20), _ => Arrival {
-    at: times[rng.below(times.size)],
-    site: rng.below(@rates.size),
-  })
-
-  Scenario { ..self, recorded }
-}
-
 fn Region.submission_times(self) -> List<Duration> { @requests.map(request => request.submitted) }
 
 test "each recorded command joins the same random ones once, or is counted as turned away" (
@@ -482,7 +449,7 @@ test "each recorded command joins the same random ones once, or is counted as tu
   seed: Int,
 ) {
   stormy = with_faults(List.filled(sites, Rate(3.0)), random_faults(sites, seed), seed)
-  scenario = stormy.with_random_recording()
+  scenario = with_random_recording(stormy)
   (random_only, mixed) = (run(stormy), run(scenario))
   expect_one_complete_log(mixed)
 
@@ -498,7 +465,7 @@ test "each recorded command joins the same random ones once, or is counted as tu
 
 test "the order of a recording doesn't change the run" (sites: Several, seed: Int) {
   stormy = with_faults(List.filled(sites, Rate(3.0)), random_faults(sites, seed), seed)
-  scenario = stormy.with_random_recording()
+  scenario = with_random_recording(stormy)
   var rng = random.new(seed), recorded = scenario.recorded
   rng.shuffle(edit recorded)
   (first, second) = (run(scenario), run(Scenario { ..scenario, recorded }))
@@ -544,7 +511,7 @@ test "a decision is timed by the event after which its site first knew it" (
   seed: Int,
 ) {
   faults = if sites == 1 { [] } else { random_faults(sites, seed) }
-  scenario = with_faults(List.filled(sites, Rate(3.0)), faults, seed).with_random_links()
+  scenario = with_random_links(with_faults(List.filled(sites, Rate(3.0)), faults, seed))
   (simulation, times) = watch_decisions(scenario, 1s + seed.floor_mod(20) * 100ms)
   expect simulation.regions.map(region => region.decision_times()) == times
 }
@@ -587,7 +554,7 @@ test "a command that's in a slot when its time runs out is answered late" {
 fn impatient(sites: Several, seed: Int) -> Scenario {
   stormy = with_faults(List.filled(sites, Rate(4.0)), random_faults(sites, seed), seed)
   var rng = random.stream(seed, 102)
-  Scenario { ..stormy.with_random_recording(), timeout: rng.between(1, 60) * 20ms }
+  Scenario { ..with_random_recording(stormy), timeout: rng.between(1, 60) * 20ms }
 }
 
 // A slow model of the ticket's words, and of the exception for a slot that may hold the command.

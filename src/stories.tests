@@ -1,7 +1,7 @@
 import random
 import ./faults { Fault, Period }
 import ./network { Conditions, Span, pair_of }
-import ./simulation { Rate, Scenario }
+import ./scenario { Rate, Scenario }
 import ./traffic { Arrival }
 
 test holders {

@@ -1,0 +1,40 @@
+// Scenarios for the tests that run a whole cluster.
+import random
+
+pub const calm = Scenario {
+  rates: [10.0, 3.0, 0.0],
+  duration: 2s,
+  drain: 60s,
+  conditions: Conditions { delay: 40ms, jitter: 0s, loss: 0, duplicates: 0 },
+  range: 8,
+  seed: 1,
+}
+
+// Most pairs get their own delay, which may be zero, or longer than a detour through a third site.
+pub fn with_random_links(scenario: Scenario) -> Scenario {
+  var rng = random.stream(scenario.seed, 100), links = Map<network.Pair, Span>()
+  for to in 0..scenario.rates.size {
+    for from in 0..to {
+      if rng.chance(0.7) { links[(from, to)] = rng.below(5) * 30ms }
+    }
+  }
+
+  Scenario { ..scenario, conditions: Conditions { ..scenario.conditions, links } }
+}
+
+// The times are coarse and unsorted, so commands often share one, or meet the edge of a fault.
+pub fn with_random_recording(scenario: Scenario) -> Scenario {
+  var rng = random.stream(scenario.seed, 101)
+  var times: List<Duration> = [0s, 1s, scenario.duration - 1us]
+  for fault in scenario.conditions.faults {
+    times.push(fault.period.start)
+    if fault.period.end is some(end) and end < scenario.duration { times.push(end) }
+  }
+
+  recorded = List.filled_by(rng.below(20), _ => Arrival {
+    at: times[rng.below(times.size)],
+    site: rng.below(scenario.rates.size),
+  })
+
+  Scenario { ..scenario, recorded }
+}
