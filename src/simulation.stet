@@ -5,65 +5,11 @@ import ./history { Account }
 import ./network { Network }
 import ./proofs/cluster { is_authentic, is_cluster, stays_a_cluster }
 import ./protocol { Command, SiteId }
-import ./replica { Replica, execution_is_final }
+import ./region { Region }
+import ./replica { Replica }
 import ./scenario { Scenario }
-import ./site { Packet, Policy, Site }
+import ./site { Packet, Policy }
 import ./traffic { Arrival }
-
-// A command's story, as the client that submitted it saw it.
-pub data Request {
-  submitted: Duration,
-  is_recorded: Bool,
-  latency: Duration? = none,
-  is_abandoned: Bool = false,  // Its time ran out with no answer. One may still come.
-}
-
-fn Request.is_awaited(self) -> Bool { @latency is none and not @is_abandoned }
-
-// A site, with its clients.
-pub type Region {
-  pub readonly site: Site,
-  pub readonly requests: List<Request> = [],  // Command n is at index n - 1.
-  traffic: random.Rng,
-  next_arrival: F64 = 0.0,          // In seconds, so that rounding doesn't add up.
-  reported: Size = 0,               // How many executed commands its clients have been told of.
-  awaited: Size = 0,                // How many of its clients still expect an answer.
-  learned_at: List<Duration> = [],  // A time for each slot in its replica's `learned`.
-}
-  // The site has been given each of its clients' commands once, and no others.
-  claim every command: Command {
-    @site.submitted.count_of(command) == if @was_submitted(command) { 1 } else { 0 }
-  }
-  claim @site.has_proposed_all()
-
-  // A request has an answer just if its command is among those that have been reported.
-  claim @reported <= @site.replica.executor.executed.size
-  claim every command: Command {
-    if command.origin == @site.replica.site {
-      @site.replica.executor.executed[..@reported].has(command) == is_answered(@requests, command)
-    }
-  }
-  claim @awaited == @requests.count(request => request.is_awaited())
-
-  // The site has abandoned just the commands whose clients gave up.
-  claim every command: Command {
-    @site.abandoned.has(command)
-      == (@was_submitted(command) and @requests[command.number - 1].is_abandoned)
-  }
-
-spec fn is_answered(requests: [Request], command: Command) -> Bool {
-  requests.get(command.number - 1)?.latency is not none
-}
-
-// One of this region's clients submitted the command.
-pub spec fn Region.was_submitted(self, command: Command) -> Bool {
-  command.origin == @site.replica.site and 1 <= command.number <= @requests.size
-}
-
-// How many recorded commands were submitted here at this time.
-spec fn Region.replayed_at(self, at: Duration) -> Int {
-  @requests.count(request => request.is_recorded and request.submitted == at)
-}
 
 type Event = arrival(SiteId) | recorded(SiteId) | tick(SiteId) | delivery(Packet) | timeout(Command)
 
@@ -85,9 +31,7 @@ pub type Simulation {
   claim is_cluster(replicas_in(@regions))
   claim every appointment in @agenda.items() { may_happen(@regions, appointment.event) }
   claim every appointment in @agenda.items() { appointment.event is not :recorded(_) }
-  claim every region in @regions {
-    region.reported == region.site.replica.executor.executed.size
-  }
+  claim every region in @regions { region.has_reported_all() }
 
   claim every method { identical(@scenario, old @scenario) }
 
@@ -197,9 +141,8 @@ fn Simulation.new(scenario: Scenario) -> Simulation {
   policy = Policy(scenario.conditions.slowest_round_trip(site_count), scenario.range)
 
   // Each region has its own random numbers, so that faults don't change what clients submit.
-  regions = List.filled_by(site_count, id => Region {
-    site: Site(id, site_count, policy),
-    traffic: random.stream(scenario.seed, id + 1),
+  regions = List.filled_by(site_count, id => {
+    Region(id, site_count, policy, random.stream(scenario.seed, id + 1))
   })
 
   network = Network(scenario.conditions, random.stream(scenario.seed, 0))
@@ -216,7 +159,9 @@ fn Simulation.new(scenario: Scenario) -> Simulation {
 // any site is waiting for. It asks the clients, since a site that lost a command wouldn't know.
 pub fn Simulation.is_settled(self) -> Bool {
   frontier = @regions.map(region => region.site.frontier).max() else panic("there's a site")
-  @regions.all(region => region.awaited == 0 and region.site.replica.next_slot() >= frontier)
+  @regions.all(
+    region => region.has_nobody_waiting() and region.site.replica.next_slot() >= frontier
+  )
 }
 
 pub fn Simulation.replicas(self) -> List<read Replica> {
@@ -295,19 +240,14 @@ fn Simulation.handle(edit self, event: Event) {
   packets = match event {
     :arrival(_) => region.submit(@now, is_recorded: false)
     :recorded(_) => region.submit(@now, is_recorded: true)
-    :tick(_) => region.site.tick(@now)
-    :delivery(packet) => region.site.receive(packet, @now)
+    :tick(_) => region.tick(@now)
+    :delivery(packet) => region.receive(packet, @now)
     :timeout(command) => {
       region.give_up(command)
       []
     }
   }
 
-  region.learned_at.grow_to(region.site.replica.learned.size, @now)
-
-  // Its clients' earlier answers still stand.
-  proof execution_is_final(before[id], region.site.replica)
-  region.answer_clients(@now)
   prove region.site.leaves_abandoned((old @regions)[id].site)
   prove every at: Duration {
     region.replayed_at(at)
@@ -339,16 +279,10 @@ fn Simulation.schedule(edit self, at: Duration, take event: Event) {
   @scheduled += 1
 }
 
-// Clients arrive independently of each other, so there are bursts and lulls.
 fn Simulation.schedule_arrival(edit self, id: SiteId) {
   claim every site, region in old @regions { @regions[site].requests == region.requests }
 
-  rate = @scenario.rates[id]
-  if rate == 0.0 { return }
-
-  edit region = @regions[id]
-  region.next_arrival -= (1.0 - region.traffic.float()).ln() / rate
-  if Duration.from_float_seconds(region.next_arrival) is some(at) and at < @scenario.duration {
+  if @regions[id].draw_arrival(@scenario.rates[id]) is some(at) and at < @scenario.duration {
     @schedule(at, :arrival(id))
   }
 }
@@ -360,74 +294,3 @@ fn Simulation.schedule_timeout(edit self, id: SiteId) {
 }
 
 fn is_sooner(a: Appointment, b: Appointment) -> Bool { (a.at, a.order) < (b.at, b.order) }
-
-// How long each of its answered commands waited.
-pub fn Region.waits(self) -> List<Duration> { @requests.filter_map(request => request.latency) }
-
-// When its site learned each slot's decision, up to the last slot that it knows to be decided.
-pub fn Region.decision_times(self) -> List<Duration?> {
-  var times = List<Duration?>()
-  for index, slot in @site.replica.learned {
-    times.grow_to(slot + 1, none)
-    times[slot] = @learned_at[index]
-  }
-
-  times
-}
-
-fn Region.submit(edit self, now: Duration, is_recorded: Bool) -> List<Packet> {
-  claim every at: Duration {
-    @replayed_at(at) == (old self).replayed_at(at) + if is_recorded and at == now { 1 } else { 0 }
-  }
-
-  @requests.push(Request { submitted: now, is_recorded })
-  @awaited += 1
-  packets = @site.submit(Command { origin: @site.id(), number: @requests.size }, now)
-
-  // What has been reported is still the start of what has executed.
-  proof execution_is_final(old @site.replica, @site.replica)
-  packets
-}
-
-// A client's time has run out, unless it has its answer.
-fn Region.give_up(edit self, command: Command) {
-  proved require command.origin == @site.replica.site
-  claim every at: Duration { @replayed_at(at) == (old self).replayed_at(at) }
-
-  edit request = @requests[command.number - 1]
-  if not request.is_awaited() { return }
-
-  request.is_abandoned = true
-  @awaited -= 1
-  @site.abandon(command)
-}
-
-// A client has its answer when its own site executes its command.
-fn Region.answer_clients(edit self, now: Duration) {
-  claim identical(@site, old @site) and @reported == @site.replica.executor.executed.size
-  claim every at: Duration { @replayed_at(at) == (old self).replayed_at(at) }
-
-  executed = @site.replica.executor.executed
-  for index in @reported..executed.size {
-    invariant @requests.size == old @requests.size
-    invariant every at, request in @requests {
-      request.is_abandoned == (old @requests)[at].is_abandoned
-    }
-
-    invariant @awaited == @requests.count(request => request.is_awaited())
-    invariant every command: Command {
-      if command.origin == @site.replica.site {
-        executed[..index].has(command) == is_answered(@requests, command)
-      }
-    }
-
-    command = executed[index]
-    prove not executed[..index].has(command)
-    if command.origin != @site.id() { continue }
-    edit request = @requests[command.number - 1]
-    if request.is_awaited() { @awaited -= 1 }
-    request.latency = now - request.submitted
-  }
-
-  @reported = executed.size
-}

@@ -1,8 +1,9 @@
 // Why each command waited, as its own site knew it.
 import ./protocol { Command }
+import ./region { Region }
 import ./replica { Replica }
 import ./rotation { slot_number }
-import ./simulation { Region, Simulation }
+import ./simulation { Simulation }
 
 pub data Story {
   command: Command,

@@ -3,7 +3,7 @@ import ./cluster { Cluster, sites_agree, sites_execute_alike, slot_belongs_to_ow
 import /src/protocol { Command, SiteId }
 import /src/replica { executed_is_decided }
 import /src/rotation { Turn, slot_is_dealt_back }
-import /src/simulation { Region, Simulation, replicas_in }
+import /src/simulation { Simulation, replicas_in }
 import /src/site { Site, own_slot }
 
 // A run's sites are a cluster, so every proof in cluster.stet is about them too.
