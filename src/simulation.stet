@@ -1,5 +1,6 @@
 // Runs a cluster on the simulated network, in simulated time. A scenario always has the same run.
 import random
+import ./agenda { Agenda, Event }
 import ./faults { is_down }
 import ./history { Account }
 import ./network { Network }
@@ -11,12 +12,6 @@ import ./scenario { Scenario }
 import ./site { Packet, Policy }
 import ./traffic { Arrival }
 
-type Event = arrival(SiteId) | recorded(SiteId) | tick(SiteId) | delivery(Packet) | timeout(Command)
-
-// Of the events that are due at the same time, timeouts come first. The rest happen in the order
-// that they were scheduled.
-data Appointment { at: Duration, order: Size, event: Event }
-
 pub type Simulation {
   pub readonly scenario: Scenario,
   pub readonly regions: List<Region>,
@@ -24,20 +19,20 @@ pub type Simulation {
   pub readonly now: Duration = 0s,
   pub readonly turned_away: Size = 0,  // How many recorded commands found their site down.
   policy: Policy,
-  agenda: Heap<Appointment> = Heap(),
-  scheduled: Size = 0,
+  agenda: Agenda = Agenda(),
 }
   // The sites have heard only what was said, so all that's proved of a cluster holds for them.
   claim is_cluster(replicas_in(@regions))
-  claim every appointment in @agenda.items() { may_happen(@regions, appointment.event) }
-  claim every appointment in @agenda.items() { appointment.event is not :recorded(_) }
+  claim every appointment in @agenda.appointments.items() {
+    may_happen(@regions, appointment.event)
+  }
   claim every region in @regions { region.has_reported_all() }
 
   claim every method { identical(@scenario, old @scenario) }
 
   // With no timeout, no command is abandoned.
   claim if @scenario.timeout is none {
-    (every appointment in @agenda.items() { appointment.event is not :timeout(_) })
+    (every appointment in @agenda.appointments.items() { appointment.event is not :timeout(_) })
       and every region in @regions { region.site.abandoned.is_empty() }
   }
 
@@ -115,24 +110,7 @@ pub fn run(scenario: Scenario) -> Simulation {
     simulation.replay(next)
   }
 
-  deadline = scenario.duration + scenario.drain
-  spec after_replay = simulation
-  loop {
-    invariant simulation.replays_as(after_replay)
-
-    next = simulation.take_next()
-    if next.at >= scenario.duration and simulation.is_settled() {
-      simulation.now = max(simulation.now, scenario.duration)
-      break
-    }
-
-    simulation.now = min(next.at, deadline)
-
-    // Time can still run out at the last moment, when nothing else happens.
-    if next.at > deadline or (next.at == deadline and next.event is not :timeout(_)) { break }
-    simulation.handle(next.event)
-  }
-
+  simulation.finish()
   simulation
 }
 
@@ -148,7 +126,7 @@ fn Simulation.new(scenario: Scenario) -> Simulation {
   network = Network(scenario.conditions, random.stream(scenario.seed, 0))
   var simulation = Simulation { scenario, regions, network, policy }
   for id in 0..site_count {
-    simulation.schedule(policy.heartbeat / site_count * id, :tick(id))
+    simulation.agenda.add(policy.heartbeat / site_count * id, :tick(id))
     simulation.schedule_arrival(id)
   }
 
@@ -184,7 +162,7 @@ pub fn Simulation.accounts(self) -> List<Account> {
 fn Simulation.replay(edit self, arrival: Arrival) {
   claim @replays_one_more(old self, arrival.site, arrival.at)
 
-  while @agenda.peek() is some(first) and first.at < arrival.at {
+  while @agenda.has_event_before(arrival.at, :replaying) {
     invariant @replays_as(old self)
     invariant every id, before in old @regions {
       @regions[id].site.replica.keeps(before.site.replica)
@@ -192,73 +170,108 @@ fn Simulation.replay(edit self, arrival: Arrival) {
 
     invariant every id, before in old @regions { @regions[id].site.leaves_abandoned(before.site) }
 
-    next = @take_next()
-    @now = next.at
-    @handle(next.event)
+    @step()
   }
 
   @now = arrival.at
-  @handle(:recorded(arrival.site))
+  if @is_up(arrival.site) { @submit(arrival.site, is_recorded: true) } else { @turned_away += 1 }
   prove every id, before in old @regions { @regions[id].site.leaves_abandoned(before.site) }
 }
 
-fn Simulation.take_next(edit self) -> Appointment {
-  @agenda.pop(is_sooner) else panic("every site always has a tick to come")
+// Runs to the end. At the deadline itself clients can still give up, but the sites do no more.
+fn Simulation.finish(edit self) {
+  claim @replays_as(old self)
+
+  deadline = @scenario.duration + @scenario.drain
+  while @agenda.has_event_before(@scenario.duration, :replaying) or not @is_settled() {
+    invariant @replays_as(old self)
+
+    if not @agenda.has_event_before(deadline, :acting) {
+      @now = deadline
+      return
+    }
+
+    @step()
+  }
+
+  @now = max(@now, @scenario.duration)
 }
 
-fn Simulation.handle(edit self, event: Event) {
-  proved require may_happen(@regions, event)
-  proved require if event is :timeout(_) { @scenario.timeout is not none }
-  claim if event is :recorded(site) {
-    @replays_one_more(old self, site, @now)
-  } else {
-    @replays_as(old self)
-  }
+// Moves the clock to the next event, and handles it.
+fn Simulation.step(edit self) {
+  claim @replays_as(old self)
 
-  id = match event {
-    :arrival(id) => {
-      @schedule_arrival(id)
-      id
-    }
-    :recorded(id) => id
-    :tick(id) => {
-      @schedule(@now + @policy.heartbeat, :tick(id))
-      id
-    }
-    :delivery(packet) => packet.to
-    :timeout(command) => command.origin
+  next = @agenda.take_next()
+  @now = next.at
+  match next.event {
+    :arrival(id) => @on_arrival(id)
+    :tick(id) => @on_tick(id)
+    :delivery(packet) => @on_delivery(packet)
+    :timeout(command) => @on_timeout(command)
   }
+}
 
-  // A client's time runs at a down site too.
-  if event is not :timeout(_) and is_down(@scenario.conditions.faults, id, @now) {
-    if event is :recorded(_) { @turned_away += 1 }
-    return
-  }
+fn Simulation.on_arrival(edit self, id: SiteId) {
+  claim @replays_as(old self)
 
-  spec before = replicas_in(@regions)
-  edit region = @regions[id]
-  packets = match event {
-    :arrival(_) => region.submit(@now, is_recorded: false)
-    :recorded(_) => region.submit(@now, is_recorded: true)
-    :tick(_) => region.tick(@now)
-    :delivery(packet) => region.receive(packet, @now)
-    :timeout(command) => {
-      region.give_up(command)
-      []
-    }
-  }
+  @schedule_arrival(id)
+  if @is_up(id) { @submit(id, is_recorded: false) }
+}
 
-  prove region.site.leaves_abandoned((old @regions)[id].site)
-  prove every at: Duration {
-    region.replayed_at(at)
-      == (old @regions)[id].replayed_at(at)
-        + if event is :recorded(_) and at == @now { 1 } else { 0 }
-  }
+fn Simulation.on_tick(edit self, id: SiteId) {
+  claim @replays_as(old self)
 
-  spec received = if event is :delivery(packet) { packet.messages } else { [] }
-  proof stays_a_cluster(before, replicas_in(@regions), id, received)
+  @agenda.add(@now + @policy.heartbeat, :tick(id))
+  if not @is_up(id) { return }
+
+  packets = @regions[id].tick(@now)
+  proof stays_a_cluster(replicas_in(old @regions), replicas_in(@regions), id, [])
   @send(packets)
-  if event is :arrival(_) | :recorded(_) { @schedule_timeout(id) }
+}
+
+fn Simulation.on_delivery(edit self, packet: Packet) {
+  proved require is_honest(@regions, packet)
+  claim @replays_as(old self)
+
+  if not @is_up(packet.to) { return }
+
+  packets = @regions[packet.to].receive(packet, @now)
+  proof stays_a_cluster(
+    replicas_in(old @regions),
+    replicas_in(@regions),
+    packet.to,
+    packet.messages,
+  )
+  @send(packets)
+}
+
+// A client's time runs at a down site too.
+fn Simulation.on_timeout(edit self, command: Command) {
+  proved require @scenario.timeout is not none
+  claim @replays_as(old self)
+
+  @regions[command.origin].give_up(command)
+  proof stays_a_cluster(replicas_in(old @regions), replicas_in(@regions), command.origin, [])
+}
+
+// Gives a site a new command, and starts that client's time.
+fn Simulation.submit(edit self, id: SiteId, is_recorded: Bool) {
+  claim @turned_away == old @turned_away
+  claim every arrival: Arrival {
+    @replayed(arrival)
+      == (old self).replayed(arrival)
+        + if is_recorded and arrival.site == id and arrival.at == @now { 1 } else { 0 }
+  }
+
+  packets = @regions[id].submit(@now, is_recorded)
+  proof stays_a_cluster(replicas_in(old @regions), replicas_in(@regions), id, [])
+  @send(packets)
+  if @scenario.timeout is some(timeout) {
+    @agenda.add(@now + timeout, :timeout(Command {
+      origin: id,
+      number: @regions[id].requests.size,
+    }))
+  }
 }
 
 fn Simulation.send(edit self, packets: List<Packet>) {
@@ -266,31 +279,16 @@ fn Simulation.send(edit self, packets: List<Packet>) {
   claim identical(@regions, old @regions)
 
   for packet in packets {
-    for at in @network.send(packet.from, packet.to, @now) { @schedule(at, :delivery(packet)) }
+    for at in @network.send(packet.from, packet.to, @now) { @agenda.add(at, :delivery(packet)) }
   }
-}
-
-fn Simulation.schedule(edit self, at: Duration, take event: Event) {
-  proved require may_happen(@regions, event) and event is not :recorded(_)
-  proved require if event is :timeout(_) { @scenario.timeout is not none }
-
-  order = if event is :timeout(_) { 0 } else { @scheduled }
-  @agenda.push(Appointment { at, order, event }, is_sooner)
-  @scheduled += 1
 }
 
 fn Simulation.schedule_arrival(edit self, id: SiteId) {
   claim every site, region in old @regions { @regions[site].requests == region.requests }
 
   if @regions[id].draw_arrival(@scenario.rates[id]) is some(at) and at < @scenario.duration {
-    @schedule(at, :arrival(id))
+    @agenda.add(at, :arrival(id))
   }
 }
 
-// Starts the time of the command that was just submitted at this site.
-fn Simulation.schedule_timeout(edit self, id: SiteId) {
-  timeout = @scenario.timeout else return
-  @schedule(@now + timeout, :timeout(Command { origin: id, number: @regions[id].requests.size }))
-}
-
-fn is_sooner(a: Appointment, b: Appointment) -> Bool { (a.at, a.order) < (b.at, b.order) }
+fn Simulation.is_up(self, id: SiteId) -> Bool { not is_down(@scenario.conditions.faults, id, @now) }

@@ -487,9 +487,7 @@ test "a command recorded at the last moment is submitted, even with no time to d
 fn watch_decisions(scenario: Scenario, end: Duration) -> (Simulation, List<List<Duration?>>) {
   var simulation = Simulation(scenario), times = List.filled(scenario.rates.size, List<Duration?>())
   while simulation.now < end {
-    next = simulation.take_next()
-    simulation.now = next.at
-    simulation.handle(next.event)
+    simulation.step()
     for id, region in simulation.regions {
       replica = region.site.replica
       for owner in 0..replica.site_count {
@@ -497,7 +495,7 @@ fn watch_decisions(scenario: Scenario, end: Duration) -> (Simulation, List<List<
           if replica.decision(owner, turn) is none { continue }
           slot = turn * replica.site_count + owner
           times[id].grow_to(slot + 1, none)
-          if times[id][slot] is none { times[id][slot] = next.at }
+          if times[id][slot] is none { times[id][slot] = simulation.now }
         }
       }
     }
@@ -605,13 +603,11 @@ test "no command is given a slot once its time has run out" (sites: Several, see
   var simulation = Simulation(scenario)
   while simulation.now < 5s {
     known = simulation.replicas().map(replica => replica.turns_known(replica.site))
-    next = simulation.take_next()
-    simulation.now = next.at
-    simulation.handle(next.event)
+    simulation.step()
     for id, region in simulation.regions {
       for turn in known[id]..region.site.replica.turns_known(id) {
         command = region.site.replica.suggestion(turn) else continue
-        expect next.at - region.requests[command.number - 1].submitted < timeout
+        expect simulation.now - region.requests[command.number - 1].submitted < timeout
       }
     }
   }
