@@ -1,7 +1,7 @@
 // A site with its clients: when they come, what they submit, and when they're answered.
 import random
 import ./protocol { Command, SiteCount, SiteId }
-import ./replica { execution_is_final }
+import ./replica { Replica, execution_is_final }
 import ./scenario { Rate }
 import ./site { Packet, Policy, Site }
 
@@ -70,6 +70,8 @@ pub fn Region.new(
   policy: Policy,
   take traffic: random.Rng,
 ) -> Region {
+  claim identical(result.site.replica, Replica(id, site_count))
+
   Region { site: Site(id, site_count, policy), traffic }
 }
 

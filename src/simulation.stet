@@ -1,4 +1,6 @@
 // Runs a cluster on the simulated network, in simulated time. A scenario always has the same run.
+part proofs/replay
+
 import random
 import ./agenda { Agenda, Event }
 import ./faults { is_down }
@@ -71,22 +73,6 @@ spec fn Simulation.replayed(self, arrival: Arrival) -> Int {
   region.replayed_at(arrival.at)
 }
 
-// No recorded command has been submitted or turned away since `before`.
-spec fn Simulation.replays_as(self, before: Simulation) -> Bool {
-  @turned_away == before.turned_away
-    and every arrival: Arrival { @replayed(arrival) == before.replayed(arrival) }
-}
-
-// Just one has, at this site and time.
-spec fn Simulation.replays_one_more(self, before: Simulation, site: SiteId, at: Duration) -> Bool {
-  is_taken = not is_down(before.scenario.conditions.faults, site, at)
-  @turned_away == before.turned_away + (if is_taken { 0 } else { 1 }) and every arrival: Arrival {
-    @replayed(arrival)
-      == before.replayed(arrival)
-        + if is_taken and arrival.site == site and arrival.at == at { 1 } else { 0 }
-  }
-}
-
 // Runs until the traffic has ended and every site has caught up, or until the time runs out.
 pub fn run(scenario: Scenario) -> Simulation {
   // Each recorded command is submitted once, at its site and time, or is counted as turned away.
@@ -100,14 +86,11 @@ pub fn run(scenario: Scenario) -> Simulation {
   arrivals = scenario.recorded.sorted()
   for done, next in arrivals {
     invariant identical(simulation.scenario, scenario)
-    invariant simulation.turned_away
-      == arrivals[..done].count(arrival => turns_away(scenario, arrival))
-    invariant every arrival: Arrival {
-      simulation.replayed(arrival)
-        == if turns_away(scenario, arrival) { 0 } else { arrivals[..done].count_of(arrival) }
-    }
+    invariant simulation.has_replayed(arrivals[..done])
 
+    spec before = simulation
     simulation.replay(next)
+    proof replay_goes_on(before, simulation, arrivals, done)
   }
 
   simulation.finish()
@@ -160,7 +143,7 @@ pub fn Simulation.accounts(self) -> List<Account> {
 // Runs up to a recorded command, and submits it. These stay off the agenda, where a long recording
 // would slow every other event.
 fn Simulation.replay(edit self, arrival: Arrival) {
-  claim @replays_one_more(old self, arrival.site, arrival.at)
+  claim @replays_one_more(old self, arrival)
 
   while @agenda.has_event_before(arrival.at, :replaying) {
     invariant @replays_as(old self)
@@ -256,12 +239,7 @@ fn Simulation.on_timeout(edit self, command: Command) {
 
 // Gives a site a new command, and starts that client's time.
 fn Simulation.submit(edit self, id: SiteId, is_recorded: Bool) {
-  claim @turned_away == old @turned_away
-  claim every arrival: Arrival {
-    @replayed(arrival)
-      == (old self).replayed(arrival)
-        + if is_recorded and arrival.site == id and arrival.at == @now { 1 } else { 0 }
-  }
+  claim if is_recorded { @submits_one_more(old self, id, @now) } else { @replays_as(old self) }
 
   packets = @regions[id].submit(@now, is_recorded)
   proof stays_a_cluster(replicas_in(old @regions), replicas_in(@regions), id, [])
