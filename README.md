@@ -230,7 +230,7 @@ A real deployment would have to see to both.
 - That anything gets decided: packets go to the right peers, idle sites pass, silent ones are
   revoked, and a site that can reach a majority gets its commands executed. That includes a command
   that's proposed again.
-- The limit of 60 heartbeats. `shifts.stet` adds it up, but that argument isn't a checked proof.
+- The limit of 60 heartbeats. `policy.stet` adds it up, but that argument isn't a checked proof.
 - That a silent site holds up nobody once its turns are revoked, and that one with no majority
   wastes no slots.
 - How a site judges that it hears a majority, that a peer is silent, or that it's held up.

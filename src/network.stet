@@ -27,7 +27,7 @@ pub fn Conditions.delay_between(self, from: SiteId, to: SiteId) -> Duration {
 }
 
 pub fn Conditions.slowest_round_trip(self, site_count: SiteCount) -> Duration {
-  // Timeouts follow this, so no link may be slower.
+  // A site's timings follow this, so no link may be slower.
   claim every to in 0..site_count {
     every from in 0..to { (@delay_between(from, to) + @jitter) * 2 <= result }
   }

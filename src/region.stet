@@ -1,9 +1,10 @@
 // A site with its clients: when they come, what they submit, and when they're answered.
 import random
+import ./policy { Policy }
 import ./protocol { Command, SiteCount, SiteId }
 import ./replica { Replica, execution_is_final }
 import ./scenario { Rate }
-import ./site { Packet, Policy, Site }
+import ./site { Packet, Site }
 
 // A command's story, as the client that submitted it saw it.
 pub data Request {

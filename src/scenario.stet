@@ -1,6 +1,6 @@
 // All that decides a run: its sites, their traffic, the network and how long it lasts.
 import ./network { Conditions, Span }
-import ./site { RangeSize }
+import ./policy { RangeSize }
 import ./traffic { Arrival }
 
 // Commands per second. The clock counts microseconds.

@@ -7,26 +7,13 @@
 // finishes the job in its shift, and one that can't wastes only that shift. All follow the fastest
 // clock.
 //
-// If a majority can always talk, none of its commands waits more than this many heartbeats, given
-// that no packet is lost, that each takes at most 2, and that the clocks agree.
-// -  5 for the others to hear of the command, and later to say that they're held up.
-// - 37 for the grace, and then a shift for each site outside that majority. One shift may just
-//      have begun, and each outsider but the slot's owner may waste another.
-// -  1 since the sites' heartbeats aren't in step.
-// -  8 for the revocation's two round trips.
-// -  9 for a retry and a round trip, if the command's site has to ask for the result.
-// That's 60, for up to seven sites.
+// policy.stet has the timings, and adds up how long a majority can wait.
+import ./policy { beats_of_grace, beats_per_sample, beats_per_shift, beats_per_trip }
 import ./protocol { SiteCount, SiteId }
 import ./slot { Rounds }
 
-// Up to one heartbeat for the site on duty to start, and three trips for its proposal to arrive.
-const beats_per_shift = 7
-
 // Each shift has this many rounds. Its last is for the sites on duty.
 const rounds_per_shift = 1000
-
-// Loss is measured over this many heartbeats.
-const sample_size = 16
 
 // What a site says with each heartbeat.
 pub data Pulse {
@@ -39,12 +26,14 @@ pub data Duty { owner: SiteId, end_slot: Size, rounds: Rounds }
 
 data Peer {
   held_before: Size = 0,
-  beats: [Size; sample_size] = [0; sample_size],  // Its latest heartbeats to arrive, as a ring.
+  // Its latest heartbeats to arrive, as a ring.
+  beats: [Size; beats_per_sample] = [0; beats_per_sample],
 }
 
-// How many of its last `sample_size` heartbeats arrived. Newer ones may still be on their way.
+// How many of its heartbeats in the latest sample arrived. The sample ends a trip ago, since newer
+// ones may still be on their way.
 fn Peer.beats_heard(self, beat: Size) -> Size {
-  @beats.count(each => beat - each <= sample_size + 2)
+  @beats.count(each => beat - each <= beats_per_sample + beats_per_trip)
 }
 
 pub type Shifts {
@@ -69,13 +58,14 @@ pub fn Shifts.hear(edit self, from: SiteId, pulse: Pulse, now: Duration) {
   edit peer = @peers[from]
   peer.held_before = max(peer.held_before, pulse.held_before)
   beat = pulse.clock / @heartbeat
-  peer.beats[beat % sample_size] = max(peer.beats[beat % sample_size], beat)
+  peer.beats[beat % beats_per_sample] = max(peer.beats[beat % beats_per_sample], beat)
 }
 
 // Call this or `forget_progress` at each heartbeat, with how far the site has got.
 pub fn Shifts.note_progress(edit self, frontier: Size, next_slot: Size) {
   @frontiers.push_back(frontier)
-  if @frontiers.size > @grace() and @frontiers.pop_front() is some(due) and next_slot < due {
+  grace = beats_of_grace(@peers.size)
+  if @frontiers.size > grace and @frontiers.pop_front() is some(due) and next_slot < due {
     @peers[@site].held_before = due
   }
 }
@@ -102,8 +92,8 @@ pub fn Shifts.advance(edit self, now: Duration) -> Duty? {
 // its retries got through.
 pub fn Shifts.chance_to_finish(self, now: Duration) -> F64 {
   var heard = @peers.map(peer => peer.beats_heard(@beat(now)))
-  heard[@site] = sample_size
-  (F64(reached_by_majority(heard)) / F64(sample_size)).powi(4)
+  heard[@site] = beats_per_sample
+  (F64(reached_by_majority(heard)) / F64(beats_per_sample)).powi(4)
 }
 
 // For any revocation but a duty.
@@ -112,10 +102,6 @@ pub fn Shifts.ordinary_rounds(self) -> Rounds { Rounds { first: 0, last: @duty_r
 fn Shifts.beat(self, now: Duration) -> Size { (now + @lead) / @heartbeat }
 
 fn Shifts.duty_round(self) -> Size { (@current + 1) * rounds_per_shift }
-
-// How many heartbeats a slot may take. It's as long as the limit of 60 allows, so that a duty
-// seldom overtakes an ordinary revocation that was about to finish.
-fn Shifts.grace(self) -> Int { 37 - beats_per_shift * ((min(@peers.size, 7) - 1) / 2) }
 
 // The most that more than half of the values reach.
 fn reached_by_majority(values: [Size]) -> Size { values.sorted()[(values.size - 1) / 2] }

@@ -6,12 +6,13 @@ import ./agenda { Agenda, Event }
 import ./faults { is_down }
 import ./history { Account }
 import ./network { Network }
+import ./policy { Policy }
 import ./proofs/cluster { is_authentic, is_cluster, stays_a_cluster }
 import ./protocol { Command, SiteId }
 import ./region { Region }
 import ./replica { Replica }
 import ./scenario { Scenario }
-import ./site { Packet, Policy }
+import ./site { Packet }
 import ./traffic { Arrival }
 
 pub type Simulation {

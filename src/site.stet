@@ -5,26 +5,12 @@
 // `abandon` when a client gives up.
 import random
 import ./outbox { Letter, Message }
+import ./policy { Policy }
 import ./protocol { Command, Entry, SiteCount, SiteId }
 import ./replica { Replica, executed_is_decided }
 import ./rotation { Turn, Turns, slot_number, turns_before }
 import ./shifts { Duty, Pulse, Shifts }
 import ./watch { Sightings, Watch }
-
-pub type RangeSize = Size where it >= 1
-
-pub data Policy {
-  heartbeat: Duration,  // How often the driver calls `tick`.
-  retry: Duration,      // How long a slot may stay undecided before it's chased.
-  patience: Duration,   // How long a peer may be silent before its turns are revoked.
-  range: RangeSize,     // How many of its turns beyond the frontier are then revoked.
-}
-
-// Timeouts that suit a network whose slowest round trip takes this long.
-pub fn Policy.new(round_trip: Duration, range: RangeSize) -> Policy {
-  heartbeat = max(round_trip / 4, 10ms)
-  Policy { heartbeat, retry: heartbeat * 5, patience: heartbeat * 8, range }
-}
 
 // A packet with a pulse is a heartbeat, and may have no messages.
 pub type Packet {

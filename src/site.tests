@@ -224,11 +224,6 @@ test "a revoker overtakes a later ballot that a silent owner left behind" {
   expect bench.executed(0) == [jam, more_jam] and bench.executed(1) == [jam, more_jam]
 }
 
-test "a heartbeat is a quarter of the round trip, and at least 10ms" {
-  expect Policy(200ms, 1) == Policy { heartbeat: 50ms, retry: 250ms, patience: 400ms, range: 1 }
-  expect Policy(each(0s, 39ms), 1).heartbeat == 10ms
-}
-
 // Site 2 hears its peers and they hear it, so it's never silent, but it gets no news of the log.
 fn Bench.wait_with_one_deaf(edit self, time: Duration) {
   end = @now + time
