@@ -3,6 +3,8 @@
 // A site does no input or output. Its driver calls `submit`, `receive` and `tick`, and sends the
 // packets that they return. Packets may be lost, repeated or reordered. The driver also calls
 // `abandon` when a client gives up.
+part revoking
+
 import random
 import ./outbox { Letter, Message }
 import ./policy { Policy }
@@ -10,6 +12,7 @@ import ./protocol { Command, Entry, SiteCount, SiteId }
 import ./replica { Replica, executed_is_decided }
 import ./rotation { Turn, Turns, slot_number, turns_before }
 import ./shifts { Duty, Pulse, Shifts }
+import ./slot { Rounds }
 import ./watch { Sightings, Watch }
 
 // A packet with a pulse is a heartbeat, and may have no messages.
@@ -292,8 +295,7 @@ fn Site.suggest(edit self, command: Command, cause: Cause) -> Size {
 
 // Makes up for lost packets, and finishes revocations that were left half done.
 fn Site.chase_overdue_slots(edit self) {
-  // Two sites that both feel responsible for a slot could overtake each other's ballots forever.
-  may_overtake = @watch.hears_majority() and @coin.chance(0.5)
+  should_revoke = @toss_for_retry()
   for owner in 0..@site_count() {
     invariant @replica.learns_only(old @replica, []) and @replica.suggests_only(old @replica, none)
 
@@ -305,9 +307,7 @@ fn Site.chase_overdue_slots(edit self) {
     prove @replica.learns_only(old @replica, []) and @replica.suggests_only(old @replica, none)
     @replica.act(turns, :ask)
     prove @replica.learns_only(old @replica, []) and @replica.suggests_only(old @replica, none)
-    if may_overtake and (owner == @id() or @watch.should_revoke(owner)) {
-      @replica.act(turns, :revoke(@shifts.ordinary_rounds()))
-    }
+    if should_revoke { @revoke_on_retry(turns) }
 
     prove @replica.learns_only(old @replica, []) and @replica.suggests_only(old @replica, none)
     prove every turn: Turn { @replica.suggestion(turn) == (old @replica).suggestion(turn) }
@@ -320,14 +320,15 @@ fn Site.chase_overdue_slots(edit self) {
 // Returns the turns to chase now, and notes those to chase next time.
 fn Site.take_overdue_turns(edit self, owner: SiteId) -> Turns {
   in_play = @turns_in_play(owner)
-  start = @first_undecided_turn(owner)
-  Turns { owner, start, end: replace(edit @progress[owner].overdue, in_play) }
+  @skip_decided_turns(owner)
+  edit progress = @progress[owner]
+  Turns { owner, start: progress.decided, end: replace(edit progress.overdue, in_play) }
 }
 
-fn Site.first_undecided_turn(edit self, owner: SiteId) -> Turn {
+// Moves `decided` up to this owner's first undecided turn.
+fn Site.skip_decided_turns(edit self, owner: SiteId) {
   edit progress = @progress[owner]
   while @replica.decision(owner, progress.decided) is not none { progress.decided += 1 }
-  progress.decided
 }
 
 // How many of an owner's turns have to be decided. That includes a range that's being revoked
@@ -337,53 +338,6 @@ fn Site.turns_in_play(self, owner: SiteId) -> Turn {
 
   spent = max(@replica.turns_known(owner), @progress[owner].spent)
   max(turns_before(@frontier, owner, @site_count()), spent)
-}
-
-// Revokes a silent site's turns ahead of the frontier, so that later commands needn't wait for
-// them. The next range starts when half of that lead is used up.
-fn Site.revoke_ahead(edit self, owner: SiteId, now: Duration) {
-  proved require owner != @id()
-  claim if (old self).has_proposed_all() { @has_proposed_all() }
-
-  needed = turns_before(@frontier, owner, @site_count())
-  start = max(@progress[owner].revoked, @executed_turns(owner))
-  if start > needed + @policy.range / 2 { return }
-
-  turns = Turns { owner, start, end: needed + @policy.range }
-  @replica.act(turns, :revoke(@shifts.ordinary_rounds()))
-  @progress[owner].revoked = turns.end
-  @incidents.push((now, :revoking(turns)))
-}
-
-// Notes whether this site is held up, and does any duty that it has.
-fn Site.work_shift(edit self, now: Duration) {
-  duty = @shifts.advance(now)
-  if not @watch.hears_majority() {
-    @shifts.forget_progress()
-    return
-  }
-
-  @shifts.note_progress(@frontier, @replica.next_slot())
-  if duty is some(due) { @revoke_on_duty(due, now) }
-}
-
-// Revokes just the turns that hold up a majority. Their owner may not be silent, so it keeps the
-// ones ahead.
-fn Site.revoke_on_duty(edit self, duty: Duty, now: Duration) {
-  require duty.owner != @id()
-
-  owner = duty.owner
-  start = @first_undecided_turn(owner)
-  end = turns_before(duty.end_slot, owner, @site_count())
-  if start >= end or not @coin.chance(@shifts.chance_to_finish(now)) { return }
-
-  @replica.act(Turns { owner, start, end }, :revoke(duty.rounds))
-
-  first_new = max(start, @progress[owner].revoked)
-  if first_new < end {
-    @progress[owner].revoked = end
-    @incidents.push((now, :revoking(Turns { owner, start: first_new, end })))
-  }
 }
 
 // Gives a turn to each command that needs one. A site with no majority waits, since it would only
@@ -446,7 +400,7 @@ fn Site.respond(edit self, now: Duration, is_heartbeat: Bool = false) -> List<Pa
       // Starting a revocation decides nothing, so no more commands are displaced.
       invariant @replica.learns_only(old @replica, []) and @knows_mail(mail) and @has_proposed_all()
 
-      if owner != @id() and @watch.should_revoke(owner) { @revoke_ahead(owner, now) }
+      @revoke_ahead(owner, now)
     }
 
     letters = @replica.take_letters()
