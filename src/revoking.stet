@@ -31,7 +31,7 @@ fn Site.toss_for_retry(edit self) -> Bool { @watch.hears_majority() and @coin.ch
 
 // Revokes overdue turns, if they're this site's own or it's their owner's revoker.
 fn Site.revoke_on_retry(edit self, turns: Turns) {
-  proved require if turns.owner == @id() { turns.end <= @used_turns }
+  proved require if turns.owner == @id() { turns.end <= @own_turns.used }
 
   if turns.owner == @id() or @watch.should_revoke(turns.owner) {
     @replica.act(turns, :revoke(@shifts.ordinary_rounds()))

@@ -36,8 +36,12 @@ spec fn stops_before(turns: Turns, owner: SiteId, end: Int) -> Bool {
 // What a site has done about an outage.
 pub type Incident = revoking(Turns) | displaced(command: Command, lost_slot: Size, new_slot: Size)
 
-// Why a command needs a turn: it's first in the queue, or it has lost the first unchecked turn.
-type Cause = queued | displaced
+// How far a site has got with its own turns.
+pub data OwnTurns {
+  used: Turn = 0,  // It has suggested in, or passed, all of its turns before this.
+  checked: Turn = 0,  // Any command displaced from a turn before this has been proposed again.
+  latest: ProofOnly<SpecMap<Command, Turn>> = proof_only(SpecMap()),  // Each command's latest.
+}
 
 // How far a site has got with one owner's turns. Each field is where some of those turns end.
 data Progress {
@@ -56,17 +60,14 @@ pub type Site {
   pub readonly incidents: List<(Duration, Incident)> = [],
   pub readonly queue: Deque<Command> = Deque(),  // Submitted, and waiting for a majority.
   pub readonly abandoned: Set<Command> = Set(),  // Their clients gave up, so they get no new slot.
+  pub readonly own_turns: OwnTurns = OwnTurns {},
   policy: Policy,
   watch: Watch,
   shifts: Shifts,
   coin: random.Rng,
-  used_turns: Turn = 0,  // It has suggested in, or given up, all of its turns before this.
-  // Any command displaced from a turn before this has been proposed again.
-  checked_turns: Turn = 0,
   progress: List<Progress>,  // For each owner.
   next_retry: Duration = 0s,
   pub readonly submitted: ProofOnly<List<Command>> = proof_only([]),  // What `submit` was given.
-  pub readonly latest_turns: ProofOnly<SpecMap<Command, Turn>> = proof_only(SpecMap()),
 }
   // Only `receive` tells the replica anything that it hasn't said itself.
   claim every method except [receive] { @replica.learns_only(old @replica, []) }
@@ -75,31 +76,32 @@ pub type Site {
   claim @replica.is_up_to_date()
 
   // Its next turn is untouched, and isn't before the frontier.
-  claim @replica.slot(@replica.site, @used_turns) is none
-  claim @frontier <= @used_turns * @replica.site_count + @replica.site
-  claim @progress.size == @replica.site_count and @progress[@replica.site].overdue <= @used_turns
+  claim @replica.slot(@replica.site, @own_turns.used) is none
+  claim @frontier <= @own_turns.used * @replica.site_count + @replica.site
+  claim @progress.size == @replica.site_count
+    and @progress[@replica.site].overdue <= @own_turns.used
 
   // It suggests only what was submitted here, and only before its frontier.
   claim every method except [submit] { @submitted == old @submitted }
   claim every turn: Turn {
     if @replica.suggestion(turn) is some(command) {
-      @latest_turns.has(command) and own_slot(@replica, turn) < @frontier
+      @own_turns.latest.has(command) and own_slot(@replica, turn) < @frontier
     }
   }
   claim every command: Command {
-    @queue.items().count_of(command) + (if @latest_turns.has(command) { 1 } else { 0 })
+    @queue.items().count_of(command) + (if @own_turns.latest.has(command) { 1 } else { 0 })
       <= @submitted.count_of(command)
   }
 
   // No command is lost, unless it's abandoned. It's in the queue, or its latest turn is decided as
   // a command, or is still to be checked.
-  claim @checked_turns <= @used_turns
+  claim @own_turns.checked <= @own_turns.used
   claim every command in @submitted {
-    @queue.items().has(command) or @latest_turns.has(command) or @abandoned.has(command)
+    @queue.items().has(command) or @own_turns.latest.has(command) or @abandoned.has(command)
   }
-  claim every command, turn in @latest_turns {
+  claim every command, turn in @own_turns.latest {
     @replica.suggestion(turn) == command
-      and (turn >= @checked_turns
+      and (turn >= @own_turns.checked
         or own_entry(@replica, turn) is some(:command(_))
         or @abandoned.has(command))
   }
@@ -108,8 +110,8 @@ pub type Site {
   claim every turn: Turn {
     if @replica.suggestion(turn) is some(command)
         and @submitted.count_of(command) == 1
-        and @latest_turns.get(command) != turn {
-      turn < @checked_turns and own_entry(@replica, turn) == :blank
+        and @own_turns.latest.get(command) != turn {
+      turn < @own_turns.checked and own_entry(@replica, turn) == :blank
     }
   }
 
@@ -150,7 +152,7 @@ pub spec fn own_entry(replica: Replica, turn: Turn) -> Entry? {
 // checked for a displaced command.
 pub spec fn Site.has_proposed_all(self) -> Bool {
   if @watch.hears_majority() {
-    @queue.is_empty() and own_slot(@replica, @checked_turns) >= @replica.next_slot()
+    @queue.is_empty() and own_slot(@replica, @own_turns.checked) >= @replica.next_slot()
   }
 }
 
@@ -228,7 +230,7 @@ pub fn Site.receive(edit self, packet: Packet, now: Duration) -> List<Packet> {
   for message in packet.messages {
     invariant @replica.learns_only(old @replica, packet.messages)
     invariant @replica.suggests_only(old @replica, none)
-    invariant @replica.turns_known(packet.to) <= max(@used_turns, packet.spent_turns[packet.to])
+    invariant @replica.turns_known(packet.to) <= max(@own_turns.used, packet.spent_turns[packet.to])
 
     @replica.receive(message)
   }
@@ -237,9 +239,9 @@ pub fn Site.receive(edit self, packet: Packet, now: Duration) -> List<Packet> {
   @frontier = max(@frontier, packet.frontier)
   spent =
     max(turns_before(@frontier, packet.to, @replica.site_count), packet.spent_turns[packet.to])
-  if spent > @used_turns {
-    @replica.act(Turns { owner: packet.to, start: @used_turns, end: spent }, :pass)
-    @used_turns = spent
+  if spent > @own_turns.used {
+    @replica.act(Turns { owner: packet.to, start: @own_turns.used, end: spent }, :pass)
+    @own_turns.used = spent
   }
 
   for owner, end in packet.spent_turns { @progress[owner].spent = max(@progress[owner].spent, end) }
@@ -263,36 +265,6 @@ pub fn Site.tick(edit self, now: Duration) -> List<Packet> {
   @respond(now, is_heartbeat: true)
 }
 
-// Returns the slot that it used. No peer has touched that turn, as far as this site knows, since
-// a packet about one of this site's turns counts it as spent.
-fn Site.suggest(edit self, command: Command, cause: Cause) -> Size {
-  proved require match cause {
-    :queued => @queue.first() == command
-    :displaced => own_entry(@replica, @checked_turns) == :blank
-      and @replica.suggestion(@checked_turns) == command
-  }
-
-  proved require not @abandoned.has(command)
-  claim @replica.suggestion(old @used_turns) == command
-
-  match cause {
-    :queued => @queue.pop_front()
-    :displaced => @checked_turns += 1
-  }
-
-  turn = @used_turns
-  @used_turns += 1
-  @latest_turns = proof_only(@latest_turns.with_entry(command, turn))
-  @replica.act(Turns { owner: @replica.site, start: turn, end: @used_turns }, :suggest(command))
-  prove every other: Turn {
-    if own_entry(old @replica, other) is some(entry) { own_entry(@replica, other) == entry }
-  }
-
-  slot = slot_number(@replica.site, turn, @replica.site_count)
-  @frontier = slot + 1
-  slot
-}
-
 // Makes up for lost packets, and finishes revocations that were left half done.
 fn Site.chase_overdue_slots(edit self) {
   should_revoke = @toss_for_retry()
@@ -302,7 +274,7 @@ fn Site.chase_overdue_slots(edit self) {
     turns = @take_overdue_turns(owner)
 
     // Chasing its own turns leaves the next one untouched.
-    prove if owner == @id() { turns.end <= @used_turns }
+    prove if owner == @id() { turns.end <= @own_turns.used }
     @replica.act(turns, :repeat)
     prove @replica.learns_only(old @replica, []) and @replica.suggests_only(old @replica, none)
     @replica.act(turns, :ask)
@@ -334,7 +306,7 @@ fn Site.skip_decided_turns(edit self, owner: SiteId) {
 // How many of an owner's turns have to be decided. That includes a range that's being revoked
 // beyond the frontier, or each command would wait for its own part of the range to be chased.
 fn Site.turns_in_play(self, owner: SiteId) -> Turn {
-  if owner == @id() { return @used_turns }
+  if owner == @id() { return @own_turns.used }
 
   spent = max(@replica.turns_known(owner), @progress[owner].spent)
   max(turns_before(@frontier, owner, @site_count()), spent)
@@ -347,28 +319,61 @@ fn Site.propose(edit self, now: Duration) {
 
   if not @watch.hears_majority() { return }
 
-  while @queue.first() is some(command) {
+  while not @queue.is_empty() {
     invariant @replica.learns_only(old @replica, []) and @leaves_abandoned(old self)
 
-    if @abandoned.has(command) { _ = @queue.pop_front() } else { _ = @suggest(command, :queued) }
+    @propose_queued()
   }
 
   // A command moves only once its slot is decided as a blank. Before that, a revocation could still
   // keep it, and it would end up in two slots.
-  while @checked_turns < @executed_turns(@id()) {
+  while @own_turns.checked < @executed_turns(@id()) {
     invariant @replica.learns_only(old @replica, []) and @queue.is_empty()
 
-    turn = @checked_turns
-    proof executed_is_decided(@replica, @replica.site, turn)
-    command = @displaced_command(turn) else {
-      @checked_turns += 1
-      continue
-    }
-
-    new_slot = @suggest(command, :displaced)
-    lost_slot = slot_number(@id(), turn, @site_count())
-    @incidents.push((now, :displaced(command, lost_slot, new_slot)))
+    proof executed_is_decided(@replica, @replica.site, @own_turns.checked)
+    @check_next_turn(now)
   }
+}
+
+// Takes the first command off the queue, and gives it a turn if its client still wants it.
+fn Site.propose_queued(edit self) {
+  command = @queue.pop_front() else return
+  if @abandoned.has(command) { return }
+
+  slot = @own_turns.suggest(edit @replica, command)
+  @frontier = slot + 1
+}
+
+// Checks one more of its own turns, and gives a new one to any command that was displaced from it.
+fn Site.check_next_turn(edit self, now: Duration) {
+  proved require own_entry(@replica, @own_turns.checked) is not none
+
+  turn = @own_turns.checked
+  displaced = @displaced_command(turn)
+  @own_turns.checked += 1
+  command = displaced else return
+
+  new_slot = @own_turns.suggest(edit @replica, command)
+  @frontier = new_slot + 1
+  lost_slot = slot_number(@id(), turn, @site_count())
+  @incidents.push((now, :displaced(command, lost_slot, new_slot)))
+}
+
+// Puts a command in the next turn, and returns that slot. No peer has touched the turn, as far as
+// this site knows, since a packet about one of this site's turns counts it as spent.
+fn OwnTurns.suggest(edit self, edit replica: Replica, command: Command) -> Size {
+  proved require replica.slot(replica.site, @used) is none
+  claim replica.suggestion(old @used) == command
+
+  turn = @used
+  @used += 1
+  @latest = proof_only(@latest.with_entry(command, turn))
+  replica.act(Turns { owner: replica.site, start: turn, end: @used }, :suggest(command))
+  prove every other: Turn {
+    if own_entry(old replica, other) is some(entry) { own_entry(replica, other) == entry }
+  }
+
+  slot_number(replica.site, turn, replica.site_count)
 }
 
 // The command that lost this turn, if its client still wants it.

@@ -69,14 +69,14 @@ pub proof fn command_is_kept(run: Simulation, site: SiteId, command: Command) {
   spec home = run.regions[site].site
   claim home.has_expired(command)
     or (home.queue.items().has(command) and not home.hears_majority())
-    or (home.latest_turns.get(command) is some(turn)
+    or (home.own_turns.latest.get(command) is some(turn)
       and home.replica.suggestion(turn) == command
       and (home.replica.executor.executed.has(command)
         or own_slot(home.replica, turn) >= home.replica.next_slot()
         or not home.hears_majority()))
 
   prove home.submitted.has(command)
-  if home.latest_turns.get(command) is some(turn)
+  if home.own_turns.latest.get(command) is some(turn)
       and own_slot(home.replica, turn) < home.replica.next_slot() {
     slot = own_slot(home.replica, turn)
     slot_is_dealt_back(site, turn, run.regions.size)
@@ -111,7 +111,7 @@ spec fn holds(run: Simulation, site: SiteId, slot: Size, command: Command) -> Bo
 proof fn held_slot_is_latest(run: Simulation, site: SiteId, slot: Size, command: Command) {
   require site < run.regions.size, holds(run, site, slot, command)
   claim command.origin == slot % run.regions.size
-  claim run.regions[command.origin].site.latest_turns.get(command) == slot / run.regions.size
+  claim run.regions[command.origin].site.own_turns.latest.get(command) == slot / run.regions.size
 
   slot_holds_clients_command(run, site, slot)
   slot_holds_suggestion(run, site, slot)
@@ -181,7 +181,7 @@ pub proof fn caught_up_means_executed(
 
   answer_means_executed(run, home, command)
   command_is_kept(run, home, command)
-  if run.is_settled() and run.regions[home].site.latest_turns.get(command) is some(turn) {
+  if run.is_settled() and run.regions[home].site.own_turns.latest.get(command) is some(turn) {
     // A command whose client gave up may be in a slot, but its site has executed that slot.
     slot_is_dealt_back(home, turn, run.regions.size)
     executed_is_decided(run.regions[home].site.replica, home, turn)
