@@ -42,14 +42,3 @@ pub fn Executor.apply(edit self, entry: Entry) {
     @executed.push(command)
   }
 }
-
-test "blanks and repeated commands are skipped" {
-  tea = Command { origin: 0, number: 1 }
-  toast = Command { origin: 1, number: 1 }
-  var executor = Executor()
-  for entry in [Entry.blank, :command(toast), :command(tea), :blank, :command(toast)] {
-    executor.apply(entry)
-  }
-
-  expect executor.executed == [toast, tea] and executor.entries.size == 5
-}

@@ -1,4 +1,4 @@
-// Helpers for tests that drive replicas by hand.
+// Commands that all the tests share, and helpers for those that drive replicas by hand.
 import ./history { Account }
 import ./outbox { Letter, Message }
 import ./protocol { Command, SiteId }
@@ -6,8 +6,12 @@ import ./replica { Replica }
 import ./rotation { Turn, Turns }
 import ./slot { Rounds }
 
+// Site 0's clients order tea, and site 2's order toast.
 pub const tea = Command { origin: 0, number: 1 }
+pub const more_tea = Command { origin: 0, number: 2 }
 pub const toast = Command { origin: 2, number: 1 }
+pub const more_toast = Command { origin: 2, number: 2 }
+
 pub const any_round = Rounds { first: 0, last: 1 << 56 }
 
 pub fn three_replicas() -> List<Replica> { List.filled_by(3, site => Replica(site, 3)) }

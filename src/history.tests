@@ -1,7 +1,7 @@
-import ./helpers { any_round, accounts_of, one_turn, talk, tea, three_replicas, toast }
+import ./helpers {
+  any_round, accounts_of, more_tea, more_toast, one_turn, talk, tea, three_replicas, toast,
+}
 import ./rotation { Turns }
-
-const jam = Command { origin: 0, number: 2 }
 
 fn view(replicas: [Replica]) -> List<read Replica> { replicas.map(replica => replica) }
 
@@ -11,10 +11,10 @@ test "each way that a slot can end is told apart" {
   replicas[2].act(one_turn(2, 0), :suggest(toast))
   _ = talk(edit replicas, [0, 1, 2])
 
-  // Site 2 votes for the tea, but the announcement is lost. Nobody hears of the jam.
+  // Site 2 votes for the tea, but the announcement is lost. Nobody hears of the second tea.
   replicas[0].act(one_turn(0, 0), :suggest(tea))
   for letter in replicas[0].take_letters() { replicas[2].receive(letter.message) }
-  replicas[0].act(one_turn(0, 1), :suggest(jam))
+  replicas[0].act(one_turn(0, 1), :suggest(more_tea))
   replicas[1].act(Turns { owner: 0, start: 0, end: 3 }, :revoke(any_round))
   _ = talk(edit replicas, [1, 2])
 
@@ -22,7 +22,7 @@ test "each way that a slot can end is told apart" {
     :preserved(tea),
     :passed,
     :committed(toast),
-    :displaced(jam),
+    :displaced(more_tea),
     :undecided,
     :undecided,
     :revoked,
@@ -56,19 +56,18 @@ test "a disagreement is caught between any two sites" {
   expect broken_rules(accounts_of(replicas)) == [Rule.agreement]
 }
 
-// Every site knows that the log is tea, a blank, toast, jam, an undecided slot, and more toast.
+// Every site knows that the log is tea, a blank, toast, more tea, an undecided slot, and more
+// toast.
 fn log_with_a_gap() -> List<Replica> {
   var replicas = three_replicas()
   replicas[0].act(one_turn(0, 0), :suggest(tea))
   replicas[1].act(one_turn(1, 0), :pass)
   replicas[2].act(one_turn(2, 0), :suggest(toast))
-  replicas[0].act(one_turn(0, 1), :suggest(jam))
+  replicas[0].act(one_turn(0, 1), :suggest(more_tea))
   replicas[2].act(one_turn(2, 1), :suggest(more_toast))
   _ = talk(edit replicas, [0, 1, 2])
   replicas
 }
-
-const more_toast = Command { origin: 2, number: 2 }
 
 // The rules that are broken if one site says that it executed these commands.
 fn broken_by(site: Int, executed: [Command]) -> List<Rule> {
@@ -80,22 +79,22 @@ fn broken_by(site: Int, executed: [Command]) -> List<Rule> {
 
 test "a site that executes past an undecided slot, or out of order, is caught" {
   site = each(0..3)
-  expect broken_by(site, [tea, toast, jam]) == []
-  expect broken_by(site, [tea, toast, jam, more_toast]) == [Rule.order]
-  expect broken_by(site, [toast, tea, jam]) == [Rule.order]
+  expect broken_by(site, [tea, toast, more_tea]) == []
+  expect broken_by(site, [tea, toast, more_tea, more_toast]) == [Rule.order]
+  expect broken_by(site, [toast, tea, more_tea]) == [Rule.order]
 }
 
 test "a site that skips a command, or stops short, is caught" {
-  expect broken_by(1, [tea, jam]) == [Rule.order]
+  expect broken_by(1, [tea, more_tea]) == [Rule.order]
   expect broken_by(1, [tea, toast]) == [Rule.order]
 }
 
 test "a site that executes a command twice is caught" {
-  expect broken_by(each(0..3), [tea, toast, jam, tea]) == [Rule.order, :once]
+  expect broken_by(each(0..3), [tea, toast, more_tea, tea]) == [Rule.order, :once]
 }
 
 test "a command that no client submitted at its slot's owner is caught" {
-  stranger = each(toast, jam, Command { origin: 0, number: 0 })
+  stranger = each(toast, more_tea, Command { origin: 0, number: 0 })
   var replicas = three_replicas()
   replicas[0].act(one_turn(0, 0), :suggest(tea))
   replicas[2].act(one_turn(2, 0), :suggest(toast))
@@ -112,7 +111,7 @@ test "a slot is caught holding another of its owner's commands than was suggeste
   replicas[0].act(one_turn(0, 0), :suggest(tea))
   _ = talk(edit replicas, [0, 1])
   replicas[0] = Replica(0, 3)
-  replicas[0].act(one_turn(0, 0), :suggest(jam))
+  replicas[0].act(one_turn(0, 0), :suggest(more_tea))
   replicas[0].act(one_turn(0, 1), :suggest(tea))
   expect broken_rules(accounts_of(replicas)) == [Rule.ownership]
 }

@@ -1,6 +1,12 @@
 // Scenarios for the tests that run a whole cluster.
 import random
 
+// How many sites a generated run has.
+pub type OneToFive = Int where 1 <= it <= 5
+pub type TwoToFive = Int where 2 <= it <= 5
+pub type ThreeOrFive = Int where it == 3 or it == 5
+pub type ThreeToSeven = Int where 3 <= it <= 7
+
 pub const calm = Scenario {
   rates: [10.0, 3.0, 0.0],
   duration: 2s,

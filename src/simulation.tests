@@ -2,7 +2,10 @@ import ./faults { Failure, Fault, Period }
 import ./history { broken_rules }
 import ./network { Conditions, Span }
 import ./protocol { Entry }
-import ./scenario { Rate, Timeout, calm, with_random_links, with_random_recording }
+import ./scenario {
+  OneToFive, Rate, ThreeOrFive, ThreeToSeven, Timeout, TwoToFive, calm, with_random_links,
+  with_random_recording,
+}
 
 // Each command that was submitted is in exactly one of its own site's slots, at every site.
 fn expect_one_complete_log(simulation: Simulation) {
@@ -42,11 +45,10 @@ test "a seed always gives the same run, and another seed gives another" {
   expect log_for(1) == log_for(1) and log_for(1) != log_for(2)
 }
 
-type Sites = Int where 1 <= it <= 5
 type Chance = Int where 0 <= it <= 50
 
 test "every command executes once on a bad network" (
-  sites: Sites,
+  sites: OneToFive,
   loss: Chance,
   duplicates: Chance,
   seed: Int,
@@ -92,11 +94,10 @@ fn random_faults(site_count: Int, seed: Int) -> List<Fault> {
   })
 }
 
-type Several = Int where 2 <= it <= 5
 type SmallRange = Int where 1 <= it <= 10
 
 test "every command executes once, whatever outages come and go" (
-  sites: Several,
+  sites: TwoToFive,
   range: SmallRange,
   seed: Int,
 ) {
@@ -107,13 +108,13 @@ test "every command executes once, whatever outages come and go" (
   }))
 }
 
-test "every command executes once, however uneven the links are" (sites: Several, seed: Int) {
+test "every command executes once, however uneven the links are" (sites: TwoToFive, seed: Int) {
   stormy = with_faults(List.filled(sites, Rate(4.0)), random_faults(sites, seed), seed)
   expect_one_complete_log(run(with_random_links(stormy)))
 }
 
 test "a run that's stopped in a storm breaks no rule, and has caught up only if all is executed" (
-  sites: Several,
+  sites: TwoToFive,
   seed: Int,
 ) {
   stormy = with_faults(List.filled(sites, Rate(4.0)), random_faults(sites, seed), seed)
@@ -256,10 +257,8 @@ fn steady(sites: Int, faults: List<Fault>, seed: Int) -> Scenario {
   }
 }
 
-type Odd = Int where it == 3 or it == 5
-
 test "once the outages are over, a site that's gone for good holds up nobody" (
-  sites: Odd,
+  sites: ThreeOrFive,
   seed: Int,
 ) {
   gone = seed.floor_mod(sites)
@@ -359,10 +358,8 @@ fn harass(outsiders: [SiteId], site_count: Int, end: Duration, seed: Int) -> Lis
   faults
 }
 
-type UpToSeven = Int where 3 <= it <= 7
-
 // Returns a run whose heartbeat is 50ms, and a bare majority that its faults never touch.
-fn harassed(site_count: UpToSeven, seed: Int, end: Duration) -> (Scenario, List<SiteId>) {
+fn harassed(site_count: ThreeToSeven, seed: Int, end: Duration) -> (Scenario, List<SiteId>) {
   var rng = random.new(seed), sites = List.filled_by(site_count, id => SiteId(id))
   rng.shuffle(edit sites)
   majority = copy sites[..site_count / 2 + 1]
@@ -395,7 +392,7 @@ fn harassed(site_count: UpToSeven, seed: Int, end: Duration) -> (Scenario, List<
 }
 
 test "a majority that can always talk waits at most 60 heartbeats, whatever the rest do" (
-  sites: UpToSeven,
+  sites: ThreeToSeven,
   seed: Int,
 ) {
   set_time_limit(120s)
@@ -418,7 +415,10 @@ test "sites on a very lossy network don't keep overtaking each other's ballots" 
   expect_one_complete_log(run(Scenario { ..scenario, seed: each(1..=3) }))
 }
 
-test "a majority is served during the faults on a lossy network too" (sites: UpToSeven, seed: Int) {
+test "a majority is served during the faults on a lossy network too" (
+  sites: ThreeToSeven,
+  seed: Int,
+) {
   set_time_limit(120s)
   (scenario, majority) = harassed(sites, seed, end: 20s)
   conditions = Conditions { ..scenario.conditions, loss: 10 }
@@ -445,7 +445,7 @@ test "a run ends at the first moment when its traffic is over and it has caught 
 fn Region.submission_times(self) -> List<Duration> { @requests.map(request => request.submitted) }
 
 test "each recorded command joins the same random ones once, or is counted as turned away" (
-  sites: Several,
+  sites: TwoToFive,
   seed: Int,
 ) {
   stormy = with_faults(List.filled(sites, Rate(3.0)), random_faults(sites, seed), seed)
@@ -463,7 +463,7 @@ test "each recorded command joins the same random ones once, or is counted as tu
   }
 }
 
-test "the order of a recording doesn't change the run" (sites: Several, seed: Int) {
+test "the order of a recording doesn't change the run" (sites: TwoToFive, seed: Int) {
   stormy = with_faults(List.filled(sites, Rate(3.0)), random_faults(sites, seed), seed)
   scenario = with_random_recording(stormy)
   var rng = random.new(seed), recorded = scenario.recorded
@@ -505,7 +505,7 @@ fn watch_decisions(scenario: Scenario, end: Duration) -> (Simulation, List<List<
 }
 
 test "a decision is timed by the event after which its site first knew it" (
-  sites: Sites,
+  sites: OneToFive,
   seed: Int,
 ) {
   faults = if sites == 1 { [] } else { random_faults(sites, seed) }
@@ -549,13 +549,14 @@ test "a command that's in a slot when its time runs out is answered late" {
 }
 
 // The timeouts run from less than a round trip to more than most outages.
-fn impatient(sites: Several, seed: Int) -> Scenario {
+fn impatient(sites: TwoToFive, seed: Int) -> Scenario {
   stormy = with_faults(List.filled(sites, Rate(4.0)), random_faults(sites, seed), seed)
   var rng = random.stream(seed, 102)
   Scenario { ..with_random_recording(stormy), timeout: rng.between(1, 60) * 20ms }
 }
 
-// A slow model of the ticket's words, and of the exception for a slot that may hold the command.
+// A slow model. A command has expired if it has waited that long with no answer, and no slot may
+// still hold it.
 fn Region.should_have_expired(self, now: Duration, timeout: Duration) -> Set<Command> {
   replica = @site.replica
   var expired = Set<Command>()
@@ -575,7 +576,7 @@ fn Region.should_have_expired(self, now: Duration, timeout: Duration) -> Set<Com
 }
 
 test "wherever a run stops, just the stale commands have expired, and none executes later" (
-  sites: Several,
+  sites: TwoToFive,
   seed: Int,
 ) {
   scenario = impatient(sites, seed)
@@ -597,7 +598,7 @@ test "wherever a run stops, just the stale commands have expired, and none execu
   expect finished.replicas().all(replica => replica.executor.executed.size == wanted)
 }
 
-test "no command is given a slot once its time has run out" (sites: Several, seed: Int) {
+test "no command is given a slot once its time has run out" (sites: TwoToFive, seed: Int) {
   scenario = Scenario { ..impatient(sites, seed), recorded: [] }
   timeout = scenario.timeout else panic("it has one")
   var simulation = Simulation(scenario)
@@ -613,7 +614,7 @@ test "no command is given a slot once its time has run out" (sites: Several, see
   }
 }
 
-test "a timeout that expires nothing changes nothing" (sites: Several, seed: Int) {
+test "a timeout that expires nothing changes nothing" (sites: TwoToFive, seed: Int) {
   scenario = impatient(sites, seed)
   (timed, patient) = (run(scenario), run(Scenario { ..scenario, timeout: none }))
   expect timed.regions.map(region => region.submission_times())

@@ -1,3 +1,4 @@
+import ./helpers { more_tea, more_toast, one_turn, tea, toast }
 import ./protocol { Ballot, Note }
 
 // Three sites on a network with no delay. Packets to and from an unplugged site are lost.
@@ -34,18 +35,22 @@ fn Bench.wait(edit self, time: Duration) {
 
 fn Bench.executed(self, site: SiteId) -> List<Command> { @sites[site].replica.executor.executed }
 
-const tea = Command { origin: 2, number: 1 }
-const toast = Command { origin: 2, number: 2 }
-const jam = Command { origin: 0, number: 1 }
-
 test "idle sites pass just the turns that a busy one has moved past" {
   var bench = Bench()
-  bench.submit(2, tea)
   bench.submit(2, toast)
-  bench.submit(0, jam)
+  bench.submit(2, more_toast)
+  bench.submit(0, tea)
   bench.wait(1s)
 
-  log: List<Entry> = [:blank, :blank, :command(tea), :blank, :blank, :command(toast), :command(jam)]
+  log: List<Entry> = [
+    :blank,
+    :blank,
+    :command(toast),
+    :blank,
+    :blank,
+    :command(more_toast),
+    :command(tea),
+  ]
   expect bench.sites.all(site => site.replica.executor.entries == log)
 }
 
@@ -57,18 +62,18 @@ test "a cluster with no traffic uses no slots" {
 
 test "a command that's submitted at two sites executes once" {
   var bench = Bench()
-  bench.submit(2, tea)
-  bench.submit(1, tea)
-  for site in 0..3 { expect bench.executed(site) == [tea] }
+  bench.submit(2, toast)
+  bench.submit(1, toast)
+  for site in 0..3 { expect bench.executed(site) == [toast] }
 }
 
 test "lost packets are made up for" {
   var bench = Bench()
   bench.unplugged = [each(0..3)]
-  bench.submit(2, tea)
+  bench.submit(2, toast)
   bench.unplugged = []
   bench.wait(200ms)
-  for site in 0..3 { expect bench.executed(site) == [tea] }
+  for site in 0..3 { expect bench.executed(site) == [toast] }
 }
 
 fn Bench.incidents(self, site: SiteId) -> List<Incident> {
@@ -78,11 +83,11 @@ fn Bench.incidents(self, site: SiteId) -> List<Incident> {
 test "a silent site's turns are revoked in ranges, ahead of the traffic" {
   var bench = Bench()
   bench.unplugged = [0]
-  bench.submit(2, tea)
+  bench.submit(2, toast)
   bench.wait(80ms)
   expect bench.executed(2).is_empty()
   bench.wait(10ms)
-  expect bench.executed(2) == [tea]
+  expect bench.executed(2) == [toast]
 
   // From then on, commands execute with no wait.
   for number in 2..=5 { bench.submit(2, Command { origin: 2, number }) }
@@ -98,31 +103,31 @@ test "a silent site's turns are revoked in ranges, ahead of the traffic" {
 test "a displaced command is proposed again, beyond the revoked range" {
   var bench = Bench()
   bench.unplugged = [2]
-  bench.submit(2, tea)
+  bench.submit(2, toast)
   bench.wait(1s)
   bench.unplugged = []
   bench.wait(1s)
-  expect bench.incidents(2) == [Incident.displaced(tea, 2, 14)]
-  for site in 0..3 { expect bench.executed(site) == [tea] }
+  expect bench.incidents(2) == [Incident.displaced(toast, 2, 14)]
+  for site in 0..3 { expect bench.executed(site) == [toast] }
 }
 
 test "a command that one peer voted for survives its owner's silence" {
   var bench = Bench()
-  packets = bench.sites[2].submit(tea, 0s)
+  packets = bench.sites[2].submit(toast, 0s)
   _ = bench.sites[1].receive(packets[1], 0s)
   bench.unplugged = [2]
   bench.wait(1s)
-  expect bench.executed(0) == [tea] and bench.executed(1) == [tea]
+  expect bench.executed(0) == [toast] and bench.executed(1) == [toast]
 
   bench.unplugged = []
   bench.wait(1s)
-  expect bench.executed(2) == [tea] and bench.incidents(2).is_empty()
+  expect bench.executed(2) == [toast] and bench.incidents(2).is_empty()
 }
 
 test "without a majority, nothing is revoked or executed" {
   var bench = Bench()
   bench.unplugged = [1, 2]
-  bench.submit(0, jam)
+  bench.submit(0, tea)
   bench.wait(1s)
   expect bench.executed(0).is_empty() and bench.incidents(0).is_empty()
 }
@@ -131,12 +136,12 @@ test "a site with no majority keeps new commands out of the log, and proposes th
   var bench = Bench()
   bench.unplugged = [2]
   bench.wait(1s)
-  for command in [tea, toast] { bench.submit(2, command) }
+  for command in [toast, more_toast] { bench.submit(2, command) }
   expect bench.sites[2].frontier == 0
 
   bench.unplugged = []
   bench.wait(100ms)
-  for site in 0..3 { expect bench.executed(site) == [tea, toast] }
+  for site in 0..3 { expect bench.executed(site) == [toast, more_toast] }
 
   // Its return costs no second range, and displaces nothing.
   expect bench.incidents(0) == [Incident.revoking(Turns { owner: 2, start: 0, end: 4 })]
@@ -147,8 +152,8 @@ test "an abandoned command in the queue expires at once, and gets no slot on its
   var bench = Bench()
   bench.unplugged = [2]
   bench.wait(1s)
-  for command in [tea, toast] { bench.submit(2, command) }
-  (stale, fresh) = each((tea, toast), (toast, tea))
+  for command in [toast, more_toast] { bench.submit(2, command) }
+  (stale, fresh) = each((toast, more_toast), (more_toast, toast))
   bench.sites[2].abandon(stale)
   expect bench.sites[2].expired() == Set.of([stale])
 
@@ -161,56 +166,56 @@ test "an abandoned command in the queue expires at once, and gets no slot on its
 test "an abandoned command expires once its site learns that it was displaced" {
   var bench = Bench()
   bench.unplugged = [2]
-  bench.submit(2, tea)
-  bench.sites[2].abandon(tea)
+  bench.submit(2, toast)
+  bench.sites[2].abandon(toast)
   bench.wait(1s)
   expect bench.sites[2].expired().is_empty()
 
   bench.unplugged = []
   bench.wait(1s)
-  expect bench.sites[2].expired() == Set.of([tea]) and bench.incidents(2).is_empty()
+  expect bench.sites[2].expired() == Set.of([toast]) and bench.incidents(2).is_empty()
   for site in 0..3 { expect bench.executed(site).is_empty() }
 }
 
 test "an abandoned command that a peer voted for executes, and never counts as expired" {
   var bench = Bench()
-  packets = bench.sites[2].submit(tea, 0s)
+  packets = bench.sites[2].submit(toast, 0s)
   _ = bench.sites[1].receive(packets[1], 0s)
   bench.unplugged = [2]
-  bench.sites[2].abandon(tea)
+  bench.sites[2].abandon(toast)
   bench.wait(1s)
-  expect bench.executed(0) == [tea] and bench.sites[2].expired().is_empty()
+  expect bench.executed(0) == [toast] and bench.sites[2].expired().is_empty()
 
   bench.unplugged = []
   bench.wait(1s)
-  expect bench.executed(2) == [tea] and bench.sites[2].expired().is_empty()
+  expect bench.executed(2) == [toast] and bench.sites[2].expired().is_empty()
 }
 
 test "a displaced command can expire before its site has executed the blank" {
   var bench = Bench()
   bench.unplugged = [2]
-  bench.submit(2, tea)
+  bench.submit(2, toast)
   bench.wait(1s)
   decision = bench.sites[0].replica.decision(2, 0) else panic("it has been revoked")
   note = Note { author: 0, step: :announce(decision) }
-  bench.sites[2].replica.receive(Message { turns: Turns { owner: 2, start: 0, end: 1 }, note })
-  bench.sites[2].abandon(tea)
-  expect bench.sites[2].replica.next_slot() == 0 and bench.sites[2].expired() == Set.of([tea])
+  bench.sites[2].replica.receive(Message { turns: one_turn(2, 0), note })
+  bench.sites[2].abandon(toast)
+  expect bench.sites[2].replica.next_slot() == 0 and bench.sites[2].expired() == Set.of([toast])
 }
 
 // A site starts to revoke site 2's first turn. Site 1 promises, and the revoker then goes silent.
 fn Bench.abandon_revocation(edit self, revoker: SiteId) {
   note = Note { author: revoker, step: :prepare(Ballot { round: 1, leader: revoker }) }
-  @sites[1].replica.receive(Message { turns: Turns { owner: 2, start: 0, end: 1 }, note })
+  @sites[1].replica.receive(Message { turns: one_turn(2, 0), note })
   @unplugged = [revoker]
 }
 
 test "an owner finishes a revocation of its slot that was left half done" {
   var bench = Bench()
   bench.abandon_revocation(0)
-  bench.submit(2, tea)
+  bench.submit(2, toast)
   bench.wait(1s)
-  expect bench.executed(1) == [tea] and bench.executed(2) == [tea]
+  expect bench.executed(1) == [toast] and bench.executed(2) == [toast]
 }
 
 test "a revoker overtakes a later ballot that a silent owner left behind" {
@@ -218,10 +223,9 @@ test "a revoker overtakes a later ballot that a silent owner left behind" {
   bench.abandon_revocation(2)
 
   // The second command is in slot 3, so it waits for the abandoned one.
-  more_jam = Command { origin: 0, number: 2 }
-  for command in [jam, more_jam] { bench.submit(0, command) }
+  for command in [tea, more_tea] { bench.submit(0, command) }
   bench.wait(1s)
-  expect bench.executed(0) == [jam, more_jam] and bench.executed(1) == [jam, more_jam]
+  expect bench.executed(0) == [tea, more_tea] and bench.executed(1) == [tea, more_tea]
 }
 
 // Site 2 hears its peers and they hear it, so it's never silent, but it gets no news of the log.
@@ -253,7 +257,7 @@ test "a site that's heard but holds up the rest loses just the turns that they'r
   bench.unplugged = [2]
   for command in commands { bench.submit(0, command) }
   bench.wait_with_one_deaf(340ms)
-  expect bench.executed(0) == [jam]
+  expect bench.executed(0) == [tea]
 
   bench.wait_with_one_deaf(10ms)
   expect bench.executed(0) == commands and bench.executed(1) == commands
@@ -268,11 +272,11 @@ test "an owner doesn't overtake a ballot of the site on duty until that shift is
   // This is the round for duties in the eleventh shift, which ends at 770ms.
   ballot = Ballot { round: 11 * 1000, leader: 0 }
   note = Note { author: 0, step: :prepare(ballot) }
-  bench.sites[1].replica.receive(Message { turns: Turns { owner: 2, start: 0, end: 1 }, note })
+  bench.sites[1].replica.receive(Message { turns: one_turn(2, 0), note })
   bench.unplugged = [0]
-  bench.submit(2, tea)
+  bench.submit(2, toast)
   bench.wait(760ms)
   expect bench.executed(2).is_empty()
   bench.wait(200ms)
-  expect bench.executed(2) == [tea]
+  expect bench.executed(2) == [toast]
 }

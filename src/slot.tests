@@ -1,6 +1,4 @@
-import ./helpers { any_round }
-
-const tea = Command { origin: 0, number: 1 }
+import ./helpers { any_round, tea }
 
 // One slot at each of three sites. Site 0 owns it.
 fn three_sites() -> List<Slot> { List.filled_by(3, site => Slot(site, 0, 3)) }

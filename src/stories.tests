@@ -1,7 +1,7 @@
 import random
 import ./faults { Fault, Period }
 import ./network { Conditions, Span, pair_of }
-import ./scenario { Rate, Scenario }
+import ./scenario { Rate, Scenario, TwoToFive }
 import ./traffic { Arrival }
 
 test holders {
@@ -12,10 +12,8 @@ test holders {
   [3s, 1s, 2s, 4s, 3s] => [none, 0, 0, none, 3]
 }
 
-type Sites = Int where 2 <= it <= 5
-
 // Most times are multiples of 20ms, so ties are common. The run often stops with commands waiting.
-fn crowded_scenario(sites: Sites, seed: Int) -> Scenario {
+fn crowded_scenario(sites: TwoToFive, seed: Int) -> Scenario {
   var rng = random.new(seed)
   faults = List.filled_by(rng.below(4), _ => {
     (site, start) = (rng.below(sites), rng.below(50) * 20ms)
@@ -36,13 +34,13 @@ fn crowded_scenario(sites: Sites, seed: Int) -> Scenario {
   }
 }
 
-// The ticket's words: the earlier slot that was learned last, or the lowest that's still unknown.
+// A slow model of `held by`: the slot that was learned last, or the lowest that's still unknown.
 fn learned_last(times: [Duration?]) -> Size? {
   if times.find(none) is some(unknown) { return unknown }
   try times.find(times.filter_map(time => time).max())
 }
 
-test "each story agrees with a slow search of its site's log" (sites: Sites, seed: Int) {
+test "each story agrees with a slow search of its site's log" (sites: TwoToFive, seed: Int) {
   finished = simulation.run(crowded_scenario(sites, seed))
   all = stories(finished)
   expect all.size == finished.regions.sum(region => region.requests.size)
@@ -74,7 +72,7 @@ test "each story agrees with a slow search of its site's log" (sites: Sites, see
 }
 
 test "no command is decided after it executes, or held by a slot that its site already had" (
-  sites: Sites,
+  sites: TwoToFive,
   seed: Int,
 ) {
   finished = simulation.run(crowded_scenario(sites, seed))
