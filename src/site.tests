@@ -1,8 +1,18 @@
 import ./helpers { more_tea, more_toast, one_turn, tea, toast }
 import ./protocol { Ballot, Note }
 
-// Three sites on a network with no delay. Packets to and from an unplugged site are lost.
-type Bench { sites: List<Site>, now: Duration = 0s, unplugged: List<SiteId> = [] }
+// Three sites on a network with no delay.
+type Bench {
+  sites: List<Site>,
+  now: Duration = 0s,
+  unplugged: List<SiteId> = [],  // Packets to and from these are lost.
+  deaf: List<SiteId> = [],       // These are never silent, but get no news of the log.
+}
+
+// It shows that its sender is there, and tells nothing else.
+fn Packet.without_news(self) -> Packet {
+  Packet { ..self, messages: [], frontier: 0, pulse: none, spent_turns: [0, 0, 0] }
+}
 
 fn Bench.new() -> Bench {
   Bench { sites: List.filled_by(3, id => Site(id, 3, Policy(40ms, 4))) }
@@ -13,7 +23,8 @@ fn Bench.deliver(edit self, take packets: List<Packet>) {
   while not queue.is_empty() {
     packet = queue.remove(0)
     if @unplugged.has(packet.from) or @unplugged.has(packet.to) { continue }
-    queue.append(@sites[packet.to].receive(packet, @now))
+    heard = if @deaf.has(packet.to) { packet.without_news() } else { packet }
+    queue.append(@sites[packet.to].receive(heard, @now))
   }
 }
 
@@ -228,40 +239,17 @@ test "a revoker overtakes a later ballot that a silent owner left behind" {
   expect bench.executed(0) == [tea, more_tea] and bench.executed(1) == [tea, more_tea]
 }
 
-// Site 2 hears its peers and they hear it, so it's never silent, but it gets no news of the log.
-fn Bench.wait_with_one_deaf(edit self, time: Duration) {
-  end = @now + time
-  while @now < end {
-    @now += 10ms
-    for site in 0..3 {
-      var packets = @sites[site].tick(@now)
-      while packets.pop() is some(packet) {
-        if packet.to == 2 {
-          _ = @sites[2].receive(@sites[site].empty_packet_for(2), @now)
-        } else {
-          packets.append(@sites[packet.to].receive(packet, @now))
-        }
-      }
-    }
-  }
-}
-
-// It shows that this site is there, and tells nothing of the log.
-fn Site.empty_packet_for(self, to: SiteId) -> Packet {
-  Packet { ..@packet_for(to, [], none), frontier: 0, spent_turns: [0, 0, 0] }
-}
-
 test "a site that's heard but holds up the rest loses just the turns that they're waiting for" {
   var bench = Bench()
   commands = List.filled_by(3, index => Command { origin: 0, number: index + 1 })
-  bench.unplugged = [2]
+  bench.deaf = [2]
   for command in commands { bench.submit(0, command) }
-  bench.wait_with_one_deaf(340ms)
+  bench.wait(340ms)
   expect bench.executed(0) == [tea]
 
-  bench.wait_with_one_deaf(10ms)
+  bench.wait(10ms)
   expect bench.executed(0) == commands and bench.executed(1) == commands
-  bench.wait_with_one_deaf(1s)
+  bench.wait(1s)
   expect bench.incidents(0) + bench.incidents(1)
     == [Incident.revoking(Turns { owner: 2, start: 0, end: 2 })]
 }
