@@ -1,5 +1,4 @@
-import random
-import ./faults { Fault, Period }
+import ./faults { FaultMix, random_faults }
 import ./names { parse_sites }
 import ./network { Conditions }
 import ./scenario { Rate }
@@ -7,21 +6,12 @@ import ./scenario { Rate }
 const sites: List<SiteId> = [0, 1, 2, 3]
 
 // Faults start and end on whole seconds, so they often overlap or meet.
-fn crowded_faults(seed: Int) -> List<Fault> {
-  var rng = random.new(seed)
-  List.filled_by(2 + rng.below(4), _ => {
-    var order = copy sites
-    rng.shuffle(edit order)
-    near = copy order[..1 + rng.below(2)]
-    failure: Failure = match rng.below(3) {
-      0 => :down(near)
-      1 => :isolated(near)
-      else => :cut(near, copy order[2 + rng.below(2)..])
-    }
-
-    start = rng.below(3) * 1s
-    Fault { failure, period: Period { start, end: start + rng.between(1, 3) * 1s } }
-  })
+const crowded = FaultMix {
+  count: (2, 5),
+  step: 1s,
+  start: (0, 2),
+  length: (1, 3),
+  far_side: (1, 2),
 }
 
 // The links that a cut covers, each from its lower site to its higher.
@@ -41,7 +31,7 @@ fn sites_named(text: Str) -> List<SiteId> {
 }
 
 test "the timeline says that a site or a link is back just when it is" (seed: Int) {
-  all = crowded_faults(seed)
+  all = random_faults(sites.size, seed, crowded)
   cuts = all.filter(fault => fault.failure is not :down(_))
   conditions = Conditions { delay: 200ms, jitter: 0s, loss: 0, duplicates: 0, faults: all }
   rates = List.filled(4, Rate(0.0))

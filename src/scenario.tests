@@ -1,5 +1,6 @@
 // Scenarios for the tests that run a whole cluster.
 import random
+import ./faults { Fault, random_faults }
 
 // How many sites a generated run has.
 pub type OneToFive = Int where 1 <= it <= 5
@@ -14,6 +15,17 @@ pub const calm = Scenario {
   conditions: Conditions { delay: 40ms, jitter: 0s, loss: 0, duplicates: 0 },
   range: 8,
   seed: 1,
+}
+
+// These faults, on a network that also loses, repeats and reorders packets.
+pub fn lossy(rates: List<Rate>, faults: List<Fault>, seed: Int) -> Scenario {
+  conditions = Conditions { delay: 20ms, jitter: 30ms, loss: 10, duplicates: 10, faults }
+  Scenario { ..calm, rates, conditions, seed, drain: 20s }
+}
+
+// Even traffic on a lossy network, with random faults.
+pub fn stormy(sites: Int, rate: Rate, seed: Int) -> Scenario {
+  lossy(List.filled(sites, rate), random_faults(sites, seed), seed)
 }
 
 // Most pairs get their own delay, which may be zero, or longer than a detour through a third site.

@@ -1,10 +1,10 @@
-import ./faults { Failure, Fault, Period }
+import ./faults { Failure, Fault, during, flapping, for_good, random_faults }
 import ./history { broken_rules }
 import ./network { Conditions, Span }
 import ./protocol { Entry }
 import ./scenario {
-  OneToFive, Rate, ThreeOrFive, ThreeToSeven, Timeout, TwoToFive, calm, with_random_links,
-  with_random_recording,
+  OneToFive, Rate, ThreeOrFive, ThreeToSeven, Timeout, TwoToFive, calm, lossy, stormy,
+  with_random_links, with_random_recording,
 }
 
 // Each command that was submitted is in exactly one of its own site's slots, at every site.
@@ -63,36 +63,7 @@ test "every command executes once on a bad network" (
   }))
 }
 
-fn with_faults(rates: List<Rate>, faults: List<Fault>, seed: Int) -> Scenario {
-  conditions = Conditions { delay: 20ms, jitter: 30ms, loss: 10, duplicates: 10, faults }
-  Scenario { ..calm, rates, conditions, seed, drain: 20s }
-}
-
-fn during(failure: Failure, start: Duration, end: Duration?) -> Fault {
-  Fault { failure, period: Period { start, end } }
-}
-
-fn for_good(failure: Failure) -> Fault { during(failure, 500ms, none) }
-
 fn Region.is_served(self) -> Bool { @requests.all(request => request.latency is not none) }
-
-// Random numbers from a seed give busier schedules than generated lists do, which are mostly tiny.
-fn random_faults(site_count: Int, seed: Int) -> List<Fault> {
-  var rng = random.new(seed)
-  List.filled_by(1 + rng.below(6), _ => {
-    var sites = List.filled_by(site_count, id => SiteId(id))
-    rng.shuffle(edit sites)
-    near = copy sites[..1 + rng.below(site_count / 2)]
-    failure: Failure = match rng.below(3) {
-      0 => :down(near)
-      1 => :isolated(near)
-      else => :cut(near, [sites[site_count - 1]])
-    }
-
-    start = rng.below(2000) * 1ms
-    during(failure, start, start + rng.below(2000) * 1ms)
-  })
-}
 
 type SmallRange = Int where 1 <= it <= 10
 
@@ -102,23 +73,20 @@ test "every command executes once, whatever outages come and go" (
   seed: Int,
 ) {
   rates = List.filled_by(sites, id => Rate(20.0 / F64(id * id + 1)))
-  expect_one_complete_log(run(Scenario {
-    ..with_faults(rates, random_faults(sites, seed), seed),
-    range,
-  }))
+  expect_one_complete_log(run(Scenario { ..lossy(rates, random_faults(sites, seed), seed), range }))
 }
 
 test "every command executes once, however uneven the links are" (sites: TwoToFive, seed: Int) {
-  stormy = with_faults(List.filled(sites, Rate(4.0)), random_faults(sites, seed), seed)
-  expect_one_complete_log(run(with_random_links(stormy)))
+  storm = stormy(sites, 4.0, seed)
+  expect_one_complete_log(run(with_random_links(storm)))
 }
 
 test "a run that's stopped in a storm breaks no rule, and has caught up only if all is executed" (
   sites: TwoToFive,
   seed: Int,
 ) {
-  stormy = with_faults(List.filled(sites, Rate(4.0)), random_faults(sites, seed), seed)
-  simulation = run(Scenario { ..stormy, drain: seed.floor_mod(20) * 100ms })
+  storm = stormy(sites, 4.0, seed)
+  simulation = run(Scenario { ..storm, drain: seed.floor_mod(20) * 100ms })
   expect broken_rules(simulation.accounts()) == []
 
   submitted = simulation.regions.sum(region => region.requests.size)
@@ -129,7 +97,7 @@ test "a run that's stopped in a storm breaks no rule, and has caught up only if 
 // Site 4 loses its majority, but still learns from site 0 that its slots were revoked.
 test "sites haven't caught up while a displaced command waits for a majority" {
   faults = [during(:isolated([4]), 0s, 3s), during(:cut([4], [1, 2, 3]), 0s, none)]
-  simulation = run(Scenario { ..with_faults([0.0, 0.0, 0.0, 0.0, 3.0], faults, 1), drain: 5s })
+  simulation = run(Scenario { ..lossy([0.0, 0.0, 0.0, 0.0, 3.0], faults, 1), drain: 5s })
   stranded = simulation.regions[4]
   expect stranded.requests.size > 0 and stranded.site.replica.executor.executed.is_empty()
   expect simulation.replicas().all(replica => replica.next_slot() >= stranded.site.frontier)
@@ -141,7 +109,7 @@ test "sites haven't caught up while a displaced command waits for a majority" {
 test "the rest carry on when a minority goes for good" (seed: Int, is_still_running: Bool) {
   gone: List<SiteId> = [seed.floor_mod(5), (seed / 5).floor_mod(5)]
   fault = for_good(if is_still_running { :isolated(gone) } else { :down(gone) })
-  simulation = run(Scenario { ..with_faults(List.filled(5, Rate(5.0)), [fault], seed), drain: 10s })
+  simulation = run(Scenario { ..lossy(List.filled(5, Rate(5.0)), [fault], seed), drain: 10s })
   expect broken_rules(simulation.accounts()) == []
   for id, region in simulation.regions { expect gone.has(id) or region.is_served() }
 }
@@ -157,7 +125,7 @@ test "a majority that can talk is served, whatever other links fail for good" (s
     }
   }
 
-  simulation = run(Scenario { ..with_faults(List.filled(5, Rate(5.0)), faults, seed), drain: 10s })
+  simulation = run(Scenario { ..lossy(List.filled(5, Rate(5.0)), faults, seed), drain: 10s })
   expect broken_rules(simulation.accounts()) == []
   expect sites[..3].all(id => simulation.regions[id].is_served())
 }
@@ -165,17 +133,17 @@ test "a majority that can talk is served, whatever other links fail for good" (s
 test "two sites that can't reach each other are both served through the third" (seed: Int) {
   near = seed.floor_mod(3)
   fault = for_good(:cut([near], [(near + 1) % 3]))
-  expect_one_complete_log(run(with_faults([10.0, 10.0, 10.0], [fault], seed)))
+  expect_one_complete_log(run(lossy([10.0, 10.0, 10.0], [fault], seed)))
 }
 
 test "the revoking isn't left to a site that can't reach a majority" (seed: Int) {
   faults = [for_good(:cut([0], [2, 3])), for_good(:down([4]))]
-  simulation = run(Scenario { ..with_faults(List.filled(5, Rate(5.0)), faults, seed), drain: 10s })
+  simulation = run(Scenario { ..lossy(List.filled(5, Rate(5.0)), faults, seed), drain: 10s })
   expect simulation.regions[1..4].all(region => region.is_served())
 }
 
 test "no command from after the loss of a majority executes" (seed: Int) {
-  simulation = run(with_faults([10.0, 10.0, 10.0, 10.0], [for_good(:isolated([0, 1]))], seed))
+  simulation = run(lossy([10.0, 10.0, 10.0, 10.0], [for_good(:isolated([0, 1]))], seed))
   for region in simulation.regions {
     expect region.requests.all(request => request.submitted < 500ms or request.latency is none)
   }
@@ -211,7 +179,7 @@ test "a cut link alone gets nobody revoked" (seed: Int) {
 
 test "two majorities hear of each other's slots through a site that has no majority" (seed: Int) {
   faults = [for_good(:cut([0, 1, 2], [4, 5, 6])), for_good(:cut([3], [1, 2, 5, 6]))]
-  simulation = run(Scenario { ..with_faults(List.filled(7, Rate(3.0)), faults, seed), drain: 5s })
+  simulation = run(Scenario { ..lossy(List.filled(7, Rate(3.0)), faults, seed), drain: 5s })
   expect [0, 4].all(id => simulation.regions[id].is_served())
 
   // Site 3 can't commit, and mustn't keep using up slots by trying.
@@ -298,14 +266,6 @@ test "a site with no majority costs the others no time and no slots, whoever sti
   // Each command takes one round of slots at most.
   submitted = simulation.regions.sum(region => region.requests.size)
   expect simulation.regions.all(region => region.site.frontier <= submitted * 5)
-}
-
-// The failure comes once in each period, from the first second up to `end`.
-fn flapping(failure: Failure, length: Duration, period: Duration, end: Duration) -> List<Fault> {
-  List.filled_by((end - 1s + period - 1us) / period, index => {
-    start = 1s + period * index
-    during(failure, start, start + length)
-  })
 }
 
 // A minute's run, with the command line's defaults.
@@ -433,7 +393,7 @@ test "a run that has caught up by the end of its traffic ends then" {
 }
 
 test "a run ends at the first moment when its traffic is over and it has caught up" (seed: Int) {
-  scenario = Scenario { ..with_faults([1.0, 0.5, 0.0], [], seed), duration: 2001ms }
+  scenario = Scenario { ..lossy([1.0, 0.5, 0.0], [], seed), duration: 2001ms }
   end = run(scenario).now
   expect end >= scenario.duration
   if end > scenario.duration {
@@ -448,13 +408,12 @@ test "each recorded command joins the same random ones once, or is counted as tu
   sites: TwoToFive,
   seed: Int,
 ) {
-  stormy = with_faults(List.filled(sites, Rate(3.0)), random_faults(sites, seed), seed)
-  scenario = with_random_recording(stormy)
-  (random_only, mixed) = (run(stormy), run(scenario))
+  storm = stormy(sites, 3.0, seed)
+  scenario = with_random_recording(storm)
+  (random_only, mixed) = (run(storm), run(scenario))
   expect_one_complete_log(mixed)
 
-  taken =
-    scenario.recorded.filter(each => not is_down(stormy.conditions.faults, each.site, each.at))
+  taken = scenario.recorded.filter(each => not is_down(storm.conditions.faults, each.site, each.at))
   expect mixed.turned_away == scenario.recorded.size - taken.size and random_only.turned_away == 0
   for id, region in mixed.regions {
     added: List<Duration> = taken.filter(arrival => arrival.site == id).map(arrival => arrival.at)
@@ -464,8 +423,8 @@ test "each recorded command joins the same random ones once, or is counted as tu
 }
 
 test "the order of a recording doesn't change the run" (sites: TwoToFive, seed: Int) {
-  stormy = with_faults(List.filled(sites, Rate(3.0)), random_faults(sites, seed), seed)
-  scenario = with_random_recording(stormy)
+  storm = stormy(sites, 3.0, seed)
+  scenario = with_random_recording(storm)
   var rng = random.new(seed), recorded = scenario.recorded
   rng.shuffle(edit recorded)
   (first, second) = (run(scenario), run(Scenario { ..scenario, recorded }))
@@ -509,7 +468,7 @@ test "a decision is timed by the event after which its site first knew it" (
   seed: Int,
 ) {
   faults = if sites == 1 { [] } else { random_faults(sites, seed) }
-  scenario = with_random_links(with_faults(List.filled(sites, Rate(3.0)), faults, seed))
+  scenario = with_random_links(lossy(List.filled(sites, Rate(3.0)), faults, seed))
   (simulation, times) = watch_decisions(scenario, 1s + seed.floor_mod(20) * 100ms)
   expect simulation.regions.map(region => region.decision_times()) == times
 }
@@ -550,9 +509,9 @@ test "a command that's in a slot when its time runs out is answered late" {
 
 // The timeouts run from less than a round trip to more than most outages.
 fn impatient(sites: TwoToFive, seed: Int) -> Scenario {
-  stormy = with_faults(List.filled(sites, Rate(4.0)), random_faults(sites, seed), seed)
+  storm = stormy(sites, 4.0, seed)
   var rng = random.stream(seed, 102)
-  Scenario { ..with_random_recording(stormy), timeout: rng.between(1, 60) * 20ms }
+  Scenario { ..with_random_recording(storm), timeout: rng.between(1, 60) * 20ms }
 }
 
 // A slow model. A command has expired if it has waited that long with no answer, and no slot may

@@ -1,5 +1,5 @@
 import random
-import ./faults { Fault, Period }
+import ./faults { FaultMix, random_faults }
 import ./network { Conditions, Span, pair_of }
 import ./scenario { Rate, Scenario, TwoToFive }
 import ./traffic { Arrival }
@@ -14,13 +14,10 @@ test holders {
 
 // Most times are multiples of 20ms, so ties are common. The run often stops with commands waiting.
 fn crowded_scenario(sites: TwoToFive, seed: Int) -> Scenario {
-  var rng = random.new(seed)
-  faults = List.filled_by(rng.below(4), _ => {
-    (site, start) = (rng.below(sites), rng.below(50) * 20ms)
-    period = Period { start, end: start + rng.between(1, 50) * 20ms }
-    Fault { failure: if rng.chance(0.3) { :down([site]) } else { :isolated([site]) }, period }
-  })
+  mix = FaultMix { count: (0, 5), step: 20ms, start: (0, 49), length: (1, 50) }
+  faults = random_faults(sites, seed, mix)
 
+  var rng = random.stream(seed, 104)
   links = Map.of_pairs([(pair_of(0, sites - 1), Span(rng.below(4) * 20ms))])
   recorded = List.filled_by(20, _ => Arrival { at: rng.below(75) * 20ms, site: rng.below(sites) })
   Scenario {
