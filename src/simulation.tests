@@ -1,3 +1,4 @@
+// Whole runs, with a section for each rule. scenario.tests and faults.tests build their inputs.
 import ./faults { Failure, Fault, during, flapping, for_good, random_faults }
 import ./history { broken_rules }
 import ./network { Conditions, Span }
@@ -27,23 +28,35 @@ fn expect_one_complete_log(simulation: Simulation) {
   }
 }
 
-test "a site that's alone in being busy waits one round trip to its farthest peer" {
-  busy = each(0..3)
-  simulation =
-    run(Scenario { ..calm, rates: List.filled_by(3, id => if id == busy { 10.0 } else { 0.0 }) })
-  expect_one_complete_log(simulation)
+fn Region.is_served(self) -> Bool { @requests.all(request => request.latency is not none) }
 
-  // The last request is after the first round, so it needs a pass from both peers.
-  expect simulation.regions[busy].requests.last()?.latency == if busy == 1 { 80ms } else { 160ms }
+fn Region.submission_times(self) -> List<Duration> { @requests.map(request => request.submitted) }
+
+// The longest that any command from this time on has waited, or is still waiting.
+fn Simulation.longest_wait(self, sites: [SiteId], since: Duration) -> Duration {
+  requests = sites.flat_map(id => @regions[id].requests.filter(each => each.submitted >= since))
+  requests.map(request => request.latency else (@now - request.submitted)).max() else 0s
 }
 
-fn log_for(seed: Int) -> List<Entry> {
-  run(Scenario { ..calm, seed }).regions[0].site.replica.executor.entries
+// A command waits at most for a peer that suggests just before hearing of it: one trip there, a
+// round trip for that peer's votes, and one trip back.
+fn longest_fair_wait(scenario: Scenario) -> Duration {
+  scenario.conditions.slowest_round_trip(scenario.rates.size) * 2
 }
 
-test "a seed always gives the same run, and another seed gives another" {
-  expect log_for(1) == log_for(1) and log_for(1) != log_for(2)
+// Even traffic and long ranges, on a network that loses only what faults block.
+fn steady(sites: Int, faults: List<Fault>, seed: Int) -> Scenario {
+  Scenario {
+    rates: List.filled(sites, Rate(5.0)),
+    duration: 8s,
+    drain: 1s,
+    conditions: Conditions { delay: 20ms, jitter: 30ms, loss: 0, duplicates: 10, faults },
+    range: 200,
+    seed,
+  }
 }
+
+// ---- Every command executes once, in one order ----
 
 type Chance = Int where 0 <= it <= 50
 
@@ -63,8 +76,6 @@ test "every command executes once on a bad network" (
   }))
 }
 
-fn Region.is_served(self) -> Bool { @requests.all(request => request.latency is not none) }
-
 type SmallRange = Int where 1 <= it <= 10
 
 test "every command executes once, whatever outages come and go" (
@@ -81,30 +92,7 @@ test "every command executes once, however uneven the links are" (sites: TwoToFi
   expect_one_complete_log(run(with_random_links(storm)))
 }
 
-test "a run that's stopped in a storm breaks no rule, and has caught up only if all is executed" (
-  sites: TwoToFive,
-  seed: Int,
-) {
-  storm = stormy(sites, 4.0, seed)
-  simulation = run(Scenario { ..storm, drain: seed.floor_mod(20) * 100ms })
-  expect broken_rules(simulation.accounts()) == []
-
-  submitted = simulation.regions.sum(region => region.requests.size)
-  expect simulation.is_settled()
-    == simulation.replicas().all(replica => replica.executor.executed.size == submitted)
-}
-
-// Site 4 loses its majority, but still learns from site 0 that its slots were revoked.
-test "sites haven't caught up while a displaced command waits for a majority" {
-  faults = [during(:isolated([4]), 0s, 3s), during(:cut([4], [1, 2, 3]), 0s, none)]
-  simulation = run(Scenario { ..lossy([0.0, 0.0, 0.0, 0.0, 3.0], faults, 1), drain: 5s })
-  stranded = simulation.regions[4]
-  expect stranded.requests.size > 0 and stranded.site.replica.executor.executed.is_empty()
-  expect simulation.replicas().all(replica => replica.next_slot() >= stranded.site.frontier)
-  expect simulation.accounts().map(account => account.hears_majority)
-    == [true, true, true, true, false]
-  expect not simulation.is_settled() and broken_rules(simulation.accounts()) == []
-}
+// ---- A majority that can talk is served ----
 
 test "the rest carry on when a minority goes for good" (seed: Int, is_still_running: Bool) {
   gone: List<SiteId> = [seed.floor_mod(5), (seed / 5).floor_mod(5)]
@@ -142,13 +130,6 @@ test "the revoking isn't left to a site that can't reach a majority" (seed: Int)
   expect simulation.regions[1..4].all(region => region.is_served())
 }
 
-test "no command from after the loss of a majority executes" (seed: Int) {
-  simulation = run(lossy([10.0, 10.0, 10.0, 10.0], [for_good(:isolated([0, 1]))], seed))
-  for region in simulation.regions {
-    expect region.requests.all(request => request.submitted < 500ms or request.latency is none)
-  }
-}
-
 // Site 1 used to revoke site 0's turns just ahead of each new proposal, forever.
 test "a site that a majority still hears isn't starved by one that doesn't" {
   faults = [
@@ -170,13 +151,6 @@ test "a site that a majority still hears isn't starved by one that doesn't" {
   }))
 }
 
-test "a cut link alone gets nobody revoked" (seed: Int) {
-  near = seed.floor_mod(3)
-  conditions = Conditions { ..calm.conditions, faults: [for_good(:cut([near], [(near + 1) % 3]))] }
-  simulation = run(Scenario { ..calm, conditions, seed })
-  expect simulation.regions.all(region => region.site.incidents.is_empty())
-}
-
 test "two majorities hear of each other's slots through a site that has no majority" (seed: Int) {
   faults = [for_good(:cut([0, 1, 2], [4, 5, 6])), for_good(:cut([3], [1, 2, 5, 6]))]
   simulation = run(Scenario { ..lossy(List.filled(7, Rate(3.0)), faults, seed), drain: 5s })
@@ -186,53 +160,20 @@ test "two majorities hear of each other's slots through a site that has no major
   expect simulation.regions[3].site.incidents.is_empty()
 }
 
-// The longest that any command from this time on has waited, or is still waiting.
-fn Simulation.longest_wait(self, sites: [SiteId], since: Duration) -> Duration {
-  requests = sites.flat_map(id => @regions[id].requests.filter(each => each.submitted >= since))
-  requests.map(request => request.latency else (@now - request.submitted)).max() else 0s
+// A ballot needs many retries here, so one that's overtaken in every shift would never finish.
+test "sites on a very lossy network don't keep overtaking each other's ballots" {
+  conditions = Conditions { ..calm.conditions, loss: 80 }
+  scenario = Scenario { ..calm, rates: List.filled(7, Rate(1.0)), drain: 5m, conditions }
+  expect_one_complete_log(run(Scenario { ..scenario, seed: each(1..=3) }))
 }
 
-test "a moment's outage during a revocation doesn't slow the rest of the run" {
-  faults = [during(:down([1]), 1s, none), during(:isolated([2]), 1300ms, 1500ms)]
-  conditions = Conditions { ..calm.conditions, faults }
-  simulation = run(Scenario { ..calm, duration: 6s, drain: 2s, range: 1000, conditions })
-  expect simulation.longest_wait([0], since: 4s) == 160ms
-}
+// ---- A site with no majority commits nothing, and wastes nothing ----
 
-// A command waits at most for a peer that suggests just before hearing of it: one trip there, a
-// round trip for that peer's votes, and one trip back.
-fn longest_fair_wait(scenario: Scenario) -> Duration {
-  scenario.conditions.slowest_round_trip(scenario.rates.size) * 2
-}
-
-test "a site that missed all of a revocation learns the whole range from its peers" {
-  faults = [during(:down([1]), 1s, none), during(:cut([0], [4]), 1s, 3s)]
-  conditions = Conditions { ..calm.conditions, faults }
-  rates: List<Rate> = [0.0, 0.0, 0.0, 0.0, 10.0]
-  simulation = run(Scenario { ..calm, rates, duration: 7s, drain: 2s, range: 1000, conditions })
-  expect simulation.longest_wait([4], since: 5s) == 320ms
-}
-
-// Even traffic and long ranges, on a network that loses only what faults block.
-fn steady(sites: Int, faults: List<Fault>, seed: Int) -> Scenario {
-  Scenario {
-    rates: List.filled(sites, Rate(5.0)),
-    duration: 8s,
-    drain: 1s,
-    conditions: Conditions { delay: 20ms, jitter: 30ms, loss: 0, duplicates: 10, faults },
-    range: 200,
-    seed,
+test "no command from after the loss of a majority executes" (seed: Int) {
+  simulation = run(lossy([10.0, 10.0, 10.0, 10.0], [for_good(:isolated([0, 1]))], seed))
+  for region in simulation.regions {
+    expect region.requests.all(request => request.submitted < 500ms or request.latency is none)
   }
-}
-
-test "once the outages are over, a site that's gone for good holds up nobody" (
-  sites: ThreeOrFive,
-  seed: Int,
-) {
-  gone = seed.floor_mod(sites)
-  scenario = steady(sites, random_faults(sites, seed) + [for_good(:down([gone]))], seed)
-  others = List.filled_by(sites, id => SiteId(id)).filter(id => id != gone)
-  expect run(scenario).longest_wait(others, since: 7s) <= longest_fair_wait(scenario)
 }
 
 test "a busy site that reaches only one peer doesn't use up range after range" {
@@ -267,6 +208,52 @@ test "a site with no majority costs the others no time and no slots, whoever sti
   submitted = simulation.regions.sum(region => region.requests.size)
   expect simulation.regions.all(region => region.site.frontier <= submitted * 5)
 }
+
+// ---- An idle or silent site holds up nobody ----
+
+test "a site that's alone in being busy waits one round trip to its farthest peer" {
+  busy = each(0..3)
+  simulation =
+    run(Scenario { ..calm, rates: List.filled_by(3, id => if id == busy { 10.0 } else { 0.0 }) })
+  expect_one_complete_log(simulation)
+
+  // The last request is after the first round, so it needs a pass from both peers.
+  expect simulation.regions[busy].requests.last()?.latency == if busy == 1 { 80ms } else { 160ms }
+}
+
+test "a cut link alone gets nobody revoked" (seed: Int) {
+  near = seed.floor_mod(3)
+  conditions = Conditions { ..calm.conditions, faults: [for_good(:cut([near], [(near + 1) % 3]))] }
+  simulation = run(Scenario { ..calm, conditions, seed })
+  expect simulation.regions.all(region => region.site.incidents.is_empty())
+}
+
+test "a moment's outage during a revocation doesn't slow the rest of the run" {
+  faults = [during(:down([1]), 1s, none), during(:isolated([2]), 1300ms, 1500ms)]
+  conditions = Conditions { ..calm.conditions, faults }
+  simulation = run(Scenario { ..calm, duration: 6s, drain: 2s, range: 1000, conditions })
+  expect simulation.longest_wait([0], since: 4s) == 160ms
+}
+
+test "a site that missed all of a revocation learns the whole range from its peers" {
+  faults = [during(:down([1]), 1s, none), during(:cut([0], [4]), 1s, 3s)]
+  conditions = Conditions { ..calm.conditions, faults }
+  rates: List<Rate> = [0.0, 0.0, 0.0, 0.0, 10.0]
+  simulation = run(Scenario { ..calm, rates, duration: 7s, drain: 2s, range: 1000, conditions })
+  expect simulation.longest_wait([4], since: 5s) == 320ms
+}
+
+test "once the outages are over, a site that's gone for good holds up nobody" (
+  sites: ThreeOrFive,
+  seed: Int,
+) {
+  gone = seed.floor_mod(sites)
+  scenario = steady(sites, random_faults(sites, seed) + [for_good(:down([gone]))], seed)
+  others = List.filled_by(sites, id => SiteId(id)).filter(id => id != gone)
+  expect run(scenario).longest_wait(others, since: 7s) <= longest_fair_wait(scenario)
+}
+
+// ---- Waits are limited while faults come and go ----
 
 // A minute's run, with the command line's defaults.
 fn one_minute(rates: List<Rate>, faults: List<Fault>) -> Scenario {
@@ -368,13 +355,6 @@ test "a majority that can always talk waits at most 60 heartbeats, whatever the 
   }
 }
 
-// A ballot needs many retries here, so one that's overtaken in every shift would never finish.
-test "sites on a very lossy network don't keep overtaking each other's ballots" {
-  conditions = Conditions { ..calm.conditions, loss: 80 }
-  scenario = Scenario { ..calm, rates: List.filled(7, Rate(1.0)), drain: 5m, conditions }
-  expect_one_complete_log(run(Scenario { ..scenario, seed: each(1..=3) }))
-}
-
 test "a majority is served during the faults on a lossy network too" (
   sites: ThreeToSeven,
   seed: Int,
@@ -385,6 +365,16 @@ test "a majority is served during the faults on a lossy network too" (
   simulation = run(Scenario { ..scenario, duration: 3s, drain: 17s, conditions })
   expect majority.all(id => simulation.regions[id].is_served())
   expect broken_rules(simulation.accounts()) == []
+}
+
+// ---- A run repeats exactly, and ends when it has caught up ----
+
+fn log_for(seed: Int) -> List<Entry> {
+  run(Scenario { ..calm, seed }).regions[0].site.replica.executor.entries
+}
+
+test "a seed always gives the same run, and another seed gives another" {
+  expect log_for(1) == log_for(1) and log_for(1) != log_for(2)
 }
 
 test "a run that has caught up by the end of its traffic ends then" {
@@ -402,7 +392,32 @@ test "a run ends at the first moment when its traffic is over and it has caught 
   }
 }
 
-fn Region.submission_times(self) -> List<Duration> { @requests.map(request => request.submitted) }
+test "a run that's stopped in a storm breaks no rule, and has caught up only if all is executed" (
+  sites: TwoToFive,
+  seed: Int,
+) {
+  storm = stormy(sites, 4.0, seed)
+  simulation = run(Scenario { ..storm, drain: seed.floor_mod(20) * 100ms })
+  expect broken_rules(simulation.accounts()) == []
+
+  submitted = simulation.regions.sum(region => region.requests.size)
+  expect simulation.is_settled()
+    == simulation.replicas().all(replica => replica.executor.executed.size == submitted)
+}
+
+// Site 4 loses its majority, but still learns from site 0 that its slots were revoked.
+test "sites haven't caught up while a displaced command waits for a majority" {
+  faults = [during(:isolated([4]), 0s, 3s), during(:cut([4], [1, 2, 3]), 0s, none)]
+  simulation = run(Scenario { ..lossy([0.0, 0.0, 0.0, 0.0, 3.0], faults, 1), drain: 5s })
+  stranded = simulation.regions[4]
+  expect stranded.requests.size > 0 and stranded.site.replica.executor.executed.is_empty()
+  expect simulation.replicas().all(replica => replica.next_slot() >= stranded.site.frontier)
+  expect simulation.accounts().map(account => account.hears_majority)
+    == [true, true, true, true, false]
+  expect not simulation.is_settled() and broken_rules(simulation.accounts()) == []
+}
+
+// ---- Each recorded command is submitted once ----
 
 test "each recorded command joins the same random ones once, or is counted as turned away" (
   sites: TwoToFive,
@@ -442,6 +457,8 @@ test "a command recorded at the last moment is submitted, even with no time to d
   expect not simulation.is_settled()
 }
 
+// ---- Each decision is timed ----
+
 // A slow model, which looks at every slot of every site after every event.
 fn watch_decisions(scenario: Scenario, end: Duration) -> (Simulation, List<List<Duration?>>) {
   var simulation = Simulation(scenario), times = List.filled(scenario.rates.size, List<Duration?>())
@@ -472,6 +489,8 @@ test "a decision is timed by the event after which its site first knew it" (
   (simulation, times) = watch_decisions(scenario, 1s + seed.floor_mod(20) * 100ms)
   expect simulation.regions.map(region => region.decision_times()) == times
 }
+
+// ---- Stale commands expire ----
 
 // Site 1 is cut off for good, and has noticed by the time that its one command comes.
 fn stranded(timeout: Timeout, drain: Span, faults: List<Fault> = []) -> Scenario {
