@@ -204,12 +204,12 @@ suggest, pass or revoke, or on how messages are lost, repeated or reordered.
 - If a run has caught up, every site has executed every command that was submitted and hasn't
   expired.
 
-Also proved, of `--expire`. A client *gives up* when its time runs out. Its command has *expired*
+Also proved, of `--expire`. A client *abandons* its command when its time runs out. It has *expired*
 once its site also knows that no slot holds it. Until then it may still execute, however late.
 
 - An expired command never executes at any site, has no answer, and stays expired.
-- A command gets no new slot once its client has given up.
-- Without `--expire`, no client gives up.
+- A command gets no new slot once it's abandoned.
+- Without `--expire`, no command is abandoned.
 
 Also proved, of a replay and its tables:
 
@@ -234,7 +234,7 @@ A real deployment would have to see to both.
 - That a silent site holds up nobody once its turns are revoked, and that one with no majority
   wastes no slots.
 - How a site judges that it hears a majority, that a peer is silent, or that it's held up.
-- That a client gives up just when it has waited `--expire`, and that the tables show each command
+- That a command is abandoned just when it has waited `--expire`, and that the tables show each command
   rightly as answered, waiting or expired.
 - That outages, delays and losses happen as the options say, and that waits are measured rightly.
 - That a run is said to have caught up whenever it has, and ends then.

@@ -6,17 +6,17 @@ pub type Event =
   | arrival(SiteId)  // A random client comes with a command.
   | tick(SiteId)     // A site's heartbeat is due.
   | delivery(Packet)
-  | timeout(Command)  // A client's time runs out.
+  | abandon(Command)  // Its client has waited as long as it will.
 
 // Each moment goes through these stages in order. Within a stage, events happen in the order that
 // they were added.
 pub type Stage =
-  | replaying  // Recorded commands are submitted. The agenda doesn't hold those.
-  | giving_up  // This comes before acting, or a command could get a slot as its time runs out.
+  | replaying   // Recorded commands are submitted. The agenda doesn't hold those.
+  | abandoning  // This comes before acting, or a command could get a slot as its time runs out.
   | acting
 
 table stage_of(event: Event) -> Stage {
-  :timeout(_)                             => :giving_up
+  :abandon(_)                             => :abandoning
   :arrival(_) or :tick(_) or :delivery(_) => :acting
 }
 

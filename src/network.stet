@@ -5,6 +5,7 @@ import ./protocol { SiteCount, SiteId }
 
 pub type Percent = Int where 0 <= it <= 100, "has to be from 0 to 100"
 pub type Span = Duration where it >= 0s, "can't be negative"
+pub type PositiveSpan = Duration where it > 0s, "has to be more than zero"
 
 // Two sites, with the lower one first.
 pub type Pair = (SiteId, SiteId)

@@ -4,9 +4,9 @@ import io
 import time
 import ./faults { Failure, Fault, Period }
 import ./names { max_sites, parse_site, parse_sites }
-import ./network { Conditions, Pair, Percent, Span, pair_of }
+import ./network { Conditions, Pair, Percent, PositiveSpan, Span, pair_of }
 import ./protocol { SiteId }
-import ./scenario { Rate, Scenario, Timeout }
+import ./scenario { Rate, Scenario }
 import ./traffic { Arrival }
 
 // Simulates sites that take turns at one log under the Mencius protocol, and draws the log.
@@ -17,7 +17,7 @@ pub data Options {
   traffic: cli.File?,       // add recorded commands, from lines such as 1.25s B
   duration: Span = 3s,      // how long clients submit commands
   drain: Span = 30s,        // how much longer the sites get to finish
-  expire: Timeout?,         // drop a command that has waited this long, unless a slot may hold it
+  expire: PositiveSpan?,    // drop a command that has waited this long, unless a slot may hold it
   down: List<Text>,         // stop some sites for a while, as in B@1s..2s
   cut: List<Text>,          // cut some sites off, as in BC@1s..2s, or cut a link, as in A:C@1s..2s
   delay: Span = 40ms,       // one-way delay between neighbors, with the sites in a line
@@ -100,7 +100,7 @@ pub fn Options.scenario(self) -> Scenario {
     range: @range,
     seed: @seed,
     recorded: @read_traffic(rates.size),
-    timeout: @expire,
+    abandon_after: @expire,
   }
 }
 

@@ -40,7 +40,7 @@ pub type Region {
   }
   claim @awaited == @requests.count(request => request.is_awaited())
 
-  // The site has abandoned just the commands whose clients gave up.
+  // The site has abandoned just the commands that its clients have.
   claim every command: Command {
     @site.abandoned.has(command)
       == (@was_submitted(command) and @requests[command.number - 1].is_abandoned)
@@ -76,7 +76,7 @@ pub fn Region.new(
   Region { site: Site(id, site_count, policy), traffic }
 }
 
-// True if every client has its answer or has given up.
+// True if each of its commands is answered or abandoned.
 pub fn Region.has_nobody_waiting(self) -> Bool { @awaited == 0 }
 
 // How long each of its answered commands waited.
@@ -131,8 +131,8 @@ pub fn Region.receive(edit self, packet: Packet, now: Duration) -> List<Packet> 
   packets
 }
 
-// A client's time has run out, unless it has its answer.
-pub fn Region.give_up(edit self, command: Command) {
+// A client's time has run out, so it abandons its command unless it has its answer.
+pub fn Region.abandon(edit self, command: Command) {
   proved require command.origin == @site.replica.site
   claim every at: Duration { @replayed_at(at) == (old self).replayed_at(at) }
 

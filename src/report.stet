@@ -94,7 +94,7 @@ fn describe_slot(slot: Size, site_count: SiteCount) -> Text {
 
 // A row for each site. A command's wait runs from its submission until its own site executes it.
 pub fn site_table(simulation: Simulation, fates: [Fate]) -> Text {
-  can_expire = simulation.scenario.timeout is not none
+  can_expire = simulation.scenario.abandon_after is not none
   var heading: List<Text> = ["site", "submitted", "waiting"]
   if can_expire { heading.push("expired") }
   heading.append(["passed", "revoked", "median wait", "longest", "executed"])

@@ -1,12 +1,10 @@
 // All that decides a run: its sites, their traffic, the network and how long it lasts.
-import ./network { Conditions, Span }
+import ./network { Conditions, PositiveSpan, Span }
 import ./policy { RangeSize }
 import ./traffic { Arrival }
 
 // Commands per second. The clock counts microseconds.
 pub type Rate = F64 where 0.0 <= it <= 1_000_000.0, "has to be from 0 to 1,000,000"
-
-pub type Timeout = Duration where it > 0s, "has to be more than zero"
 
 pub data Scenario {
   rates: List<Rate>,  // One for each site.
@@ -15,8 +13,8 @@ pub data Scenario {
   conditions: Conditions,
   range: RangeSize,
   seed: Int,
-  recorded: List<Arrival> = [],  // Commands besides the random ones, in any order.
-  timeout: Timeout? = none,      // How long a client waits for its answer.
+  recorded: List<Arrival> = [],         // Commands besides the random ones, in any order.
+  abandon_after: PositiveSpan? = none,  // How long a client waits for its answer.
 }
   where not rates.is_empty()
     and recorded.all(arrival => arrival.site < rates.size and arrival.at < duration)

@@ -33,9 +33,9 @@ pub type Simulation {
 
   claim every method { identical(@scenario, old @scenario) }
 
-  // With no timeout, no command is abandoned.
-  claim if @scenario.timeout is none {
-    (every appointment in @agenda.appointments.items() { appointment.event is not :timeout(_) })
+  // Without `abandon_after`, no command is abandoned.
+  claim if @scenario.abandon_after is none {
+    (every appointment in @agenda.appointments.items() { appointment.event is not :abandon(_) })
       and every region in @regions { region.site.abandoned.is_empty() }
   }
 
@@ -117,7 +117,7 @@ fn Simulation.new(scenario: Scenario) -> Simulation {
   simulation
 }
 
-// True if every client has its answer or has given up, and every site has executed every slot that
+// True if every command is answered or abandoned, and every site has executed every slot that
 // any site is waiting for. It asks the clients, since a site that lost a command wouldn't know.
 pub fn Simulation.is_settled(self) -> Bool {
   frontier = @regions.map(region => region.site.frontier).max() else panic("there's a site")
@@ -162,7 +162,7 @@ fn Simulation.replay(edit self, arrival: Arrival) {
   prove every id, before in old @regions { @regions[id].site.leaves_abandoned(before.site) }
 }
 
-// Runs to the end. At the deadline itself clients can still give up, but the sites do no more.
+// Runs to the end. At the deadline itself a command can still be abandoned, but no site acts.
 fn Simulation.finish(edit self) {
   claim @replays_as(old self)
 
@@ -191,7 +191,7 @@ fn Simulation.step(edit self) {
     :arrival(id) => @on_arrival(id)
     :tick(id) => @on_tick(id)
     :delivery(packet) => @on_delivery(packet)
-    :timeout(command) => @on_timeout(command)
+    :abandon(command) => @on_abandon(command)
   }
 }
 
@@ -230,11 +230,11 @@ fn Simulation.on_delivery(edit self, packet: Packet) {
 }
 
 // A client's time runs at a down site too.
-fn Simulation.on_timeout(edit self, command: Command) {
-  proved require @scenario.timeout is not none
+fn Simulation.on_abandon(edit self, command: Command) {
+  proved require @scenario.abandon_after is not none
   claim @replays_as(old self)
 
-  @regions[command.origin].give_up(command)
+  @regions[command.origin].abandon(command)
   proof stays_a_cluster(replicas_in(old @regions), replicas_in(@regions), command.origin, [])
 }
 
@@ -245,12 +245,9 @@ fn Simulation.submit(edit self, id: SiteId, is_recorded: Bool) {
   packets = @regions[id].submit(@now, is_recorded)
   proof stays_a_cluster(replicas_in(old @regions), replicas_in(@regions), id, [])
   @send(packets)
-  if @scenario.timeout is some(timeout) {
-    @agenda.add(@now + timeout, :timeout(Command {
-      origin: id,
-      number: @regions[id].requests.size,
-    }))
-  }
+
+  command = Command { origin: id, number: @regions[id].requests.size }
+  if @scenario.abandon_after is some(wait) { @agenda.add(@now + wait, :abandon(command)) }
 }
 
 fn Simulation.send(edit self, packets: List<Packet>) {

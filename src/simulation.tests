@@ -1,11 +1,11 @@
 // Whole runs, with a section for each rule. scenario.tests and faults.tests build their inputs.
 import ./faults { Failure, Fault, during, flapping, for_good, random_faults }
 import ./history { broken_rules }
-import ./network { Conditions, Span }
+import ./network { Conditions, PositiveSpan, Span }
 import ./protocol { Entry }
 import ./scenario {
-  OneToFive, Rate, ThreeOrFive, ThreeToSeven, Timeout, TwoToFive, calm, lossy, stormy,
-  with_random_links, with_random_recording,
+  OneToFive, Rate, ThreeOrFive, ThreeToSeven, TwoToFive, calm, lossy, stormy, with_random_links,
+  with_random_recording,
 }
 
 // Each command that was submitted is in exactly one of its own site's slots, at every site.
@@ -493,10 +493,10 @@ test "a decision is timed by the event after which its site first knew it" (
 // ---- Stale commands expire ----
 
 // Site 1 is cut off for good, and has noticed by the time that its one command comes.
-fn stranded(timeout: Timeout, drain: Span, faults: List<Fault> = []) -> Scenario {
+fn stranded(abandon_after: PositiveSpan, drain: Span, faults: List<Fault> = []) -> Scenario {
   conditions = Conditions { ..calm.conditions, faults: faults + [for_good(:isolated([1]))] }
   recorded = [Arrival { at: 1003ms, site: 1 }]
-  Scenario { ..calm, rates: [0.0, 0.0, 0.0], conditions, recorded, timeout, drain }
+  Scenario { ..calm, rates: [0.0, 0.0, 0.0], conditions, recorded, abandon_after, drain }
 }
 
 test "a run ends at the very moment when its last command expires, even at a down site" {
@@ -516,26 +516,26 @@ test "a command's time runs out before a packet of the same moment can get it a 
   conditions = Conditions { ..calm.conditions, faults: [during(:isolated([1]), 0s, 1s)] }
   recorded = [Arrival { at: 1039ms, site: 1 }]
   quiet = Scenario { ..calm, rates: [0.0, 0.0, 0.0], conditions, recorded }
-  expect run(Scenario { ..quiet, timeout: 1ms }).regions[1].site.expired().size == 1
-  expect run(Scenario { ..quiet, timeout: 1001us }).regions[1].is_served()
+  expect run(Scenario { ..quiet, abandon_after: 1ms }).regions[1].site.expired().size == 1
+  expect run(Scenario { ..quiet, abandon_after: 1001us }).regions[1].is_served()
 }
 
 test "a command that's in a slot when its time runs out is answered late" {
-  simulation = run(Scenario { ..calm, timeout: 1us })
+  simulation = run(Scenario { ..calm, abandon_after: 1us })
   expect_one_complete_log(simulation)
   expect simulation.regions.all(region => region.site.expired().is_empty())
 }
 
-// The timeouts run from less than a round trip to more than most outages.
+// The clients' times run from less than a round trip to more than most outages.
 fn impatient(sites: TwoToFive, seed: Int) -> Scenario {
   storm = stormy(sites, 4.0, seed)
   var rng = random.stream(seed, 102)
-  Scenario { ..with_random_recording(storm), timeout: rng.between(1, 60) * 20ms }
+  Scenario { ..with_random_recording(storm), abandon_after: rng.between(1, 60) * 20ms }
 }
 
 // A slow model. A command has expired if it has waited that long with no answer, and no slot may
 // still hold it.
-fn Region.should_have_expired(self, now: Duration, timeout: Duration) -> Set<Command> {
+fn Region.should_have_expired(self, now: Duration, abandon_after: Duration) -> Set<Command> {
   replica = @site.replica
   var expired = Set<Command>()
   for index, request in @requests {
@@ -545,7 +545,7 @@ fn Region.should_have_expired(self, now: Duration, timeout: Duration) -> Set<Com
         and replica.decision(replica.site, turn)?.entry() != :blank
     }
 
-    if request.latency is none and now - request.submitted >= timeout and not may_execute {
+    if request.latency is none and now - request.submitted >= abandon_after and not may_execute {
       expired.add(command)
     }
   }
@@ -558,7 +558,7 @@ test "wherever a run stops, just the stale commands have expired, and none execu
   seed: Int,
 ) {
   scenario = impatient(sites, seed)
-  timeout = scenario.timeout else panic("it has one")
+  abandon_after = scenario.abandon_after else panic("it has one")
   stopped = run(Scenario { ..scenario, drain: seed.floor_mod(20) * 100ms })
   finished = run(scenario)
   expect finished.is_settled()
@@ -566,7 +566,7 @@ test "wherever a run stops, just the stale commands have expired, and none execu
     expect broken_rules(simulation.accounts()) == []
     for region in simulation.regions {
       expired = region.site.expired()
-      expect expired == region.should_have_expired(simulation.now, timeout)
+      expect expired == region.should_have_expired(simulation.now, abandon_after)
       expect finished.replicas()
         .all(replica => replica.executor.executed.all(command => not expired.has(command)))
     }
@@ -578,7 +578,7 @@ test "wherever a run stops, just the stale commands have expired, and none execu
 
 test "no command is given a slot once its time has run out" (sites: TwoToFive, seed: Int) {
   scenario = Scenario { ..impatient(sites, seed), recorded: [] }
-  timeout = scenario.timeout else panic("it has one")
+  abandon_after = scenario.abandon_after else panic("it has one")
   var simulation = Simulation(scenario)
   while simulation.now < 5s {
     known = simulation.replicas().map(replica => replica.turns_known(replica.site))
@@ -586,15 +586,18 @@ test "no command is given a slot once its time has run out" (sites: TwoToFive, s
     for id, region in simulation.regions {
       for turn in known[id]..region.site.replica.turns_known(id) {
         command = region.site.replica.suggestion(turn) else continue
-        expect simulation.now - region.requests[command.number - 1].submitted < timeout
+        expect simulation.now - region.requests[command.number - 1].submitted < abandon_after
       }
     }
   }
 }
 
-test "a timeout that expires nothing changes nothing" (sites: TwoToFive, seed: Int) {
+test "clients that abandon their commands change nothing, unless one expires" (
+  sites: TwoToFive,
+  seed: Int,
+) {
   scenario = impatient(sites, seed)
-  (timed, patient) = (run(scenario), run(Scenario { ..scenario, timeout: none }))
+  (timed, patient) = (run(scenario), run(Scenario { ..scenario, abandon_after: none }))
   expect timed.regions.map(region => region.submission_times())
     == patient.regions.map(region => region.submission_times())
   if timed.regions.all(region => region.site.expired().is_empty()) {

@@ -2,7 +2,7 @@
 //
 // A site does no input or output. Its driver calls `submit`, `receive` and `tick`, and sends the
 // packets that they return. Packets may be lost, repeated or reordered. The driver also calls
-// `abandon` when a client gives up.
+// `abandon` when a client stops waiting.
 part revoking
 
 import random
@@ -59,7 +59,7 @@ pub type Site {
   pub readonly frontier: Size = 0,
   pub readonly incidents: List<(Duration, Incident)> = [],
   pub readonly queue: Deque<Command> = Deque(),  // Submitted, and waiting for a majority.
-  pub readonly abandoned: Set<Command> = Set(),  // Their clients gave up, so they get no new slot.
+  pub readonly abandoned: Set<Command> = Set(),  // By their clients, so they get no new slot.
   pub readonly own_turns: OwnTurns = OwnTurns {},
   policy: Policy,
   watch: Watch,

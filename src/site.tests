@@ -215,7 +215,7 @@ test "a displaced command can expire before its site has executed the blank" {
 }
 
 // A site starts to revoke site 2's first turn. Site 1 promises, and the revoker then goes silent.
-fn Bench.abandon_revocation(edit self, revoker: SiteId) {
+fn Bench.half_revoke(edit self, revoker: SiteId) {
   note = Note { author: revoker, step: :prepare(Ballot { round: 1, leader: revoker }) }
   @sites[1].replica.receive(Message { turns: one_turn(2, 0), note })
   @unplugged = [revoker]
@@ -223,7 +223,7 @@ fn Bench.abandon_revocation(edit self, revoker: SiteId) {
 
 test "an owner finishes a revocation of its slot that was left half done" {
   var bench = Bench()
-  bench.abandon_revocation(0)
+  bench.half_revoke(0)
   bench.submit(2, toast)
   bench.wait(1s)
   expect bench.executed(1) == [toast] and bench.executed(2) == [toast]
@@ -231,9 +231,9 @@ test "an owner finishes a revocation of its slot that was left half done" {
 
 test "a revoker overtakes a later ballot that a silent owner left behind" {
   var bench = Bench()
-  bench.abandon_revocation(2)
+  bench.half_revoke(2)
 
-  // The second command is in slot 3, so it waits for the abandoned one.
+  // The second command is in slot 3, so it waits for the half-revoked one.
   for command in [tea, more_tea] { bench.submit(0, command) }
   bench.wait(1s)
   expect bench.executed(0) == [tea, more_tea] and bench.executed(1) == [tea, more_tea]

@@ -161,7 +161,7 @@ pub proof fn expired_is_unanswered(run: Simulation, site: SiteId, command: Comma
 
   spec region = run.regions[site]
   claim region.was_submitted(command) and region.requests[command.number - 1].latency is none
-  claim run.scenario.timeout is not none
+  claim run.scenario.abandon_after is not none
 
   expired_is_not_executed(run, site, site, command)
 }
@@ -182,7 +182,7 @@ pub proof fn caught_up_means_executed(
   answer_means_executed(run, home, command)
   command_is_kept(run, home, command)
   if run.is_settled() and run.regions[home].site.own_turns.latest.get(command) is some(turn) {
-    // A command whose client gave up may be in a slot, but its site has executed that slot.
+    // An abandoned command may be in a slot, but its site has executed that slot.
     slot_is_dealt_back(home, turn, run.regions.size)
     executed_is_decided(run.regions[home].site.replica, home, turn)
     slot_holds_suggestion(run, home, own_slot(run.regions[home].site.replica, turn))
