@@ -10,11 +10,11 @@ import ./site { Packet, Site }
 pub data Request {
   submitted: Duration,
   is_recorded: Bool,
-  latency: Duration? = none,
+  wait: Duration? = none,      // From its submission until its answer.
   is_abandoned: Bool = false,  // Its time ran out with no answer. One may still come.
 }
 
-fn Request.is_awaited(self) -> Bool { @latency is none and not @is_abandoned }
+fn Request.is_awaited(self) -> Bool { @wait is none and not @is_abandoned }
 
 pub type Region {
   pub readonly site: Site,
@@ -47,7 +47,7 @@ pub type Region {
   }
 
 spec fn is_answered(requests: [Request], command: Command) -> Bool {
-  requests.get(command.number - 1)?.latency is not none
+  requests.get(command.number - 1)?.wait is not none
 }
 
 // One of this region's clients submitted the command.
@@ -80,7 +80,7 @@ pub fn Region.new(
 pub fn Region.has_nobody_waiting(self) -> Bool { @awaited == 0 }
 
 // How long each of its answered commands waited.
-pub fn Region.waits(self) -> List<Duration> { @requests.filter_map(request => request.latency) }
+pub fn Region.waits(self) -> List<Duration> { @requests.filter_map(request => request.wait) }
 
 // When its site learned each slot's decision, up to the last slot that it knows to be decided.
 pub fn Region.decision_times(self) -> List<Duration?> {
@@ -174,7 +174,7 @@ fn Region.answer_clients(edit self, now: Duration) {
     if command.origin != @site.id() { continue }
     edit request = @requests[command.number - 1]
     if request.is_awaited() { @awaited -= 1 }
-    request.latency = now - request.submitted
+    request.wait = now - request.submitted
   }
 
   @reported = executed.size

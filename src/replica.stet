@@ -57,8 +57,16 @@ pub spec fn Replica.knows_all(self, message: Message) -> Bool {
 // No slot has gone back on anything.
 pub spec fn Replica.keeps(self, before: Replica) -> Bool {
   @site == before.site and @site_count == before.site_count and every owner: SiteId, turn: Turn {
-    if before.slot(owner, turn) is some(was) {
-      @slot(owner, turn) is some(now) and now.follows(was)
+    if before.slot(owner, turn) is some(was) { @slot(owner, turn) is some(now) and now.keeps(was) }
+  }
+}
+
+// No slot has gone back on anything, and all that's newly heard was in `received`.
+pub spec fn Replica.follows(self, before: Replica, received: Message?) -> Bool {
+  @keeps(before) and every owner: SiteId, turn: Turn, note: Note {
+    if @has_heard(owner, turn, note) {
+      before.has_heard(owner, turn, note)
+        or (received is some(message) and message.carries(owner, turn, note))
     }
   }
 }
@@ -70,16 +78,6 @@ pub spec fn Replica.learns_only(self, before: Replica, received: [Message]) -> B
       before.has_heard(owner, turn, note)
         or (note.author == @site and slot.journal.said.has(note.step))
         or any message in received { message.carries(owner, turn, note) }
-    }
-  }
-}
-
-// No slot has gone back on anything, and all that's newly heard was in `received`.
-pub spec fn Replica.follows(self, before: Replica, received: Message?) -> Bool {
-  @keeps(before) and every owner: SiteId, turn: Turn, note: Note {
-    if @has_heard(owner, turn, note) {
-      before.has_heard(owner, turn, note)
-        or (received is some(message) and message.carries(owner, turn, note))
     }
   }
 }

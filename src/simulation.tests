@@ -21,21 +21,21 @@ fn expect_one_complete_log(simulation: Simulation) {
 
   for id, region in simulation.regions {
     expect region.site.replica.executor.executed == first.executed
-    expect region.requests.all(request => request.latency is not none)
+    expect region.requests.all(request => request.wait is not none)
     own = first.executed.filter(command => command.origin == id)
     expect own.map(command => Int(command.number)).sorted()
       == List.filled_by(region.requests.size, index => index + 1)
   }
 }
 
-fn Region.is_served(self) -> Bool { @requests.all(request => request.latency is not none) }
+fn Region.is_served(self) -> Bool { @requests.all(request => request.wait is not none) }
 
 fn Region.submission_times(self) -> List<Duration> { @requests.map(request => request.submitted) }
 
 // The longest that any command from this time on has waited, or is still waiting.
 fn Simulation.longest_wait(self, sites: [SiteId], since: Duration) -> Duration {
   requests = sites.flat_map(id => @regions[id].requests.filter(each => each.submitted >= since))
-  requests.map(request => request.latency else (@now - request.submitted)).max() else 0s
+  requests.map(request => request.wait else (@now - request.submitted)).max() else 0s
 }
 
 // A command waits at most for a peer that suggests just before hearing of it: one trip there, a
@@ -172,7 +172,7 @@ test "sites on a very lossy network don't keep overtaking each other's ballots" 
 test "no command from after the loss of a majority executes" (seed: Int) {
   simulation = run(lossy([10.0, 10.0, 10.0, 10.0], [for_good(:isolated([0, 1]))], seed))
   for region in simulation.regions {
-    expect region.requests.all(request => request.submitted < 500ms or request.latency is none)
+    expect region.requests.all(request => request.submitted < 500ms or request.wait is none)
   }
 }
 
@@ -218,7 +218,7 @@ test "a site that's alone in being busy waits one round trip to its farthest pee
   expect_one_complete_log(simulation)
 
   // The last request is after the first round, so it needs a pass from both peers.
-  expect simulation.regions[busy].requests.last()?.latency == if busy == 1 { 80ms } else { 160ms }
+  expect simulation.regions[busy].requests.last()?.wait == if busy == 1 { 80ms } else { 160ms }
 }
 
 test "a cut link alone gets nobody revoked" (seed: Int) {
@@ -545,7 +545,7 @@ fn Region.should_have_expired(self, now: Duration, abandon_after: Duration) -> S
         and replica.decision(replica.site, turn)?.entry() != :blank
     }
 
-    if request.latency is none and now - request.submitted >= abandon_after and not may_execute {
+    if request.wait is none and now - request.submitted >= abandon_after and not may_execute {
       expired.add(command)
     }
   }

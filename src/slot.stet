@@ -128,7 +128,7 @@ pub type Slot {
   }
 
 // Nothing that was said or heard is forgotten, and a suggestion or a decision is final.
-pub spec fn Slot.follows(self, before: Slot) -> Bool {
+pub spec fn Slot.keeps(self, before: Slot) -> Bool {
   @site == before.site
     and @owner == before.owner
     and @site_count == before.site_count
@@ -165,7 +165,7 @@ fn Slot.is_leading(self) -> Bool { @attempt?.ballot == @promised }
 
 // Returns what to tell every site, or none if the slot doesn't allow this action.
 pub fn Slot.act(edit self, action: Action) -> Note? {
-  claim @follows(old self) and @journal.heard == old @journal.heard
+  claim @keeps(old self) and @journal.heard == old @journal.heard
   claim @suggestion == old @suggestion or (action is :suggest(command) and @suggestion == command)
   claim if result is some(sent) { @knows(sent) }
 
@@ -230,7 +230,7 @@ fn Slot.ask(edit self) -> Note? {
 
 // Handles a note from any site, including this one, and returns what to send because of it.
 pub fn Slot.receive(edit self, note: Note) -> Note? {
-  claim @follows(old self) and @journal.heard == old @journal.heard + [note]
+  claim @keeps(old self) and @journal.heard == old @journal.heard + [note]
   claim @suggestion == old @suggestion
   claim if result is some(sent) { @knows(sent) }
 

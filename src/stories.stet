@@ -36,7 +36,7 @@ fn stories_in(region: Region) -> List<Story> {
       submitted: request.submitted,
       slot: slots[index],
       decided: none,
-      wait: request.latency,
+      wait: request.wait,
       held_by: none,
       is_expired: expired.has(command),
     }

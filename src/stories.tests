@@ -48,7 +48,7 @@ test "each story agrees with a slow search of its site's log" (sites: TwoToFive,
     region = finished.regions[story.command.origin]
     replica = region.site.replica
     request = region.requests[story.command.number - 1]
-    expect story.submitted == request.submitted and story.wait == request.latency
+    expect story.submitted == request.submitted and story.wait == request.wait
 
     suggestions =
       List.filled_by(replica.turns_known(replica.site), turn => replica.suggestion(turn))

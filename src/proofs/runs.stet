@@ -123,7 +123,7 @@ pub proof fn answer_means_executed(run: Simulation, site: SiteId, command: Comma
   require site < run.regions.size, run.regions[site].was_submitted(command)
 
   spec region = run.regions[site]
-  claim (region.requests[command.number - 1].latency is not none)
+  claim (region.requests[command.number - 1].wait is not none)
     == region.site.replica.executor.executed.has(command)
 }
 
@@ -160,7 +160,7 @@ pub proof fn expired_is_unanswered(run: Simulation, site: SiteId, command: Comma
   require site < run.regions.size, run.regions[site].site.expired().has(command)
 
   spec region = run.regions[site]
-  claim region.was_submitted(command) and region.requests[command.number - 1].latency is none
+  claim region.was_submitted(command) and region.requests[command.number - 1].wait is none
   claim run.scenario.abandon_after is not none
 
   expired_is_not_executed(run, site, site, command)
