@@ -1,4 +1,5 @@
 // The outages that a scenario schedules.
+import ./link { Link, all_links }
 import ./protocol { SiteCount, SiteId }
 
 // From `start` up to but not including `end`, or for good if there's none.
@@ -23,24 +24,17 @@ fn Failure.blocks(self, from: SiteId, to: SiteId) -> Bool {
   }
 }
 
-// The links that it blocks, each with its lower site first.
-pub fn Failure.links(self, site_count: SiteCount) -> List<(SiteId, SiteId)> {
-  var links = List<(SiteId, SiteId)>()
-  for to in 0..site_count {
-    for from in 0..to {
-      if @blocks(from, to) { links.push((from, to)) }
-    }
-  }
-
-  links
+// The links that it blocks.
+pub fn Failure.links(self, site_count: SiteCount) -> List<Link> {
+  all_links(site_count).filter(link => @blocks(link.low, link.high))
 }
 
 // The link itself is broken, whether or not its sites are up.
-pub fn is_cut(faults: [Fault], from: SiteId, to: SiteId, now: Duration) -> Bool {
+pub fn is_cut(faults: [Fault], link: Link, now: Duration) -> Bool {
   faults.any(
     fault => fault.period.has(now)
       and fault.failure is not :down(_)
-      and fault.failure.blocks(from, to)
+      and fault.failure.blocks(link.low, link.high)
   )
 }
 

@@ -1,4 +1,5 @@
-import ./network { Span, pair_of }
+import ./link { Link }
+import ./network { Span }
 
 const in_line = Conditions { delay: 40ms, jitter: 10ms, loss: 50, duplicates: 0 }
 
@@ -11,7 +12,7 @@ test "a leader counts itself, and needs more than half of the sites" {
 }
 
 test "a link is used directly, even if a detour is shorter" {
-  conditions = Conditions { ..in_line, links: Map.of_pairs([(pair_of(0, 1), Span(1s))]) }
+  conditions = Conditions { ..in_line, links: Map.of_pairs([(Link(0, 1), Span(1s))]) }
   expect waits_under(0, conditions, 3) == [160ms, 2160ms, 320ms]
 }
 

@@ -1,30 +1,26 @@
 // A network that delays, reorders, loses and repeats packets.
 import random
 import ./faults { Fault, is_blocked }
+import ./link { Link }
 import ./protocol { SiteCount, SiteId }
 
 pub type Percent = Int where 0 <= it <= 100, "has to be from 0 to 100"
 pub type Span = Duration where it >= 0s, "can't be negative"
 pub type PositiveSpan = Duration where it > 0s, "has to be more than zero"
 
-// Two sites, with the lower one first.
-pub type Pair = (SiteId, SiteId)
-
-pub fn pair_of(one: SiteId, other: SiteId) -> Pair { (min(one, other), max(one, other)) }
-
-// The sites lie along a line, except that a pair in `links` has its own one-way delay.
+// The sites lie along a line, except that each of `links` has its own one-way delay.
 pub data Conditions {
   delay: Span,   // One way, between neighbors.
   jitter: Span,  // The most that's added to a packet's delay.
   loss: Percent,
   duplicates: Percent,
   faults: List<Fault> = [],
-  links: Map<Pair, Span> = Map(),
+  links: Map<Link, Span> = Map(),
 }
 
 // One way, without jitter.
 pub fn Conditions.delay_between(self, from: SiteId, to: SiteId) -> Duration {
-  @links.get(pair_of(from, to)) else (@delay * (to - from).abs())
+  @links.get(Link(from, to)) else (@delay * (to - from).abs())
 }
 
 pub fn Conditions.slowest_round_trip(self, site_count: SiteCount) -> Duration {

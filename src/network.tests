@@ -9,7 +9,7 @@ test "a packet's delay grows with the distance" {
 
 test "a link sets one pair's delay, in both directions" {
   var network = Network(
-    Conditions { ..perfect, links: Map.of_pairs([(pair_of(2, 0), Span(95ms))]) },
+    Conditions { ..perfect, links: Map.of_pairs([(Link(2, 0), Span(95ms))]) },
     random.new(1),
   )
   expect network.send(0, 2, 1s) == [1095ms] and network.send(2, 0, 1s) == [1095ms]
@@ -18,7 +18,7 @@ test "a link sets one pair's delay, in both directions" {
 
 test "the slowest round trip is that of the delays in force" {
   (delay, round_trip) = each((95ms, 200ms), (50ms, 110ms), (0s, 90ms))
-  links = Map.of_pairs([(pair_of(0, 2), Span(delay))])
+  links = Map.of_pairs([(Link(0, 2), Span(delay))])
   expect Conditions { ..perfect, jitter: 5ms, links }.slowest_round_trip(3) == round_trip
 }
 

@@ -3,8 +3,9 @@ import cli
 import io
 import time
 import ./faults { Failure, Fault, Period }
+import ./link { Link }
 import ./names { max_sites, parse_site, parse_sites }
-import ./network { Conditions, Pair, Percent, PositiveSpan, Span, pair_of }
+import ./network { Conditions, Percent, PositiveSpan, Span }
 import ./protocol { SiteId }
 import ./scenario { Rate, Scenario }
 import ./traffic { Arrival }
@@ -120,26 +121,26 @@ fn parse_rates(text: Str) -> List<Rate> {
   rates
 }
 
-fn parse_links(texts: [Text], site_count: Size) -> Map<Pair, Span> {
-  var links = Map<Pair, Span>()
+fn parse_links(texts: [Text], site_count: Size) -> Map<Link, Span> {
+  var links = Map<Link, Span>()
   for text in texts {
     (sites, some(written)) = text.cut('=') else fail Mistake.bad_link
-    pair = parse_pair(sites, site_count)
+    link = parse_link(sites, site_count)
     delay = time.parse_duration(written) else fail Mistake.bad_link
-    if links.has(pair) { fail Mistake.repeated_link }
-    links[pair] = Span.of(delay) else fail Mistake.negative_link
+    if links.has(link) { fail Mistake.repeated_link }
+    links[link] = Span.of(delay) else fail Mistake.negative_link
   }
 
   links
 }
 
-fn parse_pair(text: Str, site_count: Size) -> Pair {
+fn parse_link(text: Str, site_count: Size) -> Link {
   (first, some(second)) = text.cut(':') else fail Mistake.bad_link
   one = parse_site(first) else fail Mistake.bad_link
   other = parse_site(second) else fail Mistake.bad_link
   if max(one, other) >= site_count { fail Mistake.unknown_link }
   if one == other { fail Mistake.link_to_itself }
-  pair_of(one, other)
+  Link(one, other)
 }
 
 // Splits "B@1s..2s" into its sites and its period.

@@ -54,7 +54,7 @@ fn describe_end(failure: Failure, end: Duration, scenario: Scenario) -> Text? {
   }
 
   links = failure.links(scenario.rates.size)
-  still_cut = links.count(((from, to)) => is_cut(faults, from, to, end))
+  still_cut = links.count(link => is_cut(faults, link, end))
   if still_cut == 0 { news } else if still_cut < links.size { "partly {news}" } else { none }
 }
 

@@ -1,4 +1,5 @@
 import ./faults { FaultMix, random_faults }
+import ./link { Link }
 import ./names { parse_sites }
 import ./network { Conditions }
 import ./scenario { Rate }
@@ -14,13 +15,13 @@ const crowded = FaultMix {
   far_side: (1, 2),
 }
 
-// The links that a cut covers, each from its lower site to its higher.
-fn links_between(near: [SiteId], far: [SiteId]) -> List<(SiteId, SiteId)> {
-  near.flat_map(one => far.map(other => (SiteId(min(one, other)), SiteId(max(one, other)))))
+// The links that a cut covers.
+fn links_between(near: [SiteId], far: [SiteId]) -> List<Link> {
+  near.flat_map(one => far.map(other => Link(one, other)))
 }
 
 // The links that a line such as "reconnected: A, B" or "link restored: A to B, C" is about.
-fn links_named(text: Str) -> List<(SiteId, SiteId)> {
+fn links_named(text: Str) -> List<Link> {
   (first, second) = text.cut_text(" to ")
   near = sites_named(first)
   links_between(near, second.map(sites_named) else sites.filter(site => not near.has(site)))
@@ -40,14 +41,14 @@ test "the timeline says that a site or a link is back just when it is" (seed: In
 
   for second in 1..=5 {
     now = second * 1s
-    var sites_back = List<SiteId>(), links_back = List<(SiteId, SiteId)>()
+    var sites_back = List<SiteId>(), links_back = List<Link>()
     for line in lines {
       (what, some(names)) =
         (line.strip_prefix("{second}.000s  ") else continue).cut_text(": ") else continue
       if what == "up again" { sites_back.append(sites_named(names)) }
       if what.ends_with("reconnected") or what.ends_with("link restored") {
         named = links_named(names)
-        working = named.filter(((from, to)) => not faults.is_blocked(cuts, from, to, now))
+        working = named.filter(link => not faults.is_blocked(cuts, link.low, link.high, now))
         expect not working.is_empty() and what.starts_with("partly") == (working != named)
         links_back.append(working)
       }
@@ -57,7 +58,7 @@ test "the timeline says that a site or a link is back just when it is" (seed: In
       expect sites_back.has(site)
         == (faults.is_down(all, site, now - 1ms) and not faults.is_down(all, site, now))
       for peer in sites[site + 1..] {
-        expect links_back.has((site, peer))
+        expect links_back.has(Link(site, peer))
           == (faults.is_blocked(cuts, site, peer, now - 1ms)
             and not faults.is_blocked(cuts, site, peer, now))
       }

@@ -1,6 +1,7 @@
 // Scenarios for the tests that run a whole cluster.
 import random
 import ./faults { Fault, random_faults }
+import ./link { Link, all_links }
 
 // How many sites a generated run has.
 pub type OneToFive = Int where 1 <= it <= 5
@@ -28,13 +29,11 @@ pub fn stormy(sites: Int, rate: Rate, seed: Int) -> Scenario {
   lossy(List.filled(sites, rate), random_faults(sites, seed), seed)
 }
 
-// Most pairs get their own delay, which may be zero, or longer than a detour through a third site.
+// Most links get their own delay, which may be zero, or longer than a detour through a third site.
 pub fn with_random_links(scenario: Scenario) -> Scenario {
-  var rng = random.stream(scenario.seed, 100), links = Map<network.Pair, Span>()
-  for to in 0..scenario.rates.size {
-    for from in 0..to {
-      if rng.chance(0.7) { links[(from, to)] = rng.below(5) * 30ms }
-    }
+  var rng = random.stream(scenario.seed, 100), links = Map<Link, Span>()
+  for link in all_links(scenario.rates.size) {
+    if rng.chance(0.7) { links[link] = rng.below(5) * 30ms }
   }
 
   Scenario { ..scenario, conditions: Conditions { ..scenario.conditions, links } }

@@ -1,6 +1,7 @@
 // Whole runs, with a section for each rule. scenario.tests and faults.tests build their inputs.
 import ./faults { Failure, Fault, during, flapping, for_good, random_faults }
 import ./history { broken_rules }
+import ./link { Link, all_links }
 import ./network { Conditions, PositiveSpan, Span }
 import ./protocol { Entry }
 import ./scenario {
@@ -313,14 +314,12 @@ fn harassed(site_count: ThreeToSeven, seed: Int, end: Duration) -> (Scenario, Li
 
   // Many links are as slow as the heartbeat allows, whether by delay or by jitter.
   jitter = rng.below(3) * 50ms
-  var links = Map<network.Pair, Span>()
-  for to in 0..site_count {
-    for from in 0..to {
-      links[(from, to)] = if rng.chance(0.7) { 100ms - jitter } else { 0s }
-    }
+  var links = Map<Link, Span>()
+  for link in all_links(site_count) {
+    links[link] = if rng.chance(0.7) { 100ms - jitter } else { 0s }
   }
 
-  links[(0, 1)] = 100ms - jitter
+  links[Link(0, 1)] = 100ms - jitter
   faults = harass(sites[majority.size..], site_count, end, seed)
   scenario = Scenario {
     rates: List.filled_by(site_count, id => if majority.has(id) or rng.chance(0.5) {

@@ -1,6 +1,7 @@
 import random
 import ./faults { FaultMix, random_faults }
-import ./network { Conditions, Span, pair_of }
+import ./link { Link }
+import ./network { Conditions, Span }
 import ./scenario { Rate, Scenario, TwoToFive }
 import ./traffic { Arrival }
 
@@ -18,7 +19,7 @@ fn crowded_scenario(sites: TwoToFive, seed: Int) -> Scenario {
   faults = random_faults(sites, seed, mix)
 
   var rng = random.stream(seed, 104)
-  links = Map.of_pairs([(pair_of(0, sites - 1), Span(rng.below(4) * 20ms))])
+  links = Map.of_pairs([(Link(0, sites - 1), Span(rng.below(4) * 20ms))])
   recorded = List.filled_by(20, _ => Arrival { at: rng.below(75) * 20ms, site: rng.below(sites) })
   Scenario {
     rates: List.filled(sites, Rate(1.0)),
