@@ -10,6 +10,7 @@ import ./scenario { Scenario }
 import ./simulation { Simulation }
 import ./site { Incident }
 import ./stories { stories }
+import ./totals { Totals }
 
 // The faults, and what the sites did about them, in order.
 pub fn timeline(simulation: Simulation) -> Text {
@@ -92,41 +93,44 @@ fn describe_slot(slot: Size, site_count: SiteCount) -> Text {
   "{site_name(owner_of(slot, site_count))}'s slot {slot}"
 }
 
-// A row for each site. A command's wait runs from its submission until its own site executes it.
+table SiteColumn | heading: Str {
+  site           | "site"
+  submitted      | "submitted"
+  waiting        | "waiting"
+  expired        | "expired"
+  passed         | "passed"
+  revoked        | "revoked"
+  median         | "median wait"
+  longest        | "longest"
+  executed       | "executed"
+}
+
+// A row for each site. Only a run in which commands can expire has a column for that.
 pub fn site_table(simulation: Simulation, fates: [Fate]) -> Text {
   can_expire = simulation.scenario.abandon_after is not none
-  var heading: List<Text> = ["site", "submitted", "waiting"]
-  if can_expire { heading.push("expired") }
-  heading.append(["passed", "revoked", "median wait", "longest", "executed"])
+  columns = SiteColumn.all.filter(column => can_expire or column != :expired)
 
-  var rows: List<List<Text>> = [heading]
-  for id, region in simulation.regions {
-    var passed = 0, revoked = 0
-    for slot in id..fates.size by simulation.regions.size {
-      match fates[slot] {
-        :passed => passed += 1
-        :revoked | :displaced(_) => revoked += 1
-        :committed(_) | :preserved(_) | :undecided => {}
-      }
-    }
-
-    waits = region.waits().sorted()
-    submitted = region.requests.size
-    expired = region.site.expired().size
-    var row: List<Text> = [site_name(id), "{submitted}", "{submitted - waits.size - expired}"]
-    if can_expire { row.push("{expired}") }
-    row.append([
-      "{passed}",
-      "{revoked}",
-      milliseconds(waits.get(waits.size / 2)),
-      milliseconds(waits.last()),
-      "{region.site.replica.executor.executed.size}",
-    ])
-
-    rows.push(row)
+  var rows: List<List<Text>> = [columns.map(column => "{column.heading}")]
+  for region in simulation.regions {
+    totals = Totals(region, fates)
+    rows.push(columns.map(column => site_cell(totals, column)))
   }
 
   format_table(rows)
+}
+
+fn site_cell(totals: Totals, column: SiteColumn) -> Text {
+  match column {
+    :site => site_name(totals.site)
+    :submitted => "{totals.submitted}"
+    :waiting => "{totals.waiting()}"
+    :expired => "{totals.expired}"
+    :passed => "{totals.passed}"
+    :revoked => "{totals.revoked}"
+    :median => milliseconds(totals.median_wait())
+    :longest => milliseconds(totals.longest_wait())
+    :executed => "{totals.executed}"
+  }
 }
 
 // A row for each site as the only leader, and then one for this run. `all` weighs each site by its
