@@ -10,7 +10,7 @@ import ./traffic { BadLine }
 
 fn main() -> u8 {
   chosen = read_options() catch e { return cli.report(e) }
-  scenario = chosen.scenario() catch e {
+  scenario = chosen.load_scenario() catch e {
     return match e {
       Mistake(mistake) => io.report(2, "mencius: {mistake.message}")
       BadLine(line) => io.report(2, "mencius: --traffic line {line.number}: {line.problem.message}")

@@ -309,7 +309,7 @@ fn run_and_lie(lie: fn(edit Account)) -> u8 {
     leaders: false,
   }
 
-  scenario = chosen.scenario() catch _ { return 2 }
+  scenario = chosen.load_scenario() catch _ { return 2 }
   finished = simulation.run(scenario)
   var accounts = finished.accounts()
   lie(edit accounts[0])

@@ -8,7 +8,7 @@ import ./names { max_sites, parse_site, parse_sites }
 import ./network { Conditions, Percent, PositiveSpan, Span }
 import ./protocol { SiteId }
 import ./scenario { Rate, Scenario }
-import ./traffic { Arrival }
+import ./traffic
 
 // Simulates sites that take turns at one log under the Mencius protocol, and draws the log.
 // The sites are named A, B, C and so on. A fault with no end, such as B@1s.., lasts for good.
@@ -61,19 +61,31 @@ pub table Mistake | message: LogLine {
   repeated_link   | "--link is given twice for the same two sites"
 }
 
-// cli keeps the last value of a repeated option, which would drop a whole recording. A List would
-// have --help say that it can be repeated. No option's value can pass for another --traffic, since
-// one that starts with a dash has to be joined to its name.
+// Reads the command line, and refuses a second --traffic. Left to itself, cli would keep only the
+// last one, and a whole recording would be dropped with no warning.
 pub fn read_options() -> Options {
   options = cli.read<Options>("mencius")
-  if Env.args().count(word => word.cut('=').0 == "--traffic") > 1 {
+  if times_given("--traffic") > 1 {
     fail cli.invalid("mencius", "--traffic can be given only once")
   }
 
   options
 }
 
-pub fn Options.scenario(self) -> Scenario {
+// Counts both `--name VALUE` and `--name=VALUE`. Another option's value is never counted by
+// mistake, since cli refuses a separate value that looks like an option. Declaring the option as a
+// List would count it too, but then --help would say that it can be repeated.
+fn times_given(name: Str) -> Size { Env.args().count(word => word.cut('=').0 == name) }
+
+// Checks the options and then reads any --traffic file, so a mistake in the options is found first.
+pub fn Options.load_scenario(self) -> Scenario {
+  scenario = @scenario_without_recording()
+  file = @traffic else return scenario
+  recorded = traffic.parse(io.read(file.path()), scenario.rates.size, scenario.duration)
+  Scenario { ..scenario, recorded }
+}
+
+fn Options.scenario_without_recording(self) -> Scenario {
   rates = parse_rates(@rates)
   var faults = List<Fault>()
   for text in @down {
@@ -100,14 +112,8 @@ pub fn Options.scenario(self) -> Scenario {
     },
     range: @range,
     seed: @seed,
-    recorded: @read_traffic(rates.size),
     abandon_after: @expire,
   }
-}
-
-fn Options.read_traffic(self, site_count: Size) -> List<Arrival> {
-  file = @traffic else return []
-  traffic.parse(io.read(file.path()), site_count, @duration)
 }
 
 fn parse_rates(text: Str) -> List<Rate> {
@@ -155,13 +161,21 @@ fn split_fault(text: Str) -> (Str, Period) {
 
 fn parse_time(text: Str) -> Duration { time.parse_duration(text) else fail Mistake.bad_period }
 
+// Reads "BC", which cuts those sites off from the rest, or "A:BC", which cuts the links between.
 fn parse_cut(text: Str, site_count: Size) -> Failure {
   (first, second) = text.cut(':')
   near = parse_group(first, site_count)
-  if second is none and near.size == site_count { fail Mistake.empty_cut }
-  far = parse_group(second else return :isolated(near), site_count)
-  if near.any(site => far.has(site)) { fail Mistake.both_sides }
-  :cut(near, far)
+  match second {
+    none => {
+      if near.size == site_count { fail Mistake.empty_cut }
+      :isolated(near)
+    }
+    some(names) => {
+      far = parse_group(names, site_count)
+      if near.any(site => far.has(site)) { fail Mistake.both_sides }
+      :cut(near, far)
+    }
+  }
 }
 
 fn parse_group(text: Str, site_count: Size) -> List<SiteId> {

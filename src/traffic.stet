@@ -27,8 +27,9 @@ pub fn parse(contents: [u8], site_count: Size, duration: Duration) -> List<Arriv
     every arrival in result { arrival.site < site_count and arrival.at < duration }
   }
 
-  // `lines` splits at LF and CR LF, but not at a CR alone.
   body = contents.strip_prefix(byte_order_mark) else contents
+
+  // `lines` splits at LF and CR LF, but not at a CR alone.
   with_feeds = body.replace("\r\n", "\n").replace("\r", "\n")
 
   var arrivals = List<Arrival>()
