@@ -181,8 +181,9 @@ fn Simulation.finish(edit self) {
   @now = max(@now, @scenario.duration)
 }
 
-// Moves the clock to the next event, and handles it.
-fn Simulation.step(edit self) {
+// Moves the clock to the next event, and handles it. Unless it's inlined, moving packets around the
+// agenda costs far more.
+inline fn Simulation.step(edit self) {
   claim @replays_as(old self)
 
   next = @agenda.take_next()
@@ -250,12 +251,16 @@ fn Simulation.submit(edit self, id: SiteId, is_recorded: Bool) {
   if @scenario.abandon_after is some(wait) { @agenda.add(@now + wait, :abandon(command)) }
 }
 
-fn Simulation.send(edit self, packets: List<Packet>) {
+fn Simulation.send(edit self, take packets: List<Packet>) {
   proved require every packet in packets { is_honest(@regions, packet) }
   claim identical(@regions, old @regions)
 
-  for packet in packets {
-    for at in @network.send(packet.from, packet.to, @now) { @agenda.add(at, :delivery(packet)) }
+  for packet in take packets {
+    // The last delivery takes the packet itself, so only a duplicate costs a copy.
+    var times = @network.send(packet.from, packet.to, @now)
+    last = times.pop() else continue
+    for at in times { @agenda.add(at, :delivery(packet)) }
+    @agenda.add(last, :delivery(packet))
   }
 }
 

@@ -55,8 +55,9 @@ pub fn Watch.hears_majority(self) -> Bool { @heard_majority_within(@patience) }
 // True if this site is able, or hears one that is. Otherwise it has nobody to learn from.
 pub fn Watch.is_in_touch(self) -> Bool { @peers.any(peer => @is_recent(peer.last_able)) }
 
-// The lowest site that isn't silent does the revoking, so that revokers seldom compete.
-pub fn Watch.should_revoke(self, owner: SiteId) -> Bool {
+// The lowest site that isn't silent does the revoking, so that revokers seldom compete. It's
+// inlined since a site asks this of every peer after every event.
+pub inline fn Watch.should_revoke(self, owner: SiteId) -> Bool {
   @is_silent(@peers[owner])
     and @peers[..@site].all(peer => @is_silent(peer))
     and @is_well_connected()
