@@ -87,6 +87,7 @@ pub fn run(scenario: Scenario) -> Simulation {
   arrivals = scenario.recorded.sorted()
   for done, next in arrivals {
     invariant identical(simulation.scenario, scenario)
+    invariant is_cluster(replicas_in(simulation.regions))
     invariant simulation.has_replayed(arrivals[..done])
 
     spec before = simulation
