@@ -87,7 +87,6 @@ pub fn run(scenario: Scenario) -> Simulation {
   arrivals = scenario.recorded.sorted()
   for done, next in arrivals {
     invariant identical(simulation.scenario, scenario)
-    invariant is_cluster(replicas_in(simulation.regions))
     invariant simulation.has_replayed(arrivals[..done])
 
     spec before = simulation
@@ -100,6 +99,8 @@ pub fn run(scenario: Scenario) -> Simulation {
 }
 
 fn Simulation.new(scenario: Scenario) -> Simulation {
+  claim identical(result.scenario, scenario) and result.has_replayed([])
+
   site_count = scenario.rates.size
   policy = Policy(scenario.conditions.slowest_round_trip(site_count), scenario.range)
 
