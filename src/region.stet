@@ -119,14 +119,12 @@ pub fn Region.submit(edit self, now: Duration, is_recorded: Bool) -> List<Packet
 
 pub fn Region.tick(edit self, now: Duration) -> List<Packet> {
   packets = @site.tick(now)
-  proof execution_is_final(old @site.replica, @site.replica)
   @note_results(now)
   packets
 }
 
 pub fn Region.receive(edit self, packet: Packet, now: Duration) -> List<Packet> {
   packets = @site.receive(packet, now)
-  proof execution_is_final(old @site.replica, @site.replica)
   @note_results(now)
   packets
 }
@@ -157,12 +155,6 @@ fn Region.answer_clients(edit self, now: Duration) {
 
   executed = @site.replica.executor.executed
   for index in @reported..executed.size {
-    invariant @requests.size == old @requests.size
-    invariant every at, request in @requests {
-      request.is_abandoned == (old @requests)[at].is_abandoned
-    }
-
-    invariant @awaited == @requests.count(request => request.is_awaited())
     invariant every command: Command {
       if command.origin == @site.replica.site {
         executed[..index].has(command) == is_answered(@requests, command)

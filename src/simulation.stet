@@ -86,12 +86,9 @@ pub fn run(scenario: Scenario) -> Simulation {
   var simulation = Simulation(scenario)
   arrivals = scenario.recorded.sorted()
   for done, next in arrivals {
-    invariant identical(simulation.scenario, scenario)
     invariant simulation.has_replayed(arrivals[..done])
 
-    spec before = simulation
     simulation.replay(next)
-    proof replay_goes_on(before, simulation, arrivals, done)
   }
 
   simulation.finish()

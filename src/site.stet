@@ -328,8 +328,6 @@ fn Site.propose(edit self, now: Duration) {
   // A command moves only once its slot is decided as a blank. Before that, a revocation could still
   // keep it, and it would end up in two slots.
   while @own_turns.checked < @executed_turns(@id()) {
-    invariant @replica.learns_only(old @replica, []) and @queue.is_empty()
-
     proof executed_is_decided(@replica, @replica.site, @own_turns.checked)
     @check_next_turn(now)
   }

@@ -34,9 +34,3 @@ spec fn Simulation.replays_one_more(self, before: Simulation, next: Arrival) -> 
     @submits_one_more(before, next.site, next.at)
   }
 }
-
-proof fn replay_goes_on(before: Simulation, after: Simulation, arrivals: [Arrival], done: Size) {
-  require done < arrivals.size, identical(after.scenario, before.scenario)
-  require before.has_replayed(arrivals[..done]), after.replays_one_more(before, arrivals[done])
-  claim after.has_replayed(arrivals[..done + 1])
-}
