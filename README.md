@@ -1,14 +1,33 @@
 # Taking Turns at the Log
 
-Several sites share one log under the Mencius protocol. Slots are dealt out in rotation, so each
-site commits its own commands with no distant leader. An idle site passes its turns, and a majority
-revokes a silent site's turns in ranges. The command runs such a cluster on a simulated network,
-with uneven traffic and outages, and draws the log.
+This program simulates a few sites, such as a team's regions, that have to execute the same commands
+in the same order. They agree on that order by the Mencius protocol, in which every site submits its
+own commands and none waits on a distant leader. You describe the traffic, the network and its
+outages. The program draws the log that results, says how long the commands waited, and checks that
+no rule was broken. Use it to learn the protocol, or to see how it would serve your own regions.
+
+## How the protocol works
+
+The sites share a *log*, which is a row of numbered *slots*. Each slot ends up holding one command or
+a *blank*, and it's *decided* once that is settled. Every site executes the slots in order, so one
+undecided slot holds up all that come after it.
+
+The slots are dealt out in rotation, and the ones that a site owns are its *turns*. With three sites,
+A's turns are slots 0, 3, 6 and so on, and B's are 1, 4 and 7. A site *suggests* a command in its
+next turn, and the command is *committed* there once a majority of the sites has voted for it.
+
+An idle site would hold up the others. So when it sees them move past one of its turns, it gives that
+turn up, which leaves a blank. That is a *pass*, and it needs no vote.
+
+A site that's down or cut off can't pass. The sites send each other regular *heartbeats*, and when one
+goes silent, a majority decides a range of its turns without it. That is a *revocation*. It keeps any
+command that may already have been committed, and fills the other turns with blanks. A command that
+loses its slot this way is *displaced*, and its site proposes it again in a later turn.
 
 ## Running it
 
-Build it with `stet build`, which writes `tmp/main`. Here three sites take 6, 4 and 1 commands a
-second, and B is cut off for a while:
+Build the program with `stet build`, which writes `tmp/main`. In this run, the sites A, B and C take
+about 6, 4 and 1 commands a second, and B is cut off for a while:
 
 ```
 $ tmp/main --rates 6,4,1 --duration 1.5s --cut B@500ms..1.3s --seed 40
@@ -38,7 +57,16 @@ held: no command executes twice
 held: no command is lost
 ```
 
-Some more to try:
+The drawing has a row for each site's turns, and A1 is the first command submitted at A. C was mostly
+idle, so it passed most of its turns. While B was cut off, A revoked B's turns from slot 4 to slot
+43. That kept B1, which had already got a vote, and displaced B2, which moved to slot 46.
+
+In the table, `waiting` counts a site's own commands that it hasn't executed and that haven't expired
+(see `--expire` below), and `executed` counts everyone's commands. A command's *wait* runs from its
+submission until its own site executes it, which is when its client is answered. The last five lines
+are the rules that were checked.
+
+Here are some more runs to try:
 
 ```
 tmp/main --down A@1s..2s --loss 10                   # the busiest site stops, on a lossy network
@@ -51,16 +79,8 @@ tmp/main --rates 1000,300,10 --duration 1m --summary
 The sites in a `--cut` with no colon still reach each other, so naming every site is a mistake. To
 stop them all, use `--down`.
 
-`--help` lists every option. The same options always give the same run. In the table, `waiting`
-counts a site's own commands that it hasn't executed and that haven't expired, a wait runs from a
-command's submission until its own site executes it, and `executed` counts everyone's commands. The
-exit code is 0 if the rules held, 1 if one was broken, and 2 for a mistake in the command line or
-the `--traffic` file.
-
-Every site keeps the whole log in memory, at about 290 bytes a slot. A million slots at three sites
-take about 2 seconds and 900 MB. When a revoked site comes back, the log skips `--range` turns of
-every site, so mind a large range: 1,000,000 at three sites takes 2.4 GB, and 10,000 at 26 sites
-takes 2.8 GB.
+`--help` lists every option. The same options always give the same run. The exit code is 0 if the
+rules held, 1 if one was broken, and 2 for a mistake in the command line or the `--traffic` file.
 
 ## How long a healthy majority waits
 
@@ -72,7 +92,7 @@ the slowest round trip, jitter included, and at least 10ms. With the default del
 
 A site that goes silent is revoked ahead of the traffic. But one that keeps dropping out may never
 count as silent, and the site that should revoke may have bad links itself. So when a majority has
-waited too long for some turns, the sites take it in shifts to revoke those, even if their owner is
+waited too long for some turns, the sites take it in *shifts* to revoke those, even if their owner is
 heard now and then. While that goes on, most commands may wait for over half of the limit.
 
 ## Replaying your own regions
@@ -81,7 +101,7 @@ Give the delays that you've measured and the traffic that you've recorded, and s
 waited, and whether one leader would serve you better:
 
 ```
-$ cat day.txt
+$ cat > day.txt <<'END'
 # A quiet day
 101ms A
 607ms B
@@ -89,6 +109,7 @@ $ cat day.txt
 1.207s B
 2.011s A
 2.011s A
+END
 $ tmp/main --rates 0,0,0 --jitter 0s --link A:B=35ms --link B:C=110ms --link C:A=80ms \
     --traffic day.txt --commands --leaders --summary
 command  submitted  slot  decided   wait     held by
@@ -111,7 +132,11 @@ C         320ms  380ms  160ms  313ms
 this run  130ms  168ms  160ms  147ms
 
 Every site had caught up at 3.000s. The network lost 0 of 368 packets.
-...
+held: a slot holds only its owner's command or a blank
+held: every site agrees on each slot
+held: nothing executes past an undecided slot
+held: no command executes twice
+held: no command is lost
 ```
 
 **`--link A:B=35ms`** sets the one-way delay between two sites, in both directions. It may be zero,
@@ -122,8 +147,7 @@ still sets the sites, so `--rates 0,0,0` replays the file alone. Each line has a
 be before `--duration`, and a site. Lines come in any order, and a repeated one is another command.
 Blank lines and those that start with `#` are skipped. A line ends at a line feed, a carriage return,
 or a carriage return and then a line feed, and a file may mix them. A site that's down turns its
-commands away, and the report says how many. 300,000 recorded commands take a few seconds, as that
-many random ones do.
+commands away, and the report says how many.
 
 **`--commands`** lists each command that was submitted, with what its own site knew:
 
@@ -157,7 +181,11 @@ B          1414        0      447    3094     1919         95ms  10284ms      70
 C           151        0        0    5829        0         97ms    965ms      7059
 
 Every site had caught up at 30.177s. The network lost 6851 of 54075 packets.
-...
+held: a slot holds only its owner's command or a blank
+held: every site agrees on each slot
+held: nothing executes past an undecided slot
+held: no command executes twice
+held: no command is lost
 ```
 
 An expired command gets no new slot, and never executes anywhere. It keeps its number and counts as
@@ -170,22 +198,50 @@ since other sites may have executed it. So it counts as waiting until its own si
 slot holds. If that's a blank it expires, and otherwise it's answered late. Above, B's longest wait
 is for a command that was committed just before the cut.
 
+## How much time and memory a run takes
+
+A run's time grows with the number of commands, but also with `--duration`, since heartbeats are
+simulated even when there's no traffic. More sites and shorter delays both mean more heartbeats, and
+every packet is checked against every outage. These runs used `--summary` on a shared machine, where
+the times vary by about a quarter:
+
+| Run | Time |
+|-|-|
+| 300,000 recorded commands at three sites, over 100 seconds | 1.5s |
+| The same number over 24 hours | 5s |
+| `--rates 1,0.5,0.1 --duration 24h` | 4s |
+| That day with 300 cuts of ten seconds each | 13s |
+| That day with `--delay 2ms --jitter 1ms` | 13s |
+| That day with two more sites, both idle | 9s |
+| That day with both the two more sites and the shorter delays | 50s |
+
+Every site keeps the whole log in memory, at about 290 bytes a slot, so a million slots at three
+sites take about 900 MB. When a revoked site comes back, the log skips `--range` turns of every site.
+So be careful with a large range: 1,000,000 at three sites takes 2.4 GB, and 10,000 at 26 sites takes
+2.8 GB.
+
 ## The code
 
 | In src/ | What it does |
 |-|-|
-| `slot`, `tally`, `protocol` | Decide one slot: Paxos, with shortcuts for the slot's owner |
-| `replica`, `rotation`, `outbox`, `executor` | Keep one site's log, send messages about ranges, and execute |
-| `site`, `watch`, `shifts` | Choose when to suggest, pass, revoke and retry. A driver calls `Site.submit`, `abandon`, `receive` and `tick` |
-| `simulation`, `traffic`, `network`, `faults` | The clients, the clock and the network |
-| `stories`, `leaders` | Why each command waited, and how long it would have under a leader |
-| `history`, `drawing`, `report`, `names`, `options`, `main` | The command |
-| `proofs/`, `journal` | The proofs. Start with `proofs/runs.stet`, and then `proofs/cluster.stet` |
+| `slot`, `tally`, `protocol` | They decide one slot by Paxos, with shortcuts for the slot's owner. |
+| `replica`, `rotation`, `outbox`, `executor` | They keep one site's log, send messages about ranges, and execute. |
+| `site` | It chooses when to suggest, pass and retry. A driver calls `Site.submit`, `abandon`, `receive` and `tick`. |
+| `revoking`, `watch`, `shifts` | They choose when to revoke. Start with `revoking`. |
+| `policy` | It has a site's timings. |
+| `scenario`, `traffic`, `faults`, `link` | They describe a run. |
+| `simulation`, `agenda`, `region`, `network` | They carry it out, with a clock, each site's clients and a network. |
+| `history`, `totals`, `stories`, `leaders` | They work out what became of each slot, site and command, and the waits under one leader. |
+| `main`, `options`, `names`, `drawing`, `report` | They read the command line and print the run. |
+| `proofs/`, `journal` | These are the proofs. Start with `proofs/runs.stet`, and then `proofs/cluster.stet`. |
+
+`stet prove --thorough` checks the proofs, and `stet test --thorough --scripts` runs all the tests.
+NOTES.md has the rules that a change has to keep.
 
 ## How sure it is
 
-**Proved,** at every step of every run. The first five rules don't depend on when a site chooses to
-suggest, pass or revoke, or on how messages are lost, repeated or reordered.
+**These rules are proved,** at every step of every run. The first five don't depend on when a site
+chooses to suggest, pass or revoke, or on how messages are lost, repeated or reordered.
 
 - A slot holds only a blank or the command that its owner suggested there.
 - No two sites disagree about a slot, and no site changes its mind.
@@ -204,14 +260,15 @@ suggest, pass or revoke, or on how messages are lost, repeated or reordered.
 - If a run has caught up, every site has executed every command that was submitted and hasn't
   expired.
 
-Also proved, of `--expire`. A client *abandons* its command when its time runs out. It has *expired*
-once its site also knows that no slot holds it. Until then it may still execute, however late.
+These are proved of `--expire`. A client *abandons* its command when its time runs out. The command
+has *expired* once its site also knows that no slot holds it. Until then it may still execute,
+however late.
 
 - An expired command never executes at any site, has no answer, and stays expired.
 - A command gets no new slot once it's abandoned.
 - Without `--expire`, no command is abandoned.
 
-Also proved, of a replay and its tables:
+These are proved of a replay and its tables:
 
 - By the end of a run, each command that was read from the file has been submitted once, at its site
   and time, or is counted as turned away. Telling whether its site was down then is only tested.
@@ -221,29 +278,28 @@ Also proved, of a replay and its tables:
 - From a leader's delays to each site, `--leaders` picks the shortest that reaches a majority. The
   rest of that table is only tested.
 
-**Where the proofs stop.** They say what can't go wrong, and not that anything happens in time, or
+**The proofs have limits.** They say what can't go wrong, and not that anything happens in time, or
 that the program never panics. A site in the simulation keeps its state, and nobody forges a packet.
 A real deployment would have to see to both.
 
-**Only tested,** by examples and by random runs with outages:
+**The rest is only tested,** by examples and by random runs with outages.
 
-- That anything gets decided: packets go to the right peers, idle sites pass, silent ones are
-  revoked, and a site that can reach a majority gets its commands executed. That includes a command
-  that's proposed again.
-- The limit of 60 heartbeats. `policy.stet` adds it up, but that argument isn't a checked proof.
-- That a silent site holds up nobody once its turns are revoked, and that one with no majority
-  wastes no slots.
-- How a site judges that it hears a majority, that a peer is silent, or that it's held up.
-- That a command is abandoned just when it has waited `--expire`, and that the tables show each command
-  rightly as answered, waiting or expired.
-- That outages, delays and losses happen as the options say, and that waits are measured rightly.
-- That a run is said to have caught up whenever it has, and ends then.
-- Reading the `--traffic` file, that no command in it is skipped, and that the order of its lines
+- Commands do get decided. Packets go to the right peers, idle sites pass, silent ones are revoked,
+  and a site that can reach a majority gets its commands executed, even ones that are proposed again.
+- A healthy majority waits at most 60 heartbeats. `policy.stet` adds that up, but its argument isn't
+  a checked proof.
+- A silent site holds up nobody once its turns are revoked, and one with no majority wastes no slots.
+- A site judges rightly whether it hears a majority, whether a peer is silent, and whether it's held up.
+- A command is abandoned just when it has waited `--expire`, and the tables show each command rightly
+  as answered, waiting or expired.
+- Outages, delays and losses happen as the options say, and waits are measured rightly.
+- A run is said to have caught up whenever it has, and it ends then.
+- The `--traffic` file is read rightly, no command in it is skipped, and the order of its lines
   doesn't matter.
-- That no command is shown as decided later than it executed, and that asking for a table changes
-  nothing else.
-- The checks below, the drawing, the timeline, the report, the exit code and the command line.
+- No command is shown as decided later than it executed, and asking for a table changes nothing else.
+- The command line, the drawing, the timeline, the report, the exit code and the checks below work as
+  described.
 
-**Checked at run time:** each run ends by checking the five rules that it prints against every
-site's final state and what its clients submitted. The check for a lost command takes a site's word
-for whether it hears a majority, and for which commands have expired.
+**Five rules are also checked as each run ends.** They're the ones that it prints, and are checked
+against every site's final state and what its clients submitted. The check for a lost command takes a
+site's word for whether it hears a majority, and for which commands have expired.
