@@ -2,11 +2,15 @@ import ./faults { is_blocked }
 import ./names { site_name }
 
 type Count = Int where 1 <= it <= 4
-type Site = Int where 0 <= it < 4
+type OneOfFour = Int where 0 <= it < 4
 
-fn group_name(sites: [Site]) -> Text { sites.map(site => site_name(site)).join("") }
+fn group_name(sites: [OneOfFour]) -> Text { sites.map(site => site_name(site)).join("") }
 
-test "a cut that's accepted breaks a link" (site_count: Count, near: List<Site>, far: List<Site>?) {
+test "a cut that's accepted breaks a link" (
+  site_count: Count,
+  near: List<OneOfFour>,
+  far: List<OneOfFour>?,
+) {
   text = group_name(near) + (far.map(sites => ":{group_name(sites)}") else "")
   failure = parse_cut(text, site_count) catch _ { return }
   faults = [Fault { failure, period: Period { start: 0s, end: none } }]
@@ -15,7 +19,7 @@ test "a cut that's accepted breaks a link" (site_count: Count, near: List<Site>,
   }
 }
 
-test "any group that leaves a site out can be cut off" (site_count: Count, group: List<Site>) {
+test "any group that leaves a site out can be cut off" (site_count: Count, group: List<OneOfFour>) {
   if group.is_empty() or group.any(site => site >= site_count) { return }
   if any site in 0..site_count { not group.has(site) } {
     expect parse_cut(group_name(group), site_count) is :isolated(_)

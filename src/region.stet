@@ -77,7 +77,7 @@ pub fn Region.new(
 }
 
 // True if each of its commands is answered or abandoned.
-pub fn Region.has_nobody_waiting(self) -> Bool { @awaited == 0 }
+pub fn Region.awaits_nothing(self) -> Bool { @awaited == 0 }
 
 // How long each of its answered commands waited.
 pub fn Region.waits(self) -> List<Duration> { @requests.filter_map(request => request.wait) }

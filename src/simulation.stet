@@ -120,9 +120,7 @@ fn Simulation.new(scenario: Scenario) -> Simulation {
 // any site is waiting for. It asks the clients, since a site that lost a command wouldn't know.
 pub fn Simulation.is_settled(self) -> Bool {
   frontier = @regions.map(region => region.site.frontier).max() else panic("there's a site")
-  @regions.all(
-    region => region.has_nobody_waiting() and region.site.replica.next_slot() >= frontier
-  )
+  @regions.all(region => region.awaits_nothing() and region.site.replica.next_slot() >= frontier)
 }
 
 pub fn Simulation.replicas(self) -> List<read Replica> {

@@ -38,9 +38,11 @@ pub type Incident = revoking(Turns) | displaced(command: Command, lost_slot: Siz
 
 // How far a site has got with its own turns.
 pub data OwnTurns {
-  used: Turn = 0,  // It has suggested in, or passed, all of its turns before this.
+  used: Turn = 0,     // It has suggested in, or passed, all of its turns before this.
   checked: Turn = 0,  // Any command displaced from a turn before this has been proposed again.
-  latest: ProofOnly<SpecMap<Command, Turn>> = proof_only(SpecMap()),  // Each command's latest.
+
+  // The turn in which each command was last suggested.
+  latest: ProofOnly<SpecMap<Command, Turn>> = proof_only(SpecMap()),
 }
 
 // How far a site has got with one owner's turns. Each field is where some of those turns end.
@@ -267,7 +269,7 @@ pub fn Site.tick(edit self, now: Duration) -> List<Packet> {
 
 // Makes up for lost packets, and finishes revocations that were left half done.
 fn Site.chase_overdue_slots(edit self) {
-  should_revoke = @toss_for_retry()
+  won_toss = @toss_for_retry()
   for owner in 0..@site_count() {
     invariant @replica.learns_only(old @replica, []) and @replica.suggests_only(old @replica, none)
 
@@ -279,7 +281,7 @@ fn Site.chase_overdue_slots(edit self) {
     prove @replica.learns_only(old @replica, []) and @replica.suggests_only(old @replica, none)
     @replica.act(turns, :ask)
     prove @replica.learns_only(old @replica, []) and @replica.suggests_only(old @replica, none)
-    if should_revoke { @revoke_on_retry(turns) }
+    if won_toss { @revoke_on_retry(turns) }
 
     prove @replica.learns_only(old @replica, []) and @replica.suggests_only(old @replica, none)
     prove every turn: Turn { @replica.suggestion(turn) == (old @replica).suggestion(turn) }

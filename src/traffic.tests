@@ -1,6 +1,6 @@
 import ./names { site_name }
 
-type Site = Int where 0 <= it < 26
+type AnySite = Int where 0 <= it < 26
 type Micros = Int where 0 <= it < 3_000_000
 
 table Layout | before: Str                | between: Str | after: Str {
@@ -10,7 +10,7 @@ table Layout | before: Str                | between: Str | after: Str {
   commented  | "# 1s A\n\t# indented\r\n" | " "          | "\n\n \t\r\n"
 }
 
-test "a recording reads back as it was written" (lines: List<(Micros, Site, Layout)>) {
+test "a recording reads back as it was written" (lines: List<(Micros, AnySite, Layout)>) {
   var text = ""
   for (micros, site, layout) in lines {
     at = "{micros / 1_000_000}.{(micros % 1_000_000).zero_pad(6)}s"
